@@ -1,0 +1,37 @@
+// What the scorer's table writes down. Times are whole seconds of play since the first swim-off.
+// A shot is taken during its second, and anything else happens as its second begins.
+import ./squad { Player }
+
+pub const quarter_seconds = 8 * 60
+pub const match_seconds = 4 * quarter_seconds
+
+pub type Second = Int where 0 <= it < match_seconds
+pub type Side = us | them
+
+// An opponent is known only by the number on his cap.
+pub type Who = ours(Player) | theirs(Int)
+
+// A side wins the ball, or is given it after a goal.
+pub data Turn { second: Second, side: Side }
+pub data Exclusion { second: Second, who: Who }
+
+pub type Outcome = goal | saved | missed | blocked
+
+// Both are in centimeters from the middle of the goal line. `right` is the shooter's right.
+pub data PoolSpot { right: Int, out: Int }
+pub data GoalSpot { right: Int, up: Int }
+
+pub data Shot { second: Second, who: Who, from: PoolSpot, aim: GoalSpot, outcome: Outcome }
+
+pub fn Side.other(self) -> Side {
+  if self == :us { :them } else { :us }
+}
+
+pub fn Who.side(self) -> Side {
+  match self {
+    :ours(_) => :us
+    :theirs(_) => :them
+  }
+}
+
+pub fn Shot.is_goal(self) -> Bool { @outcome == :goal }

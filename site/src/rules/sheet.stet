@@ -1,0 +1,92 @@
+// One match's score sheet, and the rules that say who was in the water at any second of it.
+// The sheet doesn't say when an excluded player came back, so that's worked out here.
+import ./events { Exclusion, Second, Shot, Side, Turn }
+import ./rota { Rota, team_size }
+import ./squad { Player }
+
+pub const exclusion_seconds = 18
+pub const exclusion_limit = 3
+
+pub data Sheet {
+  rota: Rota,
+  turns: List<Turn> = [],
+  exclusions: List<Exclusion> = [],
+  shots: List<Shot> = [],
+}
+
+// How many players each side has in the water, goalkeepers included.
+pub data Situation { ours: Int, theirs: Int }
+
+// The lineup is in cap order, so the same players always make the same lineup.
+pub data Water { lineup: List<Player>, opponents: Int }
+
+pub fn Water.situation(self) -> Situation { Situation { ours: @lineup.size, theirs: @opponents } }
+
+// An exclusion ends when its time is up, when anyone scores, or when the player's side wins the
+// ball.
+pub fn Sheet.is_running(self, exclusion: Exclusion, second: Second) -> Bool {
+  claim if second == exclusion.second { result }
+  claim if result { 0 <= second - exclusion.second < 18 }
+
+  called = exclusion.second
+  called <= second < called + exclusion_seconds
+    and not @shots.any(shot => shot.is_goal() and called <= shot.second < second)
+    and not @turns.any(turn => turn.side == exclusion.who.side() and called < turn.second <= second)
+}
+
+// A third exclusion puts a player out for the rest of the match.
+pub fn Sheet.has_fouled_out(self, player: Player, second: Second) -> Bool {
+  @exclusions.count(each => each.second <= second and each.who == :ours(player)) >= exclusion_limit
+}
+
+pub fn Sheet.is_excluded(self, player: Player, second: Second) -> Bool {
+  @exclusions.any(each => each.who == :ours(player) and @is_running(each, second))
+}
+
+// A substitute for an excluded player has to wait out the rest of that exclusion.
+fn Sheet.is_place_empty(self, place: Size, second: Second) -> Bool {
+  @exclusions.any(each => {
+    @is_running(each, second)
+      and each.who is :ours(player)
+      and @rota.last_place(player, each.second) == place
+  })
+}
+
+pub fn Sheet.is_in_water(self, player: Player, second: Second) -> Bool {
+  place = @rota.seven_at(second).find(player) else return false
+  not (@is_place_empty(place, second)
+    or @is_excluded(player, second)
+    or @has_fouled_out(player, second))
+}
+
+pub fn Sheet.water_at(self, second: Second) -> Water {
+  // Nobody is counted while he's on the bench, while he's excluded, or after his third exclusion.
+  claim every player in result.lineup { @rota.seven_at(second).has(player) }
+  claim every exclusion in @exclusions {
+    if exclusion.who is :ours(player) and @is_running(exclusion, second) {
+      not result.lineup.has(player)
+    }
+  }
+
+  claim every player in result.lineup {
+    @exclusions.count(each => each.second <= second and each.who == :ours(player)) < 3
+  }
+
+  // While none of our exclusions is running, everyone else who holds a place is counted.
+  claim if every each in @exclusions { each.who.side() == :them or not @is_running(each, second) } {
+    every player in @rota.seven_at(second) {
+      result.lineup.has(player) or @has_fouled_out(player, second)
+    }
+  }
+
+  missing = @exclusions.count(each => @is_running(each, second) and each.who.side() == :them)
+  Water {
+    lineup: Player.all.filter(player => @is_in_water(player, second)),
+    opponents: team_size - missing,
+  }
+}
+
+// The goals that a side has scored by the end of `second`.
+pub fn Sheet.score_at(self, side: Side, second: Second) -> Int {
+  @shots.count(shot => shot.is_goal() and shot.who.side() == side and shot.second <= second)
+}
