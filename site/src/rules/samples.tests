@@ -1,5 +1,5 @@
 // Hand-written play that several test files share.
-import ./events { Exclusion, GoalSpot, Outcome, PoolSpot, Second, Shot, Who }
+import ./events { Exclusion, GoalSpot, Outcome, PoolSpot, Second, Shot, Turn, Who }
 import ./rota { Rota, Seven }
 import ./sheet { Sheet }
 import ./squad { Player }
@@ -20,4 +20,23 @@ pub fn shot(second: Second, who: Who, outcome: Outcome) -> Shot {
 
 pub fn excluded(second: Second, player: Player) -> Exclusion {
   Exclusion { second, who: :ours(player) }
+}
+
+// Two minutes of play, after which our side keeps the ball to the end.
+pub fn short_match() -> Sheet {
+  var sheet = blank_sheet()
+  sheet.rota.substitute(41, :medve, :gulyas) catch _ { panic("Medve is a starter") }
+  sheet.turns = [
+    Turn { second: 41, side: :them },
+    Turn { second: 90, side: :us },
+    Turn { second: 120, side: :us },
+  ]
+  sheet.exclusions = [Exclusion { second: 30, who: :theirs(5) }, excluded(60, :kertesz)]
+  sheet.shots = [
+    shot(29, :ours(:rigo), :saved),
+    shot(30, :ours(:halasz), :blocked),
+    shot(40, :ours(:medve), :goal),
+    shot(89, :theirs(9), :missed),
+  ]
+  sheet
 }

@@ -9,6 +9,7 @@ pub const exclusion_limit = 3
 
 pub data Sheet {
   rota: Rota,
+  first_ball: Side = :us,
   turns: List<Turn> = [],
   exclusions: List<Exclusion> = [],
   shots: List<Shot> = [],

@@ -1,0 +1,81 @@
+// Cuts a match into possessions. One ends when the ball is won, and also when anyone enters or
+// leaves the water. So an attack that earns an exclusion is one possession of even play, and then
+// another with the extra player.
+import ./events { Second, Shot, Side, match_seconds }
+import ./sheet { Sheet, Situation, Water }
+import ./squad { Player }
+
+// It runs from the start of `from` to the start of `to`. `round` says which match it's in.
+pub data Possession {
+  round: Int,
+  from: Second,
+  to: Int,
+  side: Side,
+  water: Water,
+  shots: List<Shot> = [],
+}
+
+pub fn Possession.covers(self, second: Int) -> Bool { @from <= second < @to }
+pub fn Possession.seconds(self) -> Int { @to - @from }
+pub fn Possession.situation(self) -> Situation { @water.situation() }
+pub fn Possession.has(self, player: Player) -> Bool { @water.lineup.has(player) }
+pub fn Possession.goals(self) -> Int { @shots.count(shot => shot.is_goal()) }
+
+pub fn rebuild(sheet: Sheet, round: Int) -> List<Possession> {
+  // Every second is in exactly one possession, which has that second's lineup and situation.
+  claim every second in 0..match_seconds { result.count(each => each.covers(second)) == 1 }
+  claim every possession in result {
+    every second: Second {
+      not possession.covers(second) or possession.water == sheet.water_at(second)
+    }
+  }
+
+  claim result.sum(each => each.seconds()) == match_seconds
+
+  // No possession counts a player for any second of his exclusion.
+  claim every possession in result {
+    every second: Second {
+      every player in possession.water.lineup {
+        not (possession.covers(second) and sheet.is_excluded(player, second))
+      }
+    }
+  }
+
+  // Each shot is in the possession that has its second.
+  claim every possession in result {
+    possession.shots == sheet.shots.filter(shot => possession.covers(shot.second))
+  }
+
+  var possessions = List<Possession>(), from = 0, side = sheet.first_ball
+  while from < match_seconds {
+    invariant 0 <= from <= match_seconds and possessions.sum(each => each.seconds()) == from
+    invariant every second in 0..match_seconds {
+      possessions.count(each => each.covers(second)) == if second < from { 1 } else { 0 }
+    }
+
+    side = ball_winner(sheet, from) else side
+    water = sheet.water_at(from)
+    to = next_change(sheet, from)
+    shots = sheet.shots.filter(shot => from <= shot.second < to)
+    possessions.push(Possession { round, from, to, side, water, shots })
+    from = to
+  }
+
+  possessions
+}
+
+fn ball_winner(sheet: Sheet, second: Second) -> Side? {
+  sheet.turns.last_where(turn => turn.second == second)?.side
+}
+
+fn next_change(sheet: Sheet, from: Second) -> Int {
+  claim from < result <= match_seconds
+  claim every second in from..result { sheet.water_at(second) == sheet.water_at(from) }
+
+  water = sheet.water_at(from)
+  for second in from + 1..match_seconds {
+    if ball_winner(sheet, second) is not none or sheet.water_at(second) != water { return second }
+  }
+
+  match_seconds
+}
