@@ -8,14 +8,18 @@ pub const match_seconds = 4 * quarter_seconds
 pub type Second = Int where 0 <= it < match_seconds
 pub type Side = us | them
 
-// An opponent is known only by the number on his cap.
-pub type Who = ours(Player) | theirs(Int)
+// Opponents are only counted, and never named.
+pub type Who = ours(Player) | theirs
 
 // A side wins the ball, or is given it after a goal.
 pub data Turn { second: Second, side: Side }
 pub data Exclusion { second: Second, who: Who }
 
 pub type Outcome = goal | saved | missed | blocked
+
+// The goal is measured in centimeters, inside its frame.
+pub const goal_half_width = 150
+pub const goal_height = 90
 
 // Both are in centimeters from the middle of the goal line. `right` is the shooter's right.
 pub data PoolSpot { right: Int, out: Int }
@@ -30,7 +34,7 @@ pub fn Side.other(self) -> Side {
 pub fn Who.side(self) -> Side {
   match self {
     :ours(_) => :us
-    :theirs(_) => :them
+    :theirs => :them
   }
 }
 

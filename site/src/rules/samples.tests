@@ -31,12 +31,12 @@ pub fn short_match() -> Sheet {
     Turn { second: 90, side: :us },
     Turn { second: 120, side: :us },
   ]
-  sheet.exclusions = [Exclusion { second: 30, who: :theirs(5) }, excluded(60, :kertesz)]
+  sheet.exclusions = [Exclusion { second: 30, who: :theirs }, excluded(60, :kertesz)]
   sheet.shots = [
     shot(29, :ours(:rigo), :saved),
     shot(30, :ours(:halasz), :blocked),
     shot(40, :ours(:medve), :goal),
-    shot(89, :theirs(9), :missed),
+    shot(89, :theirs, :missed),
   ]
   sheet
 }

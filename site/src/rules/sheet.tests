@@ -28,9 +28,7 @@ test "an exclusion lasts 18 seconds" {
 
 test "a goal ends an exclusion, but a save doesn't, and nor does an earlier goal" {
   var sheet = kertesz_out_at_100()
-  sheet.shots = [
-    shot(99, :theirs(4), :goal), shot(104, :theirs(4), :saved), shot(110, :theirs(4), :goal),
-  ]
+  sheet.shots = [shot(99, :theirs, :goal), shot(104, :theirs, :saved), shot(110, :theirs, :goal)]
   expect short_spell(sheet) == (100, 110)
   expect [109, 110].map(second => sheet.score_at(:them, second)) == [1, 2]
   expect sheet.score_at(:us, 110) == 0
@@ -45,7 +43,7 @@ test "winning the ball ends an exclusion, but the other side keeping it doesn't"
 test "two exclusions can overlap, on either side" {
   var sheet = kertesz_out_at_100()
   sheet.exclusions.push(excluded(110, :rigo))
-  sheet.exclusions.push(Exclusion { second: 115, who: :theirs(3) })
+  sheet.exclusions.push(Exclusion { second: 115, who: :theirs })
   expect caps_at(sheet, 110) == [1, 2, 4, 6, 7]
   expect sheet.water_at(117).situation() == Situation { ours: 5, theirs: 6 }
   expect sheet.water_at(118).situation() == Situation { ours: 6, theirs: 6 }
