@@ -13,6 +13,7 @@ pub data Possession {
   side: Side,
   water: Water,
   shots: List<Shot> = [],
+  earns_exclusion: Bool = false,
 }
 
 pub fn Possession.covers(self, second: Int) -> Bool { @from <= second < @to }
@@ -57,7 +58,8 @@ pub fn rebuild(sheet: Sheet, round: Int) -> List<Possession> {
     water = sheet.water_at(from)
     to = next_change(sheet, from)
     shots = sheet.shots.filter(shot => from <= shot.second < to)
-    possessions.push(Possession { round, from, to, side, water, shots })
+    earns_exclusion = sheet.exclusions.any(each => each.second == to and each.who.side() != side)
+    possessions.push(Possession { round, from, to, side, water, shots, earns_exclusion })
     from = to
   }
 

@@ -1,5 +1,5 @@
 import ./events { match_seconds }
-import ./samples { blank_sheet, excluded, shot }
+import ./fixtures { blank_sheet, excluded, shot }
 
 fn caps_at(sheet: Sheet, second: Second) -> List<Int> {
   sheet.water_at(second).lineup.map(player => player.cap)

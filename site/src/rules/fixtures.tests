@@ -1,7 +1,8 @@
 // Hand-written play that several test files share.
 import ./events { Exclusion, GoalSpot, Outcome, PoolSpot, Second, Shot, Turn, Who }
 import ./rota { Rota, Seven }
-import ./sheet { Sheet }
+import ./possessions { Possession }
+import ./sheet { Sheet, Situation }
 import ./squad { Player }
 
 pub const starters: Seven = [:bodnar, :szalai, :kertesz, :halasz, :rigo, :medve, :fodor]
@@ -40,3 +41,7 @@ pub fn short_match() -> Sheet {
   ]
   sheet
 }
+
+pub const even = Situation { ours: 7, theirs: 7 }
+
+pub fn short_match_possessions() -> List<Possession> { possessions.rebuild(short_match(), 1) }

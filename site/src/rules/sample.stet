@@ -1,0 +1,50 @@
+// Picks out the possessions that the coach is asking about. Every rate, ranking and comparison is
+// made from a Sample, which is how even play is kept apart from play with an extra player.
+import ./possessions { Possession }
+import ./sheet { Situation }
+import ./squad { Player }
+
+pub type Mark = present | absent
+
+// A player who has no mark may be in the water or out of it.
+pub type Marks = Map<Player, Mark>
+
+pub type Sample { pub readonly situation: Situation, pub readonly possessions: List<Possession> }
+  claim every possession in @possessions { possession.situation() == @situation }
+
+pub fn Sample.new(all: [Possession], situation: Situation) -> Sample {
+  claim result.situation == situation
+  claim result.possessions == all.filter(each => each.situation() == situation)
+
+  Sample { situation, possessions: all.filter(each => each.situation() == situation) }
+}
+
+pub fn fits(possession: Possession, marks: Marks) -> Bool {
+  claim result == every player, mark in marks {
+    match mark {
+      :present => possession.water.lineup.has(player)
+      :absent => not possession.water.lineup.has(player)
+    }
+  }
+
+  marks.all((player, mark) => possession.has(player) == (mark == :present))
+}
+
+pub fn Sample.narrow(self, marks: Marks) -> Sample {
+  claim result.situation == @situation
+  claim result.possessions == @possessions.filter(each => fits(each, marks))
+
+  Sample { situation: @situation, possessions: @possessions.filter(each => fits(each, marks)) }
+}
+
+// The situations that come up, from the most even to the least.
+pub fn situations_in(all: [Possession]) -> List<Situation> {
+  claim every possession in all { result.has(possession.situation()) }
+
+  var found = List<Situation>()
+  for possession in all {
+    if not found.has(possession.situation()) { found.push(possession.situation()) }
+  }
+
+  found.sorted_by(each => ((each.ours - each.theirs).abs(), -each.ours, -each.theirs))
+}
