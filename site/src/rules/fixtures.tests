@@ -1,8 +1,8 @@
 // Hand-written play that several test files share.
-import ./events { Exclusion, GoalSpot, Outcome, PoolSpot, Second, Shot, Turn, Who }
+import ./events { Exclusion, GoalSpot, Outcome, PoolSpot, Second, Shot, Side, Turn, Who }
 import ./rota { Rota, Seven }
 import ./possessions { Possession }
-import ./sheet { Sheet, Situation }
+import ./sheet { Sheet, Situation, Water }
 import ./squad { Player }
 
 pub const starters: Seven = [:bodnar, :szalai, :kertesz, :halasz, :rigo, :medve, :fodor]
@@ -45,3 +45,19 @@ pub fn short_match() -> Sheet {
 pub const even = Situation { ours: 7, theirs: 7 }
 
 pub fn short_match_possessions() -> List<Possession> { possessions.rebuild(short_match(), 1) }
+
+// Ten-second possessions for one side, of which the first `goals` are scored from.
+pub fn attacks(
+  caps: [Int],
+  side: Side,
+  goals: Size,
+  count: Size,
+  opponents: Int = 7,
+) -> List<Possession> {
+  water = Water { lineup: caps.filter_map(squad.with_cap), opponents }
+  who: Who = if side == :us { :ours(water.lineup[1]) } else { :theirs }
+  List.filled_by(count, index => {
+    shots = [shot(9, who, if index < goals { :goal } else { :saved })]
+    Possession { round: 1, from: 0, to: 10, side, water, shots }
+  })
+}

@@ -19,22 +19,25 @@ pub fn Sample.new(all: [Possession], situation: Situation) -> Sample {
   Sample { situation, possessions: all.filter(each => each.situation() == situation) }
 }
 
-pub fn fits(possession: Possession, marks: Marks) -> Bool {
+pub fn fits(lineup: [Player], marks: Marks) -> Bool {
   claim result == every player, mark in marks {
     match mark {
-      :present => possession.water.lineup.has(player)
-      :absent => not possession.water.lineup.has(player)
+      :present => lineup.has(player)
+      :absent => not lineup.has(player)
     }
   }
 
-  marks.all((player, mark) => possession.has(player) == (mark == :present))
+  marks.all((player, mark) => lineup.has(player) == (mark == :present))
 }
 
 pub fn Sample.narrow(self, marks: Marks) -> Sample {
   claim result.situation == @situation
-  claim result.possessions == @possessions.filter(each => fits(each, marks))
+  claim result.possessions == @possessions.filter(each => fits(each.water.lineup, marks))
 
-  Sample { situation: @situation, possessions: @possessions.filter(each => fits(each, marks)) }
+  Sample {
+    situation: @situation,
+    possessions: @possessions.filter(each => fits(each.water.lineup, marks)),
+  }
 }
 
 // The situations that come up, from the most even to the least.
