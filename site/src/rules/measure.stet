@@ -1,7 +1,7 @@
 // What a lineup or a pair is judged by. A side that's a player short gets him back as soon as it
 // wins the ball, so uneven play has just one end of the pool to measure.
 import ./sheet { Situation }
-import ./tally { Tally }
+import ./tally { Attack, Tally }
 
 pub table Measure | label: Str {
   net             | "Goal difference"
@@ -42,4 +42,22 @@ pub fn Measure.merit(self, tally: Tally, minimum: Minimum) -> Int? {
   if @evidence(tally) < minimum { return none }
   rate = try @rate(tally)
   if self == :conceding { -rate } else { rate }
+}
+
+// How far luck alone could move a rate, nineteen times in twenty, in goals per 100 possessions.
+pub fn Measure.margin(self, tally: Tally) -> F64 {
+  total = match self {
+    :net => variance(tally.ours) + variance(tally.theirs)
+    :scoring => variance(tally.ours)
+    :conceding => variance(tally.theirs)
+  }
+
+  1.96 * 100.0 * total.sqrt()
+}
+
+// Adding two goals and two misses, as Agresti and Coull do, keeps 0 of 3 from looking certain.
+fn variance(attack: Attack) -> F64 {
+  trials = F64(attack.possessions + 4)
+  chance = F64(attack.goals + 2) / trials
+  chance * (1.0 - chance) / trials
 }
