@@ -19,14 +19,17 @@ const opponents: List<(Text, F64)> = [
   ("Drávai Süllők", 0.05),
 ]
 
-pub data Match { key round: Int, opponent: Text, sheet: Sheet, possessions: List<Possession> }
+const rounds = 2 * opponents.size
+
+pub type Round = Int where 1 <= it <= rounds
+pub data Match { key round: Round, opponent: Text, sheet: Sheet, possessions: List<Possession> }
 
 // The same number always gives the same season.
 pub fn invent(number: Int) -> List<Match> {
-  List.filled_by(2 * opponents.size, index => invent_match(number, index + 1))
+  List.filled_by(rounds, index => invent_match(number, index + 1))
 }
 
-fn invent_match(number: Int, round: Int) -> Match {
+fn invent_match(number: Int, round: Round) -> Match {
   (opponent, strength) = opponents[(round - 1) % opponents.size]
   sheet = game.play(
     random.stream(number, round),

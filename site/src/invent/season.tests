@@ -2,7 +2,6 @@ import ../rules/events { Second, Side }
 import ../rules/sheet { Water }
 import ../rules/squad { Player }
 
-type Round = Int where 1 <= it <= 22
 type Penalty { side: Side, place: Size?, seconds_left: Int = 18 }
 
 // Follows a match as a timekeeper would, with a countdown for each exclusion. It shares none of the

@@ -18,6 +18,8 @@ pub data Sheet {
 // How many players each side has in the water, goalkeepers included.
 pub data Situation { ours: Int, theirs: Int }
 
+pub const even_play = Situation { ours: team_size, theirs: team_size }
+
 // The lineup is in cap order, so the same players always make the same lineup.
 pub data Water { lineup: List<Player>, opponents: Int }
 

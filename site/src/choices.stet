@@ -1,0 +1,66 @@
+// What the coach has chosen to look at. It's kept in the address, so that Back undoes a click and
+// a link shows someone else the same thing.
+import ./invent/season { Round }
+import ./rules/pairs { Pair }
+import ./rules/sample { Mark, Marks }
+import ./rules/sheet { Situation }
+import ./rules/squad { Player }
+
+pub const lowest_minimum = 5
+pub const highest_minimum = 60
+
+pub type ChosenMinimum = Int where lowest_minimum <= it <= highest_minimum
+
+// With no `round`, the whole season is shown.
+pub data Choices {
+  season: u16 = 1,
+  round: Round? = none,
+  situation: Situation = sheet.even_play,
+  marks: Marks = Map(),
+  pair: Pair = Pair { first: :halasz, second: :medve },
+  minimum: ChosenMinimum = 15,
+}
+
+// Each click on a player moves him on from unmarked to present, to absent and back to unmarked.
+pub fn Choices.click(edit self, player: Player) {
+  match @marks.get(player) {
+    none => @marks[player] = :present
+    some(:present) => @marks[player] = :absent
+    some(:absent) => _ = @marks.swap_remove(player)
+  }
+}
+
+pub fn Choices.marked(self, mark: Mark) -> List<Player> {
+  Player.all.filter(player => @marks.get(player) == mark)
+}
+
+pub fn Choices.address(self) -> Href {
+  round = if @round is some(number) { "{number}" } else { "all" }
+  play = "{@situation.ours}.{@situation.theirs}"
+  (present, absent) = (write_caps(@marked(:present)), write_caps(@marked(:absent)))
+  pair = write_caps([@pair.first, @pair.second])
+  "?season={@season}&match={round}&play={play}&in={present}&out={absent}&pair={pair}&min={@minimum}"
+}
+
+// Whatever is missing from the address, or makes no sense, keeps its default.
+pub fn from_address(query: fn(Str) -> Text) -> Choices {
+  var chosen = Choices {}
+  if query("season").to_int() is some(number) { chosen.season = u16.of(number) else chosen.season }
+  if query("match").to_int() is some(number) { chosen.round = Round.of(number) }
+  if query("min").to_int() is some(number) {
+    chosen.minimum = ChosenMinimum.of(number) else chosen.minimum
+  }
+
+  if read_numbers(query("play")) is [ours, theirs] { chosen.situation = Situation { ours, theirs } }
+  if read_caps(query("pair")) is [first, second] and first != second {
+    chosen.pair = Pair { first, second }
+  }
+
+  for player in read_caps(query("out")) { chosen.marks[player] = :absent }
+  for player in read_caps(query("in")) { chosen.marks[player] = :present }
+  chosen
+}
+
+fn write_caps(players: [Player]) -> Text { players.map(player => "{player.cap}").join(".") }
+fn read_caps(text: Str) -> List<Player> { read_numbers(text).filter_map(squad.with_cap) }
+fn read_numbers(text: Str) -> List<Int> { text.split('.').list().filter_map(word => word.to_int()) }
