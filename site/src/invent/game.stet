@@ -58,7 +58,8 @@ fn Game.attack(edit self, side: Side, end: Int) -> Bool {
       if not has_rebound { return false }
     }
 
-    @clock += @rng.between(6, 18)
+    // A side that already had an extra player hurries, before that exclusion runs out.
+    @clock += if extra > 0 { @rng.between(2, 5) } else { @rng.between(6, 18) }
   }
 
   false
@@ -101,7 +102,7 @@ fn Game.shoot(edit self, side: Side, water: Water) -> Bool {
   (who, role) = @pick_shooter(side, water) else return false
   extra = extra_players(water, side)
   from = shooting.spot(edit @rng, role, extra > 0)
-  var chance = shooting.chance_from(from) + 0.1 * F64(extra) + talent.edge(water.lineup, side)
+  var chance = shooting.chance_from(from) + 0.13 * F64(extra) + talent.edge(water.lineup, side)
   if side == :them { chance += @strength }
   outcome = shooting.outcome(edit @rng, chance)
   aim = shooting.aim(edit @rng, outcome)
