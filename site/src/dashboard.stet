@@ -1,0 +1,28 @@
+// The page's state. The address holds the choices, and everything else follows from them.
+import router
+import ./choices { Choices }
+import ./invent/season
+import ./rules/sample { Sample }
+import ./rules/tally { Tally }
+
+pub live chosen = choices.from_address(name => router.query(name) else "")
+
+// This stands between the choices and the season, so that a click doesn't invent it all again.
+live season_number = @chosen.season
+pub live matches = season.invent(@season_number)
+
+pub live possessions = @matches
+  .filter(played => @chosen.round is none or @chosen.round == played.round)
+  .flat_map(played => played.possessions)
+
+// All play in the chosen situation, and the part of it that fits the marks.
+pub live whole = Sample(@possessions, @chosen.situation)
+pub live selected = @whole.narrow(@chosen.marks)
+pub live whole_tally = Tally(@whole.possessions)
+pub live selected_tally = Tally(@selected.possessions)
+
+pub fn choose(change: fn(edit Choices)) {
+  var next = copy @chosen
+  change(edit next)
+  router.step(next.address())
+}

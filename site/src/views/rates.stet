@@ -1,0 +1,75 @@
+// The scoring rates of the selected play, beside the whole team's in the same situation.
+import ../dashboard
+import ../rules/events { Side }
+import ../rules/measure
+import ../rules/tally { per_hundred }
+import ../words
+
+pub view Rates() {
+  live total = dashboard.selected_tally
+  live play = words.head_count(dashboard.chosen.situation)
+  live evidence = measure.for_situation(dashboard.chosen.situation).evidence(@total)
+
+  <section class="panel" id="rates">
+    <header>
+      <h2 aria-live="polite">{words.selection(dashboard.chosen)}</h2>
+      if @total.seconds == 0 {
+        <span class="badge warning">"This never happened at {@play}"</span>
+      } else if @evidence < dashboard.chosen.minimum {
+        <span class="badge warning">"Too few possessions to judge by"</span>
+      }
+    </header>
+    <dl>
+      <div id="time">
+        <dt>"Time played"</dt>
+        <dd><b>{words.duration(@total.seconds)}</b>" minutes"</dd>
+        if per_hundred(@total.seconds, dashboard.whole_tally.seconds) is some(share) {
+          <dd>"{share}% of all {@play}"</dd>
+        }
+      </div>
+      <GoalRate side={:us}/>
+      <GoalRate side={:them}/>
+      <div id="difference">
+        <dt>"Goal difference"</dt>
+        <dd><b>{words.signed(@total.net_rate())}</b>" per 100 each way"</dd>
+        if @total.net_rate() is none {
+          <dd>"Needs play at both ends"</dd>
+        } else {
+          <dd>"Give or take {measure.Measure.net.margin(@total).to_fixed(0)} for luck"</dd>
+        }
+        <AgainstTeam rate={@total.net_rate()} usual={dashboard.whole_tally.net_rate()}/>
+      </div>
+    </dl>
+  </section>
+}
+
+view GoalRate(side: Side) {
+  live attack = dashboard.selected_tally.attack(side)
+
+  <div id="goals-{side.name}">
+    <dt>
+      if side == :us { "Goals scored" } else { "Goals conceded" }
+    </dt>
+    <dd><b>{words.plain(@attack.goal_rate())}</b>" per 100 possessions"</dd>
+    <dd>
+      "{@attack.goals.with_noun("goal", "goals")} in {@attack.possessions.with_noun("possession", "possessions")}"
+    </dd>
+    <AgainstTeam
+      rate={@attack.goal_rate()}
+      usual={dashboard.whole_tally.attack(side).goal_rate()}
+      is_more_better={side == :us}
+    />
+  </div>
+}
+
+view AgainstTeam(rate: Int?, usual: Int?, is_more_better: Bool = true) {
+  if not dashboard.chosen.marks.is_empty() and rate is some(own) and usual is some(team) {
+    if own == team {
+      <dd>"Level with the team"</dd>
+    } else {
+      <dd class={if (own > team) == is_more_better { "better" } else { "worse" }}>
+        "{(own - team).abs()} {if (own > team) == is_more_better { "better" } else { "worse" }} than the team"
+      </dd>
+    }
+  }
+}

@@ -1,0 +1,48 @@
+// How figures and choices are put into words.
+import ./choices { Choices }
+import ./rules/sheet { Situation }
+import ./rules/squad { Player }
+
+pub fn duration(seconds: Int) -> Text { "{seconds / 60}:{(seconds % 60).zero_pad(2)}" }
+
+pub fn plain(figure: Int?) -> Text {
+  if figure is some(number) { "{number}" } else { "–" }
+}
+
+pub fn signed(figure: Int?) -> Text {
+  number = figure else return "–"
+  if number > 0 { "+{number}" } else if number < 0 { "−{-number}" } else { "0" }
+}
+
+// Water polo leaves the goalkeepers out of the count.
+pub fn head_count(situation: Situation) -> Text { "{situation.ours - 1} on {situation.theirs - 1}" }
+
+pub fn situation_name(situation: Situation) -> Text {
+  match situation.ours - situation.theirs {
+    0 => "Even play"
+    1 => "Extra player"
+    -1 => "Player down"
+    lead if lead > 0 => "{lead} extra"
+    lead => "{-lead} down"
+  }
+}
+
+pub fn names(players: [Player]) -> Text {
+  var surnames: List<Text> = players.map(player => "{player.surname}")
+  last = surnames.pop() else return ""
+  if surnames.is_empty() { last } else { "{surnames.join(", ")} and {last}" }
+}
+
+pub fn selection(chosen: Choices) -> Text {
+  (present, absent) = (names(chosen.marked(:present)), names(chosen.marked(:absent)))
+  match (present.is_empty(), absent.is_empty()) {
+    (true, true) => "Whoever was in the water"
+    (false, true) => "With {present}"
+    (true, false) => "Without {absent}"
+    (false, false) => "With {present}, without {absent}"
+  }
+}
+
+expect duration(605) == "10:05"
+expect [signed(3), signed(0), signed(-3), signed(none)] == ["+3", "0", "−3", "–"]
+expect names([:rigo, :medve, :fodor]) == "Rigó, Medve and Fodor"
