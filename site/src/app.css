@@ -8,3 +8,11 @@ main {
 }
 
 .results { display: grid; grid-template-columns: minmax(0, 1fr); gap: 1rem }
+
+@media (min-width: 1000px) {
+  main { grid-template-columns: 15.5rem minmax(0, 1fr) }
+}
+
+@media (max-width: 600px) {
+  main { padding-inline: 0.5rem }
+}

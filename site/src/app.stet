@@ -1,6 +1,7 @@
 import site
 import ./views/masthead { Masthead }
 import ./views/rates { Rates }
+import ./views/roster { Roster }
 import ./views/situation_tabs { SituationTabs }
 
 const config = site.Config { base: "./" }
@@ -8,6 +9,7 @@ const config = site.Config { base: "./" }
 view Page() {
   <Masthead/>
   <main>
+    <Roster/>
     <div class="results">
       <SituationTabs>
         <Rates/>
