@@ -2,6 +2,7 @@ import site
 import ./views/masthead { Masthead }
 import ./views/rates { Rates }
 import ./views/roster { Roster }
+import ./views/shots { Shots }
 import ./views/situation_tabs { SituationTabs }
 
 const config = site.Config { base: "./" }
@@ -13,6 +14,7 @@ view Page() {
     <div class="results">
       <SituationTabs>
         <Rates/>
+        <Shots/>
       </SituationTabs>
     </div>
   </main>

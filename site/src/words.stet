@@ -1,9 +1,15 @@
 // How figures and choices are put into words.
 import ./choices { Choices }
+import ./rules/events { quarter_seconds }
 import ./rules/sheet { Situation }
 import ./rules/squad { Player }
 
 pub fn duration(seconds: Int) -> Text { "{seconds / 60}:{(seconds % 60).zero_pad(2)}" }
+
+// As on a scoreboard, the clock counts down each quarter.
+pub fn game_clock(second: Int) -> Text {
+  "Q{second / quarter_seconds + 1} {duration(quarter_seconds - second % quarter_seconds)}"
+}
 
 pub fn plain(figure: Int?) -> Text {
   if figure is some(number) { "{number}" } else { "–" }
@@ -44,5 +50,6 @@ pub fn selection(chosen: Choices) -> Text {
 }
 
 expect duration(605) == "10:05"
+expect [0, 479, 480].map(game_clock) == ["Q1 8:00", "Q1 0:01", "Q2 8:00"]
 expect [signed(3), signed(0), signed(-3), signed(none)] == ["+3", "0", "−3", "–"]
 expect names([:rigo, :medve, :fodor]) == "Rigó, Medve and Fodor"

@@ -15,7 +15,12 @@ pub type Who = ours(Player) | theirs
 pub data Turn { second: Second, side: Side }
 pub data Exclusion { second: Second, who: Who }
 
-pub type Outcome = goal | saved | missed | blocked
+pub table Outcome | label: Str {
+  goal            | "Goal"
+  saved           | "Saved"
+  missed          | "Missed"
+  blocked         | "Blocked"
+}
 
 // The goal is measured in centimeters, inside its frame.
 pub const goal_half_width = 150

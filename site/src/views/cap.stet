@@ -10,3 +10,12 @@ pub view Cap(player: Player) {
     <text x="20" y="18.5">"{player.cap}"</text>
   </svg>
 }
+
+// A lineup as a row of caps, each with its player's name underneath.
+pub view Lineup(players: List<Player>) {
+  <span class="lineup">
+    for player in players {
+      <span><Cap player={player}/><small>{player.surname}</small></span>
+    }
+  </span>
+}

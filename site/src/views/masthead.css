@@ -11,6 +11,7 @@ header::after {
 }
 
 .inside {
+  background: none;
   display: flex;
   flex-wrap: wrap;
   gap: 0.6rem;

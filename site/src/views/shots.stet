@@ -1,0 +1,136 @@
+// The two shot charts, which show the same shots and highlight the same one.
+import icons { Icon }
+import ./cap { Lineup }
+import ./goal_chart { GoalChart, GoalShots }
+import ./pool_chart { PoolChart, PoolShots }
+import ./shot_mark { ShotMark }
+import ../dashboard
+import ../rules/attempts { Attempt, taken_by }
+import ../rules/events { Outcome, Side }
+import ../rules/measure
+import ../words
+
+pub view Shots() {
+  var side_in_even_play = Side.us
+  var pointed_at: Text? = none
+  var picked: Text? = none
+
+  // In uneven play, only the side that has more players has the ball.
+  live judged_by = measure.for_situation(dashboard.chosen.situation)
+  live side: Side = match @judged_by {
+    :net => @side_in_even_play
+    :scoring => :us
+    :conceding => :them
+  }
+
+  live shots = taken_by(@side, dashboard.selected)
+  live picked_index = @shots.find_where(each => @picked == each.id())
+  live shown = @shots.first_where(each => @pointed_at == each.id())
+    else @picked_index.map(index => @shots[index])
+
+  fn step(change: Int) {
+    index = @picked_index else if change > 0 { -1 } else { 0 }
+    @picked = @shots[(index + change).floor_mod(@shots.size)].id()
+    @pointed_at = none
+  }
+
+  <section class="panel" id="shots">
+    <header>
+      <h2>
+        "{@shots.size.with_noun("shot", "shots")} {if @side == :us { "taken" } else { "faced" }}"
+      </h2>
+      <div class="row">
+        if @judged_by == :net {
+          <div class="segmented" role="group" aria-label="Whose shots">
+            <button aria-pressed={@side == :us} on.click={@side_in_even_play = :us}>
+              "Attack"
+            </button>
+            <button aria-pressed={@side == :them} on.click={@side_in_even_play = :them}>
+              "Defense"
+            </button>
+          </div>
+        }
+      </div>
+    </header>
+    <div class="charts">
+      <figure>
+        <figcaption>"Where they came from"</figcaption>
+        <PoolChart aria-label="Pool shot chart">
+          <PoolShots
+            attempts={@shots}
+            shown={@shown}
+            on.point={@pointed_at = value}
+            on.pick={@picked = value}
+          />
+        </PoolChart>
+      </figure>
+      <div class="beside">
+        <figure>
+          <figcaption>"Where they went, as the shooter saw it"</figcaption>
+          <GoalChart aria-label="Goal-mouth chart">
+            <GoalShots
+              attempts={@shots}
+              shown={@shown}
+              on.point={@pointed_at = value}
+              on.pick={@picked = value}
+            />
+          </GoalChart>
+        </figure>
+        <Legend shots={@shots}/>
+        <div class="detail">
+          <div aria-live="polite">
+            if @shown is some(attempt) {
+              <ShotDetail attempt={attempt}/>
+            } else if @shots.is_empty() {
+              <p class="note">"There are no shots to show. Try marking fewer players."</p>
+            } else {
+              <p class="note">"Point at a shot, or click it, to see who was in the water."</p>
+            }
+          </div>
+          <div class="steps">
+            <button
+              class="icon small"
+              aria-label="Previous shot"
+              disabled={@shots.is_empty()}
+              on.click={step(-1)}
+            >
+              <Icon name={icons.chevron_left}/>
+            </button>
+            <button
+              class="icon small"
+              aria-label="Next shot"
+              disabled={@shots.is_empty()}
+              on.click={step(1)}
+            >
+              <Icon name={icons.chevron_right}/>
+            </button>
+          </div>
+        </div>
+      </div>
+    </div>
+  </section>
+}
+
+view Legend(shots: List<Attempt>) {
+  <ul class="legend">
+    for outcome in Outcome.all {
+      <li>
+        <svg viewBox="-10 -10 20 20" aria-hidden="true">
+          <ShotMark outcome={outcome} x={0} y={0} size={6.0}/>
+        </svg>
+        "{outcome.label} "<b>"{shots.count(each => each.shot.outcome == outcome)}"</b>
+      </li>
+    }
+  </ul>
+}
+
+view ShotDetail(attempt: Attempt) {
+  shot = attempt.shot
+  shooter = if shot.who is :ours(player) { player.full_name() } else { "Opponent" }
+  meters = F64(shot.from.right).hypot(F64(shot.from.out)) / 100.0
+  opponent = dashboard.matches[attempt.round - 1].opponent
+
+  <p><b>{shot.outcome.label}</b>" · {shooter}, from {meters.to_fixed(1)} m"</p>
+  <p class="note">"Match {attempt.round}, {opponent} · {words.game_clock(shot.second)}"</p>
+  <Lineup players={attempt.lineup}/>
+}

@@ -1,0 +1,56 @@
+import test_tabs { BrowserTab, css, open_tab }
+
+with test_tabs
+
+// The goals, saves, misses and blocks that a chart draws.
+fn drawn(tab: BrowserTab, chart: Str) -> List<Int> {
+  Outcome.all.map(outcome => tab.count(css("#{chart} .mark.{outcome.name}")))
+}
+
+test "the charts follow the marks, the side and the situation" {
+  tab = open_tab("/")
+  expect tab.is_visible("535 shots taken") and drawn(tab, "pool") == [194, 199, 57, 85]
+  tab.click(css("#player-4"))
+  expect drawn(tab, "pool") == [135, 82, 31, 37]
+  expect drawn(tab, "goal-mouth") == [135, 82, 31, 0]
+  expect tab.texts(css("#shots .legend li")) == ["Goal 135", "Saved 82", "Missed 31", "Blocked 37"]
+  tab.click("Defense")
+  expect tab.is_visible("278 shots faced") and drawn(tab, "pool") == [74, 111, 46, 47]
+  tab.click("Clear")
+  tab.click(css(".situation", showing: "Extra player"))
+  expect tab.is_visible("229 shots taken")
+  tab.click(css(".situation", showing: "Player down"))
+  expect tab.is_visible("220 shots faced") and drawn(tab, "pool") == [103, 74, 20, 23]
+}
+
+test "a shot is drawn where it came from and where it went, and says who was in the water" {
+  tab = open_tab("/?play=7.5&match=1")
+  expect tab.attribute(css("#pool .mark"), "transform") == "translate(-133 571) scale(13)"
+  expect tab.attribute(css("#goal-mouth .mark"), "transform") == "translate(123 -37) scale(3.7)"
+  tab.hover(css("#goal-mouth .mark"))
+  expect tab.attribute(css("#pool .highlight path"), "d") == "M-133 571 L123 0"
+  expect tab.texts(css(".detail p"))
+    == ["Goal · Lantos Vince, from 5.9 m", "Match 1, Balatoni Harcsák · Q4 5:29"]
+  expect tab.texts(css(".detail .cap")).join(" ") == "1 2 8 9 10 11 12"
+  tab.hover(css("h1"))
+  expect tab.count(css(".highlight")) == 0
+}
+
+test "a picked shot stays until it's filtered out" {
+  tab = open_tab("/?play=7.5&match=1")
+  tab.click(css("#pool .mark"))
+  tab.click(css("#player-9"))
+  expect tab.count(css(".highlight")) == 2
+  tab.click(css("#player-9"))
+  expect tab.count(css(".highlight")) == 0
+  expect tab.is_visible("0 shots taken") and tab.is_disabled("Next shot")
+}
+
+test "the buttons step through the shots, and wrap around" {
+  tab = open_tab("/?play=7.5")
+  tab.click("Previous shot")
+  expect tab.has_text(css(".detail"), "Saved · Révész Botond")
+  tab.click("Next shot")
+  tab.click("Next shot")
+  expect tab.has_text(css(".detail"), "Saved · Fodor Dénes")
+}
