@@ -1,5 +1,5 @@
 // The shots that the charts draw.
-import ./events { Shot, Side, goal_half_width, goal_height }
+import ./events { Shot, Side }
 import ./sample { Sample }
 import ./squad { Player }
 

@@ -4,14 +4,17 @@ import ./cap { Lineup }
 import ./goal_chart { GoalChart, GoalShots }
 import ./pool_chart { PoolChart, PoolShots }
 import ./shot_mark { ShotMark }
+import ./zone_tile { ZoneTile }
 import ../dashboard
 import ../rules/attempts { Attempt, taken_by }
 import ../rules/events { Outcome, Side }
 import ../rules/measure
+import ../rules/zones
 import ../words
 
 pub view Shots() {
   var side_in_even_play = Side.us
+  var shows_zones = false
   var pointed_at: Text? = none
   var picked: Text? = none
 
@@ -32,6 +35,7 @@ pub view Shots() {
     index = @picked_index else if change > 0 { -1 } else { 0 }
     @picked = @shots[(index + change).floor_mod(@shots.size)].id()
     @pointed_at = none
+    @shows_zones = false
   }
 
   <section class="panel" id="shots">
@@ -50,30 +54,60 @@ pub view Shots() {
             </button>
           </div>
         }
+        <div class="segmented" role="group" aria-label="How to draw them">
+          <button aria-pressed={not @shows_zones} on.click={@shows_zones = false}>
+            "Each shot"
+          </button>
+          <button aria-pressed={@shows_zones} on.click={@shows_zones = true}>"Zones"</button>
+        </div>
       </div>
     </header>
     <div class="charts">
       <figure>
-        <figcaption>"Where they came from"</figcaption>
+        <figcaption>
+          if @shows_zones {
+            "Goals from all shots, by where they came from"
+          } else {
+            "Where they came from"
+          }
+        </figcaption>
         <PoolChart aria-label="Pool shot chart">
-          <PoolShots
-            attempts={@shots}
-            shown={@shown}
-            on.point={@pointed_at = value}
-            on.pick={@picked = value}
-          />
-        </PoolChart>
-      </figure>
-      <div class="beside">
-        <figure>
-          <figcaption>"Where they went, as the shooter saw it"</figcaption>
-          <GoalChart aria-label="Goal-mouth chart">
-            <GoalShots
+          if @shows_zones {
+            for total in zones.in_pool(@shots.map(each => each.shot)) key total.zone.name {
+              <ZoneTile total={total} top={total.zone.near} radius={145.0}/>
+            }
+          } else {
+            <PoolShots
               attempts={@shots}
               shown={@shown}
               on.point={@pointed_at = value}
               on.pick={@picked = value}
             />
+          }
+        </PoolChart>
+      </figure>
+      <div class="beside">
+        <figure>
+          <figcaption>
+            if @shows_zones {
+              "Goals from shots on target, as the shooter saw it"
+            } else {
+              "Where they went, as the shooter saw it"
+            }
+          </figcaption>
+          <GoalChart aria-label="Goal-mouth chart">
+            if @shows_zones {
+              for total in zones.in_goal(@shots.map(each => each.shot)) key total.zone.name {
+                <ZoneTile total={total} top={-total.zone.far} radius={21.0}/>
+              }
+            } else {
+              <GoalShots
+                attempts={@shots}
+                shown={@shown}
+                on.point={@pointed_at = value}
+                on.pick={@picked = value}
+              />
+            }
           </GoalChart>
         </figure>
         <Legend shots={@shots}/>

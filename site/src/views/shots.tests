@@ -54,3 +54,16 @@ test "the buttons step through the shots, and wrap around" {
   tab.click("Next shot")
   expect tab.has_text(css(".detail"), "Saved · Fodor Dénes")
 }
+
+test "zones count the selected shots" {
+  tab = open_tab("/?in=4")
+  tab.click("Zones")
+  expect tab.texts(css("#pool .count"))
+    == ["26 of 43", "32 of 51", "18 of 49", "18 of 46", "17 of 47", "24 of 49"]
+  expect tab.texts(css("#pool .share")) == ["60%", "63%", "37%", "39%", "36%", "49%"]
+  expect tab.texts(css("#goal-mouth .count"))
+    == ["34 of 49", "11 of 28", "31 of 37", "21 of 35", "8 of 24", "30 of 44"]
+  expect tab.attribute(css("#goal-mouth .zone:first-of-type rect"), "y") == "-90"
+  tab.click("Each shot")
+  expect tab.count(css("#pool .mark")) == 285
+}
