@@ -19,6 +19,7 @@ test "the rates are those of the chosen situation" {
   expect tab.texts(css("#rates b")) == ["587:01", "20", "15", "+5"]
   expect tab.is_visible("194 goals in 986 possessions")
     and tab.is_visible("Give or take 3 for luck")
+  expect tab.is_visible("256 exclusions earned") and tab.is_visible("266 exclusions given away")
   tab.click(css(".situation", showing: "Extra player"))
   expect tab.texts(css("#rates b")) == ["56:06", "45", "–", "–"]
   tab.click(css(".situation", showing: "Player down"))

@@ -18,3 +18,25 @@ pub fn taken_by(side: Side, sample: Sample) -> List<Attempt> {
 pub fn in_drawing_order(attempts: [Attempt]) -> List<Attempt> {
   attempts.sorted_by(each => each.shot.is_goal())
 }
+
+// How often one of our players scored from his shots, or saved those on his goal.
+pub data Credit { key player: Player, made: Int, out_of: Int }
+
+// The most goals come first, and then the fewest shots.
+pub fn scorers(attempts: [Attempt]) -> List<Credit> {
+  best_first(Player.all.map(player => {
+    own = attempts.filter(each => each.shot.who == :ours(player))
+    Credit { player, made: own.count(each => each.shot.is_goal()), out_of: own.size }
+  }))
+}
+
+pub fn savers(attempts: [Attempt]) -> List<Credit> {
+  best_first(Player.all.filter(player => player.role == :keeper).map(player => {
+    faced = attempts.filter(each => each.lineup.has(player) and each.shot.is_on_target())
+    Credit { player, made: faced.count(each => not each.shot.is_goal()), out_of: faced.size }
+  }))
+}
+
+fn best_first(credits: [Credit]) -> List<Credit> {
+  credits.filter(each => each.out_of > 0).sorted_by(each => (-each.made, each.out_of))
+}

@@ -44,3 +44,4 @@ pub fn Who.side(self) -> Side {
 }
 
 pub fn Shot.is_goal(self) -> Bool { @outcome == :goal }
+pub fn Shot.is_on_target(self) -> Bool { @outcome is :goal | :saved }

@@ -45,9 +45,8 @@ pub fn in_pool(shots: [Shot]) -> List<ZoneTally> {
   )
 }
 
-// Only a goal or a save was on target.
 pub fn in_goal(shots: [Shot]) -> List<ZoneTally> {
-  on_target = shots.filter(shot => shot.outcome is :goal | :saved)
+  on_target = shots.filter(shot => shot.is_on_target())
   goal_zones.map(
     zone => add_up(zone, on_target.filter(shot => zone.has(shot.aim.right, shot.aim.up)))
   )

@@ -54,6 +54,9 @@ view GoalRate(side: Side) {
     <dd>
       "{@attack.goals.with_noun("goal", "goals")} in {@attack.possessions.with_noun("possession", "possessions")}"
     </dd>
+    <dd>
+      "{@attack.exclusions_earned.with_noun("exclusion", "exclusions")} {if side == :us { "earned" } else { "given away" }}"
+    </dd>
     <AgainstTeam
       rate={@attack.goal_rate()}
       usual={dashboard.whole_tally.attack(side).goal_rate()}

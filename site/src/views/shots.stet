@@ -1,16 +1,14 @@
 // The two shot charts, which show the same shots and highlight the same one.
 import icons { Icon }
-import ./cap { Lineup }
 import ./goal_chart { GoalChart, GoalShots }
 import ./pool_chart { PoolChart, PoolShots }
-import ./shot_mark { ShotMark }
+import ./shot_notes { Credits, Legend, ShotDetail }
 import ./zone_tile { ZoneTile }
 import ../dashboard
-import ../rules/attempts { Attempt, taken_by }
-import ../rules/events { Outcome, Side }
+import ../rules/attempts { taken_by }
+import ../rules/events { Side }
 import ../rules/measure
 import ../rules/zones
-import ../words
 
 pub view Shots() {
   var side_in_even_play = Side.us
@@ -116,9 +114,9 @@ pub view Shots() {
             if @shown is some(attempt) {
               <ShotDetail attempt={attempt}/>
             } else if @shots.is_empty() {
-              <p class="note">"There are no shots to show. Try marking fewer players."</p>
+              <p class="note">"There are no shots to show. Try fewer marks, or more matches."</p>
             } else {
-              <p class="note">"Point at a shot, or click it, to see who was in the water."</p>
+              <Credits shots={@shots} side={@side}/>
             }
           </div>
           <div class="steps">
@@ -143,28 +141,4 @@ pub view Shots() {
       </div>
     </div>
   </section>
-}
-
-view Legend(shots: List<Attempt>) {
-  <ul class="legend">
-    for outcome in Outcome.all {
-      <li>
-        <svg viewBox="-10 -10 20 20" aria-hidden="true">
-          <ShotMark outcome={outcome} x={0} y={0} size={6.0}/>
-        </svg>
-        "{outcome.label} "<b>"{shots.count(each => each.shot.outcome == outcome)}"</b>
-      </li>
-    }
-  </ul>
-}
-
-view ShotDetail(attempt: Attempt) {
-  shot = attempt.shot
-  shooter = if shot.who is :ours(player) { player.full_name() } else { "Opponent" }
-  meters = F64(shot.from.right).hypot(F64(shot.from.out)) / 100.0
-  opponent = dashboard.matches[attempt.round - 1].opponent
-
-  <p><b>{shot.outcome.label}</b>" · {shooter}, from {meters.to_fixed(1)} m"</p>
-  <p class="note">"Match {attempt.round}, {opponent} · {words.game_clock(shot.second)}"</p>
-  <Lineup players={attempt.lineup}/>
 }

@@ -1,4 +1,5 @@
 import test_tabs { BrowserTab, css, open_tab }
+import ../rules/events { Outcome }
 
 with test_tabs
 
@@ -66,4 +67,13 @@ test "zones count the selected shots" {
   expect tab.attribute(css("#goal-mouth .zone:first-of-type rect"), "y") == "-90"
   tab.click("Each shot")
   expect tab.count(css("#pool .mark")) == 285
+}
+
+test "the scorers and the goalkeepers are credited with the selected shots" {
+  tab = open_tab("/?in=4")
+  expect tab.texts(css(".credits .cap")).join(" ") == "6 4 2 10 11 7 3"
+  expect tab.texts(css(".credits b")).join(" ") == "19/29 19/42 16/36 15/31 13/22 13/26 11/31"
+  tab.click("Defense")
+  expect tab.texts(css(".credits small")) == ["Bodnár", "Somogyi"]
+  expect tab.texts(css(".credits b")).join(" ") == "88/137 23/48"
 }
