@@ -1,5 +1,6 @@
 import site
 import ./views/masthead { Masthead }
+import ./views/pair_panel { PairPanel }
 import ./views/rates { Rates }
 import ./views/roster { Roster }
 import ./views/shots { Shots }
@@ -15,6 +16,7 @@ view Page() {
       <SituationTabs>
         <Rates/>
         <Shots/>
+        <PairPanel/>
       </SituationTabs>
     </div>
   </main>

@@ -2,6 +2,7 @@
 import router
 import ./choices { Choices }
 import ./invent/season
+import ./rules/measure
 import ./rules/sample { Sample }
 import ./rules/tally { Tally }
 
@@ -14,6 +15,8 @@ pub live matches = season.invent(@season_number)
 pub live possessions = @matches
   .filter(played => @chosen.round is none or @chosen.round == played.round)
   .flat_map(played => played.possessions)
+
+pub live judged_by = measure.for_situation(@chosen.situation)
 
 // All play in the chosen situation, and the part of it that fits the marks.
 pub live whole = Sample(@possessions, @chosen.situation)

@@ -1,8 +1,10 @@
 // How figures and choices are put into words.
 import ./choices { Choices }
 import ./rules/events { quarter_seconds }
+import ./rules/measure { Measure }
 import ./rules/sheet { Situation }
 import ./rules/squad { Player }
+import ./rules/tally { Tally }
 
 pub fn duration(seconds: Int) -> Text { "{seconds / 60}:{(seconds % 60).zero_pad(2)}" }
 
@@ -18,6 +20,21 @@ pub fn plain(figure: Int?) -> Text {
 pub fn signed(figure: Int?) -> Text {
   number = figure else return "–"
   if number > 0 { "+{number}" } else if number < 0 { "−{-number}" } else { "0" }
+}
+
+pub fn rate(judged_by: Measure, total: Tally) -> Text {
+  if judged_by == :net { signed(judged_by.rate(total)) } else { plain(judged_by.rate(total)) }
+}
+
+// The goals and possessions that a rate comes from.
+pub fn record(judged_by: Measure, total: Tally) -> Text {
+  scored = "scored {total.ours.goals} in {total.ours.possessions}"
+  conceded = "conceded {total.theirs.goals} in {total.theirs.possessions}"
+  match judged_by {
+    :net => "{scored}, {conceded}"
+    :scoring => scored
+    :conceding => conceded
+  }
 }
 
 // Water polo leaves the goalkeepers out of the count.

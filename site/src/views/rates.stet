@@ -1,14 +1,14 @@
 // The scoring rates of the selected play, beside the whole team's in the same situation.
 import ../dashboard
 import ../rules/events { Side }
-import ../rules/measure
+import ../rules/measure { Measure }
 import ../rules/tally { per_hundred }
 import ../words
 
 pub view Rates() {
   live total = dashboard.selected_tally
   live play = words.head_count(dashboard.chosen.situation)
-  live evidence = measure.for_situation(dashboard.chosen.situation).evidence(@total)
+  live evidence = dashboard.judged_by.evidence(@total)
 
   <section class="panel" id="rates">
     <header>
@@ -35,7 +35,7 @@ pub view Rates() {
         if @total.net_rate() is none {
           <dd>"Needs play at both ends"</dd>
         } else {
-          <dd>"Give or take {measure.Measure.net.margin(@total).to_fixed(0)} for luck"</dd>
+          <dd>"Give or take {Measure.net.margin(@total).to_fixed(0)} for luck"</dd>
         }
         <AgainstTeam rate={@total.net_rate()} usual={dashboard.whole_tally.net_rate()}/>
       </div>

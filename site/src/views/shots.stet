@@ -7,7 +7,6 @@ import ./zone_tile { ZoneTile }
 import ../dashboard
 import ../rules/attempts { taken_by }
 import ../rules/events { Side }
-import ../rules/measure
 import ../rules/zones
 
 pub view Shots() {
@@ -17,8 +16,7 @@ pub view Shots() {
   var picked: Text? = none
 
   // In uneven play, only the side that has more players has the ball.
-  live judged_by = measure.for_situation(dashboard.chosen.situation)
-  live side: Side = match @judged_by {
+  live side: Side = match dashboard.judged_by {
     :net => @side_in_even_play
     :scoring => :us
     :conceding => :them
@@ -42,7 +40,7 @@ pub view Shots() {
         "{@shots.size.with_noun("shot", "shots")} {if @side == :us { "taken" } else { "faced" }}"
       </h2>
       <div class="row">
-        if @judged_by == :net {
+        if dashboard.judged_by == :net {
           <div class="segmented" role="group" aria-label="Whose shots">
             <button aria-pressed={@side == :us} on.click={@side_in_even_play = :us}>
               "Attack"

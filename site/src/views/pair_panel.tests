@@ -1,0 +1,58 @@
+import test_tabs { css, open_tab }
+
+with test_tabs
+
+test "a pair is shown together, each alone and both resting" {
+  tab = open_tab("/")
+  expect tab.texts(css(".way strong"))
+    == ["Together", "Halász alone", "Medve alone", "Both resting"]
+  expect tab.texts(css(".way b")) == ["+15", "+3", "−8", "+2"]
+  expect tab.texts(css(".way .record")) == [
+    "204:21 · scored 105 in 348, conceded 49 in 334",
+    "98:47 · scored 30 in 164, conceded 25 in 165",
+    "112:51 · scored 18 in 187, conceded 35 in 197",
+    "171:02 · scored 41 in 287, conceded 35 in 290",
+  ]
+
+  // With just one, they scored 48 in 351 and conceded 60 in 362, which is 14 - 17.
+  expect tab.has_text(
+    css(".verdict.better"),
+    "18 goals per 100 better than with just one. That's more than luck",
+  )
+}
+
+test "the four figures are drawn on one scale" {
+  // Medve alone is 13 below the team, give or take 6.9, so the scale reaches 19.9 each way.
+  tab = open_tab("/")
+  expect tab.attribute(css("#way-together .ball"), "style") == "left: 75%;"
+  expect tab.attribute(css("#way-second_alone .band"), "style") == "left: 0%; width: 35%;"
+}
+
+test "choosing the same player twice swaps the pair" {
+  tab = open_tab("/")
+  tab.type("First player", "medve")
+  expect tab.value("Second player") == "halasz"
+  expect tab.texts(css(".way b")) == ["+15", "−8", "+3", "+2"]
+}
+
+test "a row filters the page without emptying the other rows, and a second click undoes that" {
+  tab = open_tab("/")
+  tab.click(css("#way-second_alone"))
+  expect tab.is_visible("With Medve, without Halász") and tab.is_visible("100 shots taken")
+  expect tab.texts(css(".way b")) == ["+15", "+3", "−8", "+2"]
+  tab.click(css("#way-second_alone"))
+  expect tab.is_visible("535 shots taken")
+}
+
+test "marks on other players narrow the comparison" {
+  tab = open_tab("/?play=6.7&out=13")
+  expect tab.texts(css("#pairs .badge")) == ["Without Somogyi"]
+  expect tab.texts(css(".way b")) == ["40", "23", "22", "41"]
+}
+
+test "a pair that never played together isn't judged" {
+  tab = open_tab("/?pair=1.6")
+  tab.type("Second player", "somogyi")
+  expect tab.texts(css(".way .reason")) == ["Never happened", "Never happened"]
+  expect tab.has_text(css(".verdict"), "too few possessions together")
+}
