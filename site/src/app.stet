@@ -1,4 +1,5 @@
 import site
+import widgets/tooltips
 import ./views/masthead { Masthead }
 import ./views/pair_panel { PairPanel }
 import ./views/rates { Rates }
@@ -20,4 +21,5 @@ view Page() {
       </SituationTabs>
     </div>
   </main>
+  <tooltips.Tooltips/>
 }

@@ -44,6 +44,11 @@ pub fn Measure.merit(self, tally: Tally, minimum: Minimum) -> Int? {
   if self == :conceding { -rate } else { rate }
 }
 
+// How much better one tally is than another, if there's enough of both to judge by.
+pub fn Measure.gain(self, tally: Tally, other: Tally, minimum: Minimum) -> Int? {
+  (try @merit(tally, minimum)) - (try @merit(other, minimum))
+}
+
 // How far luck alone could move a rate, nineteen times in twenty, in goals per 100 possessions.
 pub fn Measure.margin(self, tally: Tally) -> F64 {
   total = match self {

@@ -1,5 +1,5 @@
 // Compares two players together, each without the other, and both resting.
-import ./measure { Measure, Minimum }
+import ./measure { Minimum }
 import ./possessions { Possession }
 import ./sample { Marks, Sample }
 import ./squad { Player }
@@ -85,9 +85,24 @@ pub fn Pair.verdict(self, sample: Sample, minimum: Minimum) -> Verdict? {
   judged_by = measure.for_situation(sample.situation)
   together = @tally(sample, :together)
   apart = Tally(sample.possessions.filter(each => each.has(@first) != each.has(@second)))
-  gain = (try judged_by.merit(together, minimum)) - (try judged_by.merit(apart, minimum))
+  gain = try judged_by.gain(together, apart, minimum)
   margin = judged_by.margin(together).hypot(judged_by.margin(apart))
   Verdict { gain, margin: try margin.round().to_int() }
 }
 
 pub fn Verdict.is_beyond_luck(self) -> Bool { @gain.abs() > @margin }
+
+// How every pair did together, under the marks on the other players. Each is there in both orders.
+pub fn all_together(sample: Sample, marks: Marks) -> Map<Pair, Tally> {
+  var totals = Map<Pair, Tally>()
+  for index, first in Player.all {
+    for second in Player.all[..index] {
+      pair = Pair { first, second }
+      total = Tally(sample.narrow(pair.marks_for(:together, marks)).possessions)
+      totals[pair] = total
+      totals[Pair { first: second, second: first }] = total
+    }
+  }
+
+  totals
+}

@@ -1,4 +1,5 @@
 import ./four_ways { FourWays }
+import ./pair_grid { PairGrid }
 import ../choices { Choices }
 import ../dashboard
 import ../rules/squad { Player }
@@ -22,6 +23,7 @@ pub view PairPanel() {
       }
     </header>
     <div class="halves">
+      <PairGrid/>
       <div class="comparison">
         <div class="pickers">
           <PlayerSelect

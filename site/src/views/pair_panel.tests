@@ -56,3 +56,17 @@ test "a pair that never played together isn't judged" {
   expect tab.texts(css(".way .reason")) == ["Never happened", "Never happened"]
   expect tab.has_text(css(".verdict"), "too few possessions together")
 }
+
+test "the grid has each pair's rate together, and a click compares that pair" {
+  tab = open_tab("/")
+  expect tab.texts(css("[id^=pair-6-]")).join(" ") == "+8 +3 +9 +15 −1 +11 +8 +6 +8 +8 +4 +6"
+  expect tab.count(css("#pair-5-9.worse")) == 1 and tab.count(css("#pair-4-6.worse")) == 0
+  tab.click(css("#pair-9-5"))
+  expect tab.value("First player") == "lantos" and tab.value("Second player") == "rigo"
+  expect tab.texts(css("#way-together b")) == tab.texts(css("#pair-9-5"))
+}
+
+test "a mark narrows the grid, except for that player's own pairs" {
+  expect open_tab("/?out=4").texts(css("[id^=pair-6-]")).join(" ")
+    == "−8 −8 −1 +15 −8 −5 −9 −9 −10 +2 −9 −9"
+}

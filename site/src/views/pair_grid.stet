@@ -1,0 +1,57 @@
+// Every pair's rate together, colored by how it compares with the whole team's.
+import ./cap { Cap }
+import ../dashboard
+import ../rules/pairs { Pair }
+import ../rules/squad { Player }
+import ../rules/tally { Tally }
+import ../words
+
+// A pair that's this many goals per 100 from the team gets the deepest color.
+const widest_gap = 15
+
+pub view PairGrid() {
+  live marks = dashboard.chosen.marks
+  live totals = pairs.all_together(dashboard.whole, @marks)
+
+  <div>
+    <div class="grid" role="group" aria-label="Every pair together">
+      <span></span>
+      for player in Player.all { <Cap player={player}/> }
+      for first in Player.all {
+        <span class="player"><span class="surname">{first.surname}</span><b>"{first.cap}"</b></span>
+        for second in Player.all {
+          if first != second and @totals.get(Pair { first, second }) is some(total) {
+            <Cell pair={Pair { first, second }} total={total}/>
+          } else {
+            <span></span>
+          }
+        }
+      }
+    </div>
+    <p class="note key">
+      <span>"Worse than the team's {words.rate(dashboard.judged_by, dashboard.whole_tally)}"<i></i>"Better"</span>
+      <span>"A dot is too few possessions"</span>
+    </p>
+  </div>
+}
+
+// The keyboard skips these 156 cells, since the two lists beside them choose the same pairs.
+view Cell(pair: Pair, total: Tally) {
+  live gap = dashboard.judged_by.gain(total, dashboard.whole_tally, dashboard.chosen.minimum)
+  live rate = words.rate(dashboard.judged_by, total)
+  live names = words.names([pair.first, pair.second])
+
+  <button
+    class="plain cell"
+    class.worse={(@gap else 0) < 0}
+    id="pair-{pair.first.cap}-{pair.second.cap}"
+    tabindex="-1"
+    style.--depth="{100 * min((@gap else 0).abs(), widest_gap) / widest_gap}%"
+    aria-label="{@names}: {if @gap is none { "too few possessions" } else { @rate }}"
+    aria-pressed={pair == dashboard.chosen.pair}
+    data-tip="{@names}: {words.record(dashboard.judged_by, total)}"
+    on.click={dashboard.choose(it => it.pair = pair)}
+  >
+    if @gap is none { "·" } else { {@rate} }
+  </button>
+}
