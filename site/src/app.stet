@@ -1,5 +1,6 @@
 import site
 import widgets/tooltips
+import ./views/lineups { Lineups }
 import ./views/masthead { Masthead }
 import ./views/pair_panel { PairPanel }
 import ./views/rates { Rates }
@@ -18,6 +19,7 @@ view Page() {
         <Rates/>
         <Shots/>
         <PairPanel/>
+        <Lineups/>
       </SituationTabs>
     </div>
   </main>

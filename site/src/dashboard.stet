@@ -24,8 +24,9 @@ pub live selected = @whole.narrow(@chosen.marks)
 pub live whole_tally = Tally(@whole.possessions)
 pub live selected_tally = Tally(@selected.possessions)
 
-pub fn choose(change: fn(edit Choices)) {
+// Changes that are part of one `drag` make a single step in the browser's history.
+pub fn choose(change: fn(edit Choices), drag: Str = "") {
   var next = copy @chosen
   change(edit next)
-  router.step(next.address())
+  router.step(next.address(), name: drag)
 }

@@ -29,7 +29,11 @@ pub view PairGrid() {
       }
     </div>
     <p class="note key">
-      <span>"Worse than the team's {words.rate(dashboard.judged_by, dashboard.whole_tally)}"<i></i>"Better"</span>
+      <span>
+        "Worse than the team's {words.rate(dashboard.judged_by, dashboard.whole_tally)}"
+        <i></i>
+        "Better"
+      </span>
       <span>"A dot is too few possessions"</span>
     </p>
   </div>

@@ -1,0 +1,48 @@
+import test_tabs { css, open_tab }
+
+with test_tabs
+
+test "even lineups are ranked by goal difference" {
+  tab = open_tab("/")
+  expect tab.is_visible("16 ranked, 115 unranked")
+  expect tab.texts(css(".rank")).join(" ") == "1 2 3 4 5 6 6 8 9 10"
+  expect tab.texts(css(".difference")).join(" ") == "+30 +25 +24 +23 +11 +7 +7 +6 +2 +1"
+  expect tab.texts(css("#lineups .cap"))[..7].join(" ") == "1 4 6 7 8 9 10"
+  first_row = [".time", ".scored", ".conceded"].map(cell => tab.texts(css(cell))[0])
+  expect first_row == ["36:00", "33 20 in 61", "3 2 in 61"]
+}
+
+test "a player down, nobody is ranked until the minimum is lowered, and then fewest goals wins" {
+  tab = open_tab("/?play=6.7")
+  expect tab.is_visible("0 ranked, 134 unranked")
+  expect tab.is_visible("None of these lineups has enough possessions to be ranked.")
+  tab.type("Fewest possessions", "8")
+  expect tab.texts(css(".rank"))[..5] == ["1", "2", "3", "4", "Unranked"]
+  expect tab.texts(css(".conceded"))[..4] == ["13 1 in 8", "38 3 in 8", "50 4 in 8", "60 6 in 10"]
+}
+
+test "sorting by a rate never lifts an unranked lineup" {
+  tab = open_tab("/?play=7.6")
+  tab.click("Scored")
+  expect tab.texts(css(".rank"))[..3] == ["2", "1", "Unranked"]
+  tab.click("Scored")
+  expect tab.texts(css(".rank"))[..3] == ["1", "2", "Unranked"]
+}
+
+test "a mark hides lineups, keeps their ranks, and goes back to the first page" {
+  tab = open_tab("/")
+  tab.click("Next page")
+  expect tab.texts(css(".rank"))[0] == "11"
+  tab.click(css("#player-13"))
+  expect tab.is_visible("4 ranked, 44 unranked")
+  expect tab.texts(css(".rank"))[..5] == ["2", "4", "6", "14", "Unranked"]
+}
+
+test "a click on a lineup filters the page by it, and another undoes that" {
+  tab = open_tab("/")
+  best = "Bodnár, Halász, Medve, Fodor, Török, Lantos and Révész"
+  tab.click(best)
+  expect tab.texts(css("#rates b")) == ["36:00", "33", "3", "+30"]
+  tab.click(best)
+  expect tab.is_visible("Whoever was in the water")
+}
