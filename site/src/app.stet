@@ -4,6 +4,7 @@ import ./views/lineups { Lineups }
 import ./views/masthead { Masthead }
 import ./views/pair_panel { PairPanel }
 import ./views/rates { Rates }
+import ./views/replay { Replay }
 import ./views/roster { Roster }
 import ./views/shots { Shots }
 import ./views/situation_tabs { SituationTabs }
@@ -20,6 +21,7 @@ view Page() {
         <Shots/>
         <PairPanel/>
         <Lineups/>
+        <Replay/>
       </SituationTabs>
     </div>
   </main>

@@ -1,5 +1,6 @@
 // How figures and choices are put into words.
 import ./choices { Choices }
+import ./invent/season { Match }
 import ./rules/events { quarter_seconds }
 import ./rules/measure { Measure }
 import ./rules/sheet { Situation }
@@ -48,6 +49,10 @@ pub fn situation_name(situation: Situation) -> Text {
     lead if lead > 0 => "{lead} extra"
     lead => "{-lead} down"
   }
+}
+
+pub fn match_title(played: Match) -> Text {
+  "{played.round}. {played.opponent}, {played.final_score()}"
 }
 
 pub fn names(players: [Player]) -> Text {

@@ -1,6 +1,6 @@
 // One match's score sheet, and the rules that say who was in the water at any second of it.
 // The sheet doesn't say when an excluded player came back, so that's worked out here.
-import ./events { Exclusion, Second, Shot, Side, Turn }
+import ./events { Exclusion, Second, Shot, Side, Turn, match_seconds }
 import ./rota { Rota, team_size }
 import ./squad { Player }
 
@@ -35,6 +35,12 @@ pub fn Sheet.is_running(self, exclusion: Exclusion, second: Second) -> Bool {
   called <= second < called + exclusion_seconds
     and not @shots.any(shot => shot.is_goal() and called <= shot.second < second)
     and not @turns.any(turn => turn.side == exclusion.who.side() and called < turn.second <= second)
+}
+
+pub fn Sheet.seconds_served(self, exclusion: Exclusion) -> Int {
+  var second: Int = exclusion.second
+  while second < match_seconds and @is_running(exclusion, second) { second += 1 }
+  second - exclusion.second
 }
 
 // A third exclusion puts a player out for the rest of the match.

@@ -2,6 +2,7 @@ import icons { Icon }
 import ../dashboard
 import ../invent/season { Round }
 import ../rules/squad
+import ../words
 
 pub view Masthead() {
   <header>
@@ -17,9 +18,7 @@ pub view Masthead() {
       >
         <option value="0">"All {dashboard.matches.size} matches"</option>
         for played in dashboard.matches {
-          <option value="{played.round}">
-            "{played.round}. {played.opponent}, {played.final_score()}"
-          </option>
+          <option value="{played.round}">{words.match_title(played)}</option>
         }
       </select>
       <button on.click={dashboard.choose(it => it.season = it.season +% 1)}>

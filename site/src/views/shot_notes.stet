@@ -1,5 +1,6 @@
 // What's said beside the shot charts.
 import ./cap { Cap, Lineup }
+import ./replay
 import ./shot_mark { ShotMark }
 import ../dashboard
 import ../rules/attempts { Attempt, savers, scorers }
@@ -50,6 +51,14 @@ pub view ShotDetail(attempt: Attempt) {
   opponent = dashboard.matches[attempt.round - 1].opponent
 
   <p><b>{shot.outcome.label}</b>" · {shooter}, from {meters.to_fixed(1)} m"</p>
-  <p class="note">"Match {attempt.round}, {opponent} · {words.game_clock(shot.second)}"</p>
+  <p class="note">
+    <button
+      class="link"
+      data-tip="Go to this moment"
+      on.click={replay.go_to(attempt.round, shot.second)}
+    >
+      "Match {attempt.round}, {opponent} · {words.game_clock(shot.second)}"
+    </button>
+  </p>
   <Lineup players={attempt.lineup}/>
 }
