@@ -8,18 +8,21 @@ import ./rules/tally { Tally }
 
 pub live chosen = choices.from_address(name => router.query(name) else "")
 
-// This stands between the choices and the season, so that a click doesn't invent it all again.
+// The slow work below reads these, so that it's only done again when its own choice changes.
 live season_number = @chosen.season
+live round = @chosen.round
+live situation = @chosen.situation
+
 pub live matches = season.invent(@season_number)
 
 pub live possessions = @matches
-  .filter(played => @chosen.round is none or @chosen.round == played.round)
+  .filter(played => @round is none or @round == played.round)
   .flat_map(played => played.possessions)
 
-pub live judged_by = measure.for_situation(@chosen.situation)
+pub live judged_by = measure.for_situation(@situation)
 
 // All play in the chosen situation, and the part of it that fits the marks.
-pub live whole = Sample(@possessions, @chosen.situation)
+pub live whole = Sample(@possessions, @situation)
 pub live selected = @whole.narrow(@chosen.marks)
 pub live whole_tally = Tally(@whole.possessions)
 pub live selected_tally = Tally(@selected.possessions)

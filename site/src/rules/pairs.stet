@@ -98,7 +98,7 @@ pub fn all_together(sample: Sample, marks: Marks) -> Map<Pair, Tally> {
   for index, first in Player.all {
     for second in Player.all[..index] {
       pair = Pair { first, second }
-      total = Tally(sample.narrow(pair.marks_for(:together, marks)).possessions)
+      total = Tally(sample.narrow(pair.marks_for(:together, copy marks)).possessions)
       totals[pair] = total
       totals[Pair { first: second, second: first }] = total
     }

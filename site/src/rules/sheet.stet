@@ -52,20 +52,10 @@ pub fn Sheet.is_excluded(self, player: Player, second: Second) -> Bool {
   @exclusions.any(each => each.who == :ours(player) and @is_running(each, second))
 }
 
-// A substitute for an excluded player has to wait out the rest of that exclusion.
-fn Sheet.is_place_empty(self, place: Size, second: Second) -> Bool {
-  @exclusions.any(each => {
-    @is_running(each, second)
-      and each.who is :ours(player)
-      and @rota.last_place(player, each.second) == place
-  })
-}
-
-pub fn Sheet.is_in_water(self, player: Player, second: Second) -> Bool {
-  place = @rota.seven_at(second).find(player) else return false
-  not (@is_place_empty(place, second)
-    or @is_excluded(player, second)
-    or @has_fouled_out(player, second))
+// An exclusion keeps out the player, and any substitute who is given his place before it ends.
+fn Sheet.keeps_out(self, exclusion: Exclusion, player: Player, place: Size) -> Bool {
+  :ours(offender) = exclusion.who else return false
+  offender == player or @rota.last_place(offender, exclusion.second) == place
 }
 
 pub fn Sheet.water_at(self, second: Second) -> Water {
@@ -88,11 +78,14 @@ pub fn Sheet.water_at(self, second: Second) -> Water {
     }
   }
 
-  missing = @exclusions.count(each => @is_running(each, second) and each.who.side() == :them)
-  Water {
-    lineup: Player.all.filter(player => @is_in_water(player, second)),
-    opponents: team_size - missing,
-  }
+  seven = @rota.seven_at(second)
+  running = @exclusions.filter(each => @is_running(each, second))
+  lineup = Player.all.filter(player => {
+    place = seven.find(player) else return false
+    not running.any(each => @keeps_out(each, player, place)) and not @has_fouled_out(player, second)
+  })
+
+  Water { lineup, opponents: team_size - running.count(each => each.who == :theirs) }
 }
 
 // The goals that a side has scored by the end of `second`.

@@ -3,9 +3,3 @@
 .saved circle { stroke: #ffffffc8 }
 .missed path { stroke: #ffb3a8; stroke-linecap: round; stroke-width: 0.3 }
 .blocked rect { fill: #06263f; stroke: #9ccbe8; stroke-width: 0.12 }
-
-@media (prefers-reduced-motion: no-preference) {
-  .mark { animation: surface 0.35s }
-}
-
-@keyframes surface { from { opacity: 0 } }
