@@ -2,6 +2,7 @@
 // a link shows someone else the same thing.
 import ./invent/season { Round }
 import ./rules/pairs { Pair }
+import ./rules/rota { team_size }
 import ./rules/sample { Mark, Marks }
 import ./rules/sheet { Situation }
 import ./rules/squad { Player }
@@ -51,7 +52,12 @@ pub fn from_address(query: fn(Str) -> Text) -> Choices {
     chosen.minimum = ChosenMinimum.of(number) else chosen.minimum
   }
 
-  if read_numbers(query("play")) is [ours, theirs] { chosen.situation = Situation { ours, theirs } }
+  if read_numbers(query("play")) is [ours, theirs]
+      and is_head_count(ours)
+      and is_head_count(theirs) {
+    chosen.situation = Situation { ours, theirs }
+  }
+
   if read_caps(query("pair")) is [first, second] and first != second {
     chosen.pair = Pair { first, second }
   }
@@ -61,6 +67,7 @@ pub fn from_address(query: fn(Str) -> Text) -> Choices {
   chosen
 }
 
+fn is_head_count(number: Int) -> Bool { 1 <= number <= team_size }
 fn write_caps(players: [Player]) -> Text { players.map(player => "{player.cap}").join(".") }
 fn read_caps(text: Str) -> List<Player> { read_numbers(text).filter_map(squad.with_cap) }
 fn read_numbers(text: Str) -> List<Int> { text.split('.').list().filter_map(word => word.to_int()) }
