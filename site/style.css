@@ -9,9 +9,11 @@
   --better: light-dark(#0b7a5c, #4cd0a5);
   --worse: light-dark(#c23a2e, #ff8c7f);
   --card: light-dark(#fff, #121f2b);
+  --background: light-dark(#fff, #121f2b);
   --page: light-dark(#eef4f8, #0b141c);
 }
 
+html { scroll-padding-top: 5rem }
 html, body { background: var(--page) }
 
 /* Each kind of play has one color wherever it's drawn. */

@@ -2,6 +2,7 @@ import site
 import widgets/tooltips
 import ./views/lineups { Lineups }
 import ./views/masthead { Masthead }
+import ./views/method { Method }
 import ./views/pair_panel { PairPanel }
 import ./views/rates { Rates }
 import ./views/replay { Replay }
@@ -23,6 +24,7 @@ view Page() {
         <Lineups/>
         <Replay/>
       </SituationTabs>
+      <Method/>
     </div>
   </main>
   <tooltips.Tooltips/>

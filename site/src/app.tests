@@ -24,6 +24,7 @@ test "the rates are those of the chosen situation" {
   expect tab.texts(css("#rates b")) == ["56:06", "45", "–", "–"]
   tab.click(css(".situation", showing: "Player down"))
   expect tab.texts(css("#rates b")) == ["60:01", "–", "37", "–"]
+  expect tab.is_visible("We never had the ball")
   tab.back()
   expect tab.is_visible("117 goals in 258 possessions")
 }
@@ -47,4 +48,24 @@ test "another season has other figures, which a reload keeps" {
   expect figures[0] != "587:01"
   tab.reload()
   expect tab.texts(css("#rates b")) == figures
+}
+
+test "the page fits a phone, a tablet and a small laptop" {
+  set_time_limit(120s)
+  tab = open_tab("/?in=4.6&out=9")
+  for width in [360, 768, 1024] {
+    tab.resize(width, 800)
+    expect not tab.overflows_horizontally(css("html"))
+    expect not tab.overflows_horizontally(css("#lineups"))
+  }
+}
+
+test "an address that was edited by hand does no harm" {
+  tab = open_tab("/?play={each("-9223372036854775808.7", "9223372036854775807.-5")}&match=0&pair=3")
+  expect tab.texts(css("#rates b")) == ["587:01", "20", "15", "+5"]
+}
+
+test "random clicks never break the page" {
+  set_time_limit(180s)
+  open_tab("/?match=2").run_random_steps(40)
 }

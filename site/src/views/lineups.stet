@@ -43,8 +43,8 @@ fn record(attack: Attack) -> Text { "{attack.goals} in {attack.possessions}" }
 
 fn columns_for(judged_by: Measure) -> List<data_table.Column> {
   var columns: List<data_table.Column> = [
-    data_table.column("rank", "Rank"),
     data_table.column("lineup", "Lineup", has_data: false),
+    data_table.column("rank", "Rank"),
     data_table.column("seconds", "Time"),
   ]
   if judged_by != :conceding { columns.push(data_table.column("scored", "Scored")) }
@@ -108,15 +108,10 @@ pub view Lineups() {
     if @ranked == 0 and not @rows.is_empty() {
       <p class="alert">"None of these lineups has enough possessions to be ranked."</p>
     }
-    <data_table.Table
-      table={@table}
-      label="Lineups"
-      class="in-pane"
-      empty="No lineup fits what you've chosen."
-    >
+    <data_table.Table table={@table} label="Lineups" empty="No lineup fits what you've chosen.">
       view cell(row, field) { <Cell row={row} field={field}/> }
     </data_table.Table>
-    <data_table.Footer table={@table}/>
+    <data_table.Footer table={@table} class="pages"/>
   </section>
 }
 

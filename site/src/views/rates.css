@@ -12,5 +12,6 @@ b { color: var(--foreground); font-size: 2.1rem; letter-spacing: -0.02em; line-h
 
 @media (max-width: 700px) {
   dl { grid-template-columns: 1fr 1fr }
+  dd { font-size: 0.78rem }
   b { display: block; font-size: 1.7rem }
 }

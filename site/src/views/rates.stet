@@ -51,12 +51,16 @@ view GoalRate(side: Side) {
       if side == :us { "Goals scored" } else { "Goals conceded" }
     </dt>
     <dd><b>{words.plain(@attack.goal_rate())}</b>" per 100 possessions"</dd>
-    <dd>
-      "{@attack.goals.with_noun("goal", "goals")} in {@attack.possessions.with_noun("possession", "possessions")}"
-    </dd>
-    <dd>
-      "{@attack.exclusions_earned.with_noun("exclusion", "exclusions")} {if side == :us { "earned" } else { "given away" }}"
-    </dd>
+    if @attack.possessions == 0 {
+      <dd>"{if side == :us { "We" } else { "They" }} never had the ball"</dd>
+    } else {
+      <dd>
+        "{@attack.goals.with_noun("goal", "goals")} in {@attack.possessions.with_noun("possession", "possessions")}"
+      </dd>
+      <dd>
+        "{@attack.exclusions_earned.with_noun("exclusion", "exclusions")} {if side == :us { "earned" } else { "given away" }}"
+      </dd>
+    }
     <AgainstTeam
       rate={@attack.goal_rate()}
       usual={dashboard.whole_tally.attack(side).goal_rate()}

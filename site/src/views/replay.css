@@ -1,6 +1,6 @@
 .panel:focus { outline: none }
 .panel > header { column-gap: 0.5rem }
-select { flex: 1; width: 10rem; max-width: 17rem }
+select { flex: 1 1 12rem; width: 10rem; max-width: 17rem }
 button { min-width: 6rem }
 
 .moment { display: flex; flex-wrap: wrap; gap: 0.6rem 1.5rem; margin-bottom: 0.8rem }

@@ -118,6 +118,15 @@ pub view Shots() {
             }
           </div>
           <div class="steps">
+            if @picked_index is not none {
+              <button
+                class="icon small ghost"
+                aria-label="Close this shot"
+                on.click={(@picked, @pointed_at) = (none, none)}
+              >
+                <Icon name={icons.x}/>
+              </button>
+            }
             <button
               class="icon small"
               aria-label="Previous shot"

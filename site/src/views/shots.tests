@@ -54,6 +54,8 @@ test "the buttons step through the shots, and wrap around" {
   tab.click("Next shot")
   tab.click("Next shot")
   expect tab.has_text(css(".detail"), "Saved · Fodor Dénes")
+  tab.click("Close this shot")
+  expect tab.is_visible("Top scorers")
 }
 
 test "zones count the selected shots" {

@@ -1,4 +1,17 @@
-.situations { display: flex; gap: 0.5rem; margin: 0; padding: 0; border: 0; box-shadow: none; overflow-x: auto }
+/* The tabs stay in view, since every figure below them depends on which is chosen. */
+.situations {
+  position: sticky;
+  top: 0;
+  z-index: 5;
+  display: flex;
+  gap: 0.5rem;
+  margin: -0.6rem 0;
+  padding: 0.6rem 0;
+  overflow-x: auto;
+  border: 0;
+  background: var(--page);
+  box-shadow: none;
+}
 
 .situations :global([role=tab]) {
   flex: 1 0 auto;
@@ -23,3 +36,11 @@
 .situation strong { font-size: 0.98rem }
 .situation small { color: inherit; font-weight: 400; opacity: 0.8 }
 .panels { display: grid; grid-template-columns: minmax(0, 1fr); gap: 1rem; margin: 0; padding: 0 }
+
+@media (max-width: 600px) {
+  .situations { gap: 0.3rem }
+  .situations :global([role=tab]) { padding: 0.45rem }
+  .situation { padding-left: 0.35rem }
+  .situation strong { font-size: 0.85rem }
+  .situation small { font-size: 0.72rem }
+}
