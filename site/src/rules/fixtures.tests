@@ -2,7 +2,7 @@
 import ./events { Exclusion, GoalSpot, Outcome, PoolSpot, Second, Shot, Side, Turn, Who }
 import ./rota { Rota, Seven }
 import ./possessions { Possession }
-import ./sheet { Sheet, Situation, Water }
+import ./sheet { Sheet, Water }
 import ./squad { Player }
 
 pub const starters: Seven = [:bodnar, :szalai, :kertesz, :halasz, :rigo, :medve, :fodor]
@@ -41,8 +41,6 @@ pub fn short_match() -> Sheet {
   ]
   sheet
 }
-
-pub const even = Situation { ours: 7, theirs: 7 }
 
 pub fn short_match_possessions() -> List<Possession> { possessions.rebuild(short_match(), 1) }
 

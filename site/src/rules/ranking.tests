@@ -1,34 +1,34 @@
-import ./fixtures { attacks, even }
+import ./fixtures { attacks }
 import ./possessions { Possession }
-import ./sheet { Situation }
+import ./sheet { Situation, even_play }
 
 fn ranks(played: [Possession], situation: Situation, minimum: Minimum) -> List<Int?> {
   standings(Sample(played, situation), minimum).map(row => row.rank)
 }
 
-fn even_play(last_cap: Int, ours: (Size, Size), theirs: (Size, Size)) -> List<Possession> {
+fn both_ends(last_cap: Int, ours: (Size, Size), theirs: (Size, Size)) -> List<Possession> {
   caps = [1, 2, 3, 4, 5, 6, last_cap]
   attacks(caps, :us, ours.0, ours.1) + attacks(caps, :them, theirs.0, theirs.1)
 }
 
 test "even play is ranked by goal difference, and lineups that tie share a rank" {
   played =
-    even_play(7, (5, 10), (5, 10)) + even_play(8, (3, 10), (1, 10)) + even_play(9, (4, 20), (0, 10))
-  expect ranks(played, even, 10) == [3, 1, 1]
+    both_ends(7, (5, 10), (5, 10)) + both_ends(8, (3, 10), (1, 10)) + both_ends(9, (4, 20), (0, 10))
+  expect ranks(played, even_play, 10) == [3, 1, 1]
 }
 
 test "a lineup that's one possession short at either end is unranked, and pushes nobody down" {
   played =
-    even_play(7, (9, 9), (0, 30)) + even_play(8, (30, 30), (0, 9)) + even_play(9, (0, 10), (9, 10))
-  expect ranks(played, even, 10) == [none, none, 1]
+    both_ends(7, (9, 9), (0, 30)) + both_ends(8, (30, 30), (0, 9)) + both_ends(9, (0, 10), (9, 10))
+  expect ranks(played, even_play, 10) == [none, none, 1]
 }
 
 test "goals with an extra player don't lift a lineup in even play" {
-  played = even_play(7, (1, 10), (1, 10))
-    + even_play(8, (2, 10), (1, 10))
+  played = both_ends(7, (1, 10), (1, 10))
+    + both_ends(8, (2, 10), (1, 10))
     + attacks([1, 2, 3, 4, 5, 6, 7], :us, 10, 10, opponents: 6)
     + attacks([1, 2, 3, 4, 5, 6, 8], :us, 2, 10, opponents: 6)
-  expect ranks(played, even, 10) == [2, 1]
+  expect ranks(played, even_play, 10) == [2, 1]
   expect ranks(played, Situation { ours: 7, theirs: 6 }, 10) == [1, 2]
 }
 
@@ -37,4 +37,4 @@ test "a player short, the lineup that concedes least is first" {
   expect ranks(played, Situation { ours: 6, theirs: 7 }, 10) == [2, 1]
 }
 
-expect ranks([], even, 1) == []
+expect ranks([], even_play, 1) == []

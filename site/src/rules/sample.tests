@@ -1,4 +1,5 @@
-import ./fixtures { even, short_match_possessions }
+import ./fixtures { short_match_possessions }
+import ./sheet { even_play }
 
 fn starts(situation: Situation, marks: [(Player, Mark)]) -> List<Int> {
   chosen = Sample(short_match_possessions(), situation).narrow(Map.of(marks, each => each))
@@ -6,14 +7,14 @@ fn starts(situation: Situation, marks: [(Player, Mark)]) -> List<Int> {
 }
 
 test "even play leaves out the spells with an extra player" {
-  expect starts(even, []) == [0, 41, 78, 90, 120]
+  expect starts(even_play, []) == [0, 41, 78, 90, 120]
   expect starts(Situation { ours: 7, theirs: 6 }, []) == [30]
 }
 
 test "every mark has to fit" {
-  expect starts(even, [(:medve, :present)]) == [0]
-  expect starts(even, [(:medve, :absent), (:rigo, :present)]) == [41, 78, 90, 120]
-  expect starts(even, [(:medve, :present), (:gulyas, :present)]) == []
+  expect starts(even_play, [(:medve, :present)]) == [0]
+  expect starts(even_play, [(:medve, :absent), (:rigo, :present)]) == [41, 78, 90, 120]
+  expect starts(even_play, [(:medve, :present), (:gulyas, :present)]) == []
 }
 
 test "an excluded player is absent" {

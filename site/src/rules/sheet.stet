@@ -31,6 +31,17 @@ pub fn Sheet.is_running(self, exclusion: Exclusion, second: Second) -> Bool {
   claim if second == exclusion.second { result }
   claim if result { 0 <= second - exclusion.second < 18 }
 
+  // Nobody is let back early without a goal or a won ball since the call.
+  claim if 0 <= second - exclusion.second < 18 and not result {
+    (any shot in @shots {
+      shot.outcome == :goal and exclusion.second <= shot.second < second
+    })
+      or any turn in @turns {
+        (turn.side == :them) == (exclusion.who == :theirs)
+          and exclusion.second < turn.second <= second
+      }
+  }
+
   called = exclusion.second
   called <= second < called + exclusion_seconds
     and not @shots.any(shot => shot.is_goal() and called <= shot.second < second)
