@@ -70,3 +70,19 @@ test "a mark narrows the grid, except for that player's own pairs" {
   expect open_tab("/?out=4").texts(css("[id^=pair-6-]")).join(" ")
     == "−8 −8 −1 +15 −8 −5 −9 −9 −10 +2 −9 −9"
 }
+
+test "the verdict tells a clash from a small gap" {
+  // Rigó and Lantos are at −5 together, and +13 apart.
+  tab = open_tab("/?pair=5.9")
+  expect tab.has_text(
+    css(".verdict.worse"),
+    "18 goals per 100 worse than with just one. That's more",
+  )
+
+  // Bodnár and Fodor are at +8 together, and +3 apart. Luck could make that gap as wide as 7.
+  tab.visit("/?pair=1.7")
+  expect tab.has_text(
+    css(".verdict"),
+    "5 goals per 100 better than with just one. Luck could explain",
+  )
+}

@@ -67,6 +67,7 @@ test "zones count the selected shots" {
   expect tab.texts(css("#goal-mouth .count"))
     == ["34 of 49", "11 of 28", "31 of 37", "21 of 35", "8 of 24", "30 of 44"]
   expect tab.attribute(css("#goal-mouth .zone:first-of-type rect"), "y") == "-90"
+  expect tab.attribute(css("#pool .zone:first-of-type .ring"), "stroke-dasharray") == "60 100"
   tab.click("Each shot")
   expect tab.count(css("#pool .mark")) == 285
 }
