@@ -3,7 +3,7 @@ import ./events { Side }
 import ./possessions { Possession }
 
 // What one side did with the ball.
-pub data Attack { possessions: Int, shots: Int, goals: Int, exclusions_earned: Int }
+pub data Attack { possessions: Int, goals: Int, exclusions_earned: Int }
 pub data Tally { seconds: Int, ours: Attack, theirs: Attack }
 
 pub fn Tally.new(possessions: [Possession]) -> Tally {
@@ -18,7 +18,6 @@ fn Attack.new(possessions: [Possession], side: Side) -> Attack {
   own = possessions.filter(each => each.side == side)
   Attack {
     possessions: own.size,
-    shots: own.sum(each => each.shots.size),
     goals: own.sum(each => each.goals()),
     exclusions_earned: own.count(each => each.earns_exclusion),
   }

@@ -3,8 +3,8 @@ import ./fixtures { short_match_possessions }
 test "each side's possessions are added up apart" {
   total = Tally(short_match_possessions())
   expect total.seconds == 1920
-  expect total.ours == Attack { possessions: 4, shots: 3, goals: 1, exclusions_earned: 1 }
-  expect total.theirs == Attack { possessions: 3, shots: 1, goals: 0, exclusions_earned: 1 }
+  expect total.ours == Attack { possessions: 4, goals: 1, exclusions_earned: 1 }
+  expect total.theirs == Attack { possessions: 3, goals: 0, exclusions_earned: 1 }
   expect total.net_rate() == 25
 }
 
