@@ -9,7 +9,7 @@ import ./squad { Player }
 pub data Possession {
   round: Int,
   from: Second,
-  to: Int,
+  to: Size,
   side: Side,
   water: Water,
   shots: List<Shot> = [],

@@ -64,9 +64,9 @@ pub fn Sheet.is_excluded(self, player: Player, second: Second) -> Bool {
 }
 
 // An exclusion keeps out the player, and any substitute who is given his place before it ends.
-fn Sheet.keeps_out(self, exclusion: Exclusion, player: Player, place: Size) -> Bool {
+fn Sheet.keeps_out(self, exclusion: Exclusion, player: Player, seven: [Player]) -> Bool {
   :ours(offender) = exclusion.who else return false
-  offender == player or @rota.last_place(offender, exclusion.second) == place
+  offender == player or @rota.last_place(offender, exclusion.second) == seven.find(player)
 }
 
 pub fn Sheet.water_at(self, second: Second) -> Water {
@@ -91,11 +91,11 @@ pub fn Sheet.water_at(self, second: Second) -> Water {
 
   seven = @rota.seven_at(second)
   running = @exclusions.filter(each => @is_running(each, second))
-  lineup = Player.all.filter(player => {
-    place = seven.find(player) else return false
-    not running.any(each => @keeps_out(each, player, place)) and not @has_fouled_out(player, second)
+  allowed = seven.filter(player => {
+    not running.any(each => @keeps_out(each, player, seven)) and not @has_fouled_out(player, second)
   })
 
+  lineup = Player.all.filter(player => allowed.has(player))
   Water { lineup, opponents: team_size - running.count(each => each.who == :theirs) }
 }
 
