@@ -1,12 +1,12 @@
 import ./four_ways { FourWays }
 import ./pair_grid { PairGrid }
-import ../choices { Choices }
 import ../dashboard
 import ../rules/squad { Player }
 import ../words
 
 pub view PairPanel() {
   live pair = dashboard.chosen.pair
+  live has_marks = not dashboard.chosen.marks.is_empty()
   live other_marks = @pair.other_marks(dashboard.chosen.marks)
 
   <section class="panel" id="pairs">
@@ -16,10 +16,13 @@ pub view PairPanel() {
         <p class="note">
           "{dashboard.judged_by.label} per 100 possessions at {words.head_count(dashboard.chosen.situation)}. "
           if dashboard.judged_by == :conceding { "Lower is better." } else { "Higher is better." }
+          if @has_marks {
+            " Each pair is filtered by the other players that you've marked."
+          }
         </p>
       </hgroup>
-      if not @other_marks.is_empty() {
-        <span class="badge primary">{words.selection(Choices { marks: @other_marks })}</span>
+      if @has_marks {
+        <span class="badge primary">{words.selection(dashboard.chosen)}</span>
       }
     </header>
     <div class="halves">

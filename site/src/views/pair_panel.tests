@@ -67,8 +67,9 @@ test "the grid has each pair's rate together, and a click compares that pair" {
 }
 
 test "a mark narrows the grid, except for that player's own pairs" {
-  expect open_tab("/?out=4").texts(css("[id^=pair-6-]")).join(" ")
-    == "−8 −8 −1 +15 −8 −5 −9 −9 −10 +2 −9 −9"
+  tab = open_tab("/?out=4")
+  expect tab.texts(css("#pairs .badge")) == ["Without Halász"]
+  expect tab.texts(css("[id^=pair-6-]")).join(" ") == "−8 −8 −1 +15 −8 −5 −9 −9 −10 +2 −9 −9"
 }
 
 test "the verdict tells a clash from a small gap" {
