@@ -1,5 +1,5 @@
-// The figures in the page tests are season 1's. They were worked out from its score sheets by a
-// separate program, so a change to how seasons are invented means working them out again.
+// The figures in the page tests were worked out from the score sheets, apart from this program. So
+// a change to how seasons are invented means working them out again.
 import test_tabs { css, open_tab }
 
 with test_tabs
@@ -19,14 +19,33 @@ test "the rates are those of the chosen situation" {
   expect tab.texts(css("#rates b")) == ["587:01", "20", "15", "+5"]
   expect tab.is_visible("194 goals in 986 possessions")
     and tab.is_visible("Give or take 3 for luck")
+  expect tab.is_visible("144 goals in 986 possessions")
   expect tab.is_visible("256 exclusions earned") and tab.is_visible("266 exclusions given away")
   tab.click(css(".situation", showing: "Extra player"))
-  expect tab.texts(css("#rates b")) == ["56:06", "45", "–", "–"]
+  expect tab.texts(css("#rates b")) == ["56:06", "44", "–", "–"]
   tab.click(css(".situation", showing: "Player down"))
   expect tab.texts(css("#rates b")) == ["60:01", "–", "37", "–"]
   expect tab.is_visible("We never had the ball")
+  expect tab.is_visible("103 goals in 279 possessions")
+  expect tab.is_visible("15 exclusions given away")
   tab.back()
-  expect tab.is_visible("117 goals in 258 possessions")
+  expect tab.is_visible("117 goals in 264 possessions") and tab.is_visible("13 exclusions earned")
+}
+
+test "an opponent's exclusion as another runs out is a second chance with the extra player" {
+  tab = open_tab("/?match=17&play=7.6")
+  expect tab.texts(css("#rates b")) == ["4:17", "33", "–", "–"]
+  expect tab.is_visible("6 goals in 18 possessions") and tab.is_visible("2 exclusions earned")
+  tab.click(css(".situation", showing: "Even play"))
+  expect tab.texts(css("#time b")) == ["24:52"]
+  expect tab.texts(css("#goals-us dd"))[1..]
+    == ["4 goals in 44 possessions", "16 exclusions earned"]
+}
+
+test "Török's exclusion as his last one runs out is a second possession to defend" {
+  tab = open_tab("/?season=2&match=6&play=6.7")
+  expect tab.texts(css("#rates b")) == ["2:01", "–", "36", "–"]
+  expect tab.is_visible("4 goals in 11 possessions") and tab.is_visible("2 exclusions given away")
 }
 
 test "one match can be chosen, even if the situation never came up in it" {

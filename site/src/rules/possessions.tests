@@ -1,4 +1,6 @@
+import ./events { Exclusion }
 import ./fixtures { blank_sheet, excluded, short_match, shot, starters }
+import ./tally { Tally }
 
 fn describe(possession: Possession) -> Text {
   caps = possession.water.lineup.map(player => "{player.cap}").join(" ")
@@ -28,4 +30,34 @@ test "an exclusion is earned by the possession that it ends, unless an attacker 
   var sheet = short_match()
   sheet.exclusions.push(excluded(500, :rigo))
   expect rebuild(sheet, 1).filter(each => each.earns_exclusion).map(each => each.to) == [30, 60]
+}
+
+fn opponents_out_at(seconds: [Second]) -> Sheet {
+  Sheet { ..blank_sheet(), exclusions: seconds.map(second => Exclusion { second, who: :theirs }) }
+}
+
+fn earned(sheet: Sheet) -> List<Int> {
+  rebuild(sheet, 1).map(each => Tally([each]).attack(each.side).exclusions_earned)
+}
+
+test "an exclusion that's called as another runs out ends the possession, with no even one between" {
+  sheet = Sheet { ..opponents_out_at([100, 118]), shots: [shot(135, :ours(:medve), :goal)] }
+  expect rebuild(sheet, 1).map(describe) == [
+    "0-100 us: 1 2 3 4 5 6 7 v 7, 0/0",
+    "100-118 us: 1 2 3 4 5 6 7 v 6, 0/0",
+    "118-136 us: 1 2 3 4 5 6 7 v 6, 1/1",
+    "136-1920 us: 1 2 3 4 5 6 7 v 7, 0/0",
+  ]
+  expect earned(sheet) == [1, 1, 0, 0]
+}
+
+test "one of ours does too, whether he's the player who was due back or another" {
+  exclusions: List<Exclusion> = [excluded(100, :kertesz), excluded(118, each(:kertesz, :rigo))]
+  sheet = Sheet { ..blank_sheet(), first_ball: :them, exclusions }
+  expect rebuild(sheet, 1).map(each => each.to) == [100, 118, 136, 1920]
+  expect earned(sheet) == [1, 1, 0, 0]
+}
+
+test "two defenders who are excluded in the same second are both counted" {
+  expect earned(opponents_out_at([100, 100])) == [2, 0, 0]
 }

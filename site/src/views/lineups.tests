@@ -12,6 +12,12 @@ test "even lineups are ranked by goal difference" {
   expect first_row == ["36:00", "33 20 in 61", "3 2 in 61"]
 }
 
+test "with an extra player, lineups are ranked by goals scored" {
+  tab = open_tab("/?play=7.6")
+  expect tab.texts(css("#lineups .cap"))[..7].join(" ") == "1 2 3 4 5 6 7"
+  expect [".rank", ".scored"].map(cell => tab.texts(css(cell))[0]) == ["1", "50 11 in 22"]
+}
+
 test "a player down, nobody is ranked until the minimum is lowered, and then fewest goals wins" {
   tab = open_tab("/?play=6.7")
   expect tab.is_visible("0 ranked, 134 unranked")

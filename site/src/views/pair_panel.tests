@@ -21,6 +21,16 @@ test "a pair is shown together, each alone and both resting" {
   )
 }
 
+test "with an extra player, a pair is compared by goals scored" {
+  tab = open_tab("/?play=7.6")
+  expect tab.texts(css(".way b")) == ["62", "38", "34", "36"]
+  expect tab.has_text(css("#way-together .record"), "scored 52 in 84")
+  expect tab.has_text(css("#way-first_alone .record"), "scored 19 in 50")
+  expect tab.has_text(css("#way-second_alone .record"), "scored 15 in 44")
+  expect tab.has_text(css("#way-neither .record"), "scored 31 in 86")
+  expect tab.has_text(css(".verdict"), "26 goals per 100 better than with just one.")
+}
+
 test "the four figures are drawn on one scale" {
   // Medve alone is 13 below the team, give or take 6.9, so the scale reaches 19.9 each way.
   tab = open_tab("/")

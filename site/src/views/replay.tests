@@ -15,6 +15,16 @@ test "Medve is out of the water from his exclusion until the ball is won" {
   expect caps(tab, "in-water") == "1 2 3 4 5 6 7" and tab.is_visible("None of ours")
 }
 
+test "Török stays out of the water when he's excluded again as his time runs out" {
+  tab = open_tab("/?season=2&match=6&play=6.7")
+  for (second, clock) in [(1054, "Q3 6:26"), (1055, "Q3 6:25"), (1056, "Q3 6:24")] {
+    tab.type("Moment of the match", "{second}")
+    expect board(tab).ends_with("{clock} | 5 on 6, their ball")
+    expect caps(tab, "in-water") == "1 2 5 6 9 10"
+    expect caps(tab, "excluded") == "3 8"  // Kertész fouled out in the first quarter.
+  }
+}
+
 test "the chart has the match's goals and exclusions, and brings out the selected play" {
   tab = open_tab("/")
   expect [".us", ".them", ".exclusion", ".stretch", ".selected"].map(
