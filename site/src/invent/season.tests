@@ -1,6 +1,7 @@
 import ../rules/events { Second, Side }
 import ../rules/sheet { Water }
 import ../rules/squad { Player }
+import ../rules/tally { Tally }
 
 type Penalty { side: Side, place: Size?, seconds_left: Int = 18 }
 
@@ -43,6 +44,21 @@ test "a rebuilt match agrees with a timekeeper at every second" (number: Int, ro
   played = invent_match(number, round)
   rebuilt = played.possessions.flat_map(each => List.filled(each.to - each.from, each.water))
   expect rebuilt == keep_time(played.sheet)
+}
+
+// In an invented match, only defenders are excluded.
+test "each exclusion on the sheet is credited to those who were playing" (
+  number: Int,
+  round: Round,
+) {
+  played = invent_match(number, round)
+  waters = keep_time(played.sheet)
+  for water in Set.of(waters) {
+    total = Tally(played.possessions.filter(each => each.water == water))
+    called = played.sheet.exclusions.filter(each => waters[each.second - 1] == water)
+    expect total.ours.exclusions_earned == called.count(each => each.who == :theirs)
+    expect total.theirs.exclusions_earned == called.count(each => each.who != :theirs)
+  }
 }
 
 test "an invented match makes sense" (number: Int, round: Round) {

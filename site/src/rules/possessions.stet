@@ -47,6 +47,18 @@ pub fn rebuild(sheet: Sheet, round: Int) -> List<Possession> {
     possession.shots == sheet.shots.filter(shot => possession.covers(shot.second))
   }
 
+  // Each exclusion ends exactly one possession, unless it comes before there has been any play.
+  claim every exclusion in sheet.exclusions {
+    exclusion.second == 0 or result.count(each => each.to == exclusion.second) == 1
+  }
+
+  // A possession has earned all that were called on its defenders after it began, and no others.
+  claim every possession in result {
+    (if possession.earns_exclusion { 1 } else { 0 }) == sheet.exclusions.count(each => {
+      possession.from < each.second <= possession.to and each.who.side() != possession.side
+    })
+  }
+
   var possessions = List<Possession>(), from = 0, side = sheet.first_ball
   while from < match_seconds {
     invariant 0 <= from <= match_seconds and possessions.sum(each => each.seconds()) == from
