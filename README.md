@@ -29,13 +29,17 @@ site/src/invent/talent.stet.
 2. An excluded player is never counted as being in play.
 3. Lineups are compared only within the same situation.
 4. Lineups with few possessions go unranked.
+5. Every exclusion of a defender is counted exactly once, as earned by the possession that it ends.
 
 The brief left these open, and they were decided here.
 
 - An exclusion lasts 18 seconds, or until a goal is scored or the player's side wins the ball. A
   third is for the rest of the match. A substitute for an excluded player waits out the time.
-- A possession ends when the ball is won, or anyone enters or leaves the water. So an attack that
-  earns an exclusion is one even possession without a goal, and then one with the extra player.
+- A possession ends when the ball is won, an exclusion is called, or anyone enters or leaves the
+  water. So an attack that earns an exclusion in even play is one even possession without a goal,
+  and then one with the extra player.
+- An exclusion that's called in the second when another runs out ends the possession too. That
+  possession has earned it, in its own situation and lineup, and no even one comes between the two.
 - A situation is an exact head count, so 6 on 4 isn't mixed with 6 on 5.
 - A lineup includes its goalkeeper. An excluded player counts as absent, and as resting.
 - Even play is ranked by goal difference, an extra player by goals scored, and a player down by
@@ -56,6 +60,9 @@ These hold for every score sheet, and not just the invented ones. The claims are
   While none of our exclusions is running, everyone else who holds a place is counted.
 - An exclusion starts when it's called and lasts at most 18 seconds. It ends sooner only after a
   goal or a won ball.
+- Each exclusion after the match's first second ends exactly one possession. A possession has earned
+  all those that were called on its defenders as it ended, and no others. Which side was defending,
+  and adding up the exclusions that the page shows, are only tested.
 - A selection has exactly the possessions of its situation that fit the marks.
 - Each lineup of a situation has one row, made from its own possessions in that situation. It's
   unranked just when it has too few, and of two ranked lineups the better one is ahead. Adding the
@@ -73,8 +80,8 @@ These hold for every score sheet, and not just the invented ones. The claims are
 - Whose ball each possession is, the totals, the margins for luck and the verdict on a pair.
 - That invented matches make sense, and that the address keeps the choices.
 - All that the page shows. Page tests read back its figures, lists and drawings, and compare them
-  with answers that a separate program worked out from season 1's score sheets. That program isn't
-  kept here, so a change to site/src/invent means working those answers out again.
+  with answers that the owner or a separate program worked out from the score sheets. That program
+  isn't kept here, so a change to site/src/invent means working those answers out again.
 
 ## The code
 

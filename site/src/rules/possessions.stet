@@ -1,6 +1,6 @@
-// Cuts a match into possessions. One ends when the ball is won, and also when anyone enters or
-// leaves the water. So an attack that earns an exclusion is one possession of even play, and then
-// another with the extra player.
+// Cuts a match into possessions. One ends when the ball is won, an exclusion is called, or anyone
+// enters or leaves the water. So an attack that earns an exclusion in even play is one even
+// possession, and then another with the extra player.
 import ./events { Second, Shot, Side, match_seconds }
 import ./sheet { Sheet, Situation, Water }
 import ./squad { Player }
@@ -13,7 +13,7 @@ pub data Possession {
   side: Side,
   water: Water,
   shots: List<Shot> = [],
-  earns_exclusion: Bool = false,
+  exclusions_earned: Size = 0,
 }
 
 pub fn Possession.covers(self, second: Int) -> Bool { @from <= second < @to }
@@ -54,7 +54,7 @@ pub fn rebuild(sheet: Sheet, round: Int) -> List<Possession> {
 
   // A possession has earned all that were called on its defenders after it began, and no others.
   claim every possession in result {
-    (if possession.earns_exclusion { 1 } else { 0 }) == sheet.exclusions.count(each => {
+    possession.exclusions_earned == sheet.exclusions.count(each => {
       possession.from < each.second <= possession.to and each.who.side() != possession.side
     })
   }
@@ -66,12 +66,18 @@ pub fn rebuild(sheet: Sheet, round: Int) -> List<Possession> {
       possessions.count(each => each.covers(second)) == if second < from { 1 } else { 0 }
     }
 
+    invariant every exclusion in sheet.exclusions {
+      possessions.count(each => each.to == exclusion.second)
+        == if 0 < exclusion.second <= from { 1 } else { 0 }
+    }
+
     side = ball_winner(sheet, from) else side
     water = sheet.water_at(from)
-    to = next_change(sheet, from)
+    to = possession_end(sheet, from)
     shots = sheet.shots.filter(shot => from <= shot.second < to)
-    earns_exclusion = sheet.exclusions.any(each => each.second == to and each.who.side() != side)
-    possessions.push(Possession { round, from, to, side, water, shots, earns_exclusion })
+    exclusions_earned =
+      sheet.exclusions.count(each => each.second == to and each.who.side() != side)
+    possessions.push(Possession { round, from, to, side, water, shots, exclusions_earned })
     from = to
   }
 
@@ -82,13 +88,17 @@ fn ball_winner(sheet: Sheet, second: Second) -> Side? {
   sheet.turns.last_where(turn => turn.second == second)?.side
 }
 
-fn next_change(sheet: Sheet, from: Second) -> Int {
+fn possession_end(sheet: Sheet, from: Second) -> Int {
   claim from < result <= match_seconds
   claim every second in from..result { sheet.water_at(second) == sheet.water_at(from) }
+  claim every exclusion in sheet.exclusions { not (from < exclusion.second < result) }
 
   water = sheet.water_at(from)
   for second in from + 1..match_seconds {
     if ball_winner(sheet, second) is not none or sheet.water_at(second) != water { return second }
+
+    // An exclusion that's called as another runs out can leave the water just as it was.
+    if sheet.exclusions.any(each => each.second == second) { return second }
   }
 
   match_seconds

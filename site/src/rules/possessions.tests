@@ -29,16 +29,15 @@ test "an exclusion in the last second doesn't run past the end" {
 test "an exclusion is earned by the possession that it ends, unless an attacker is the one sent out" {
   var sheet = short_match()
   sheet.exclusions.push(excluded(500, :rigo))
-  expect rebuild(sheet, 1).filter(each => each.earns_exclusion).map(each => each.to) == [30, 60]
+  expect rebuild(sheet, 1).filter(each => each.exclusions_earned > 0).map(each => each.to)
+    == [30, 60]
 }
 
 fn opponents_out_at(seconds: [Second]) -> Sheet {
   Sheet { ..blank_sheet(), exclusions: seconds.map(second => Exclusion { second, who: :theirs }) }
 }
 
-fn earned(sheet: Sheet) -> List<Int> {
-  rebuild(sheet, 1).map(each => Tally([each]).attack(each.side).exclusions_earned)
-}
+fn earned(sheet: Sheet) -> List<Int> { rebuild(sheet, 1).map(each => each.exclusions_earned) }
 
 test "an exclusion that's called as another runs out ends the possession, with no even one between" {
   sheet = Sheet { ..opponents_out_at([100, 118]), shots: [shot(135, :ours(:medve), :goal)] }
@@ -59,5 +58,7 @@ test "one of ours does too, whether he's the player who was due back or another"
 }
 
 test "two defenders who are excluded in the same second are both counted" {
-  expect earned(opponents_out_at([100, 100])) == [2, 0, 0]
+  sheet = opponents_out_at([100, 100])
+  expect earned(sheet) == [2, 0, 0]
+  expect Tally(rebuild(sheet, 1)).ours.exclusions_earned == 2
 }

@@ -19,7 +19,7 @@ fn Attack.new(possessions: [Possession], side: Side) -> Attack {
   Attack {
     possessions: own.size,
     goals: own.sum(each => each.goals()),
-    exclusions_earned: own.count(each => each.earns_exclusion),
+    exclusions_earned: own.sum(each => each.exclusions_earned),
   }
 }
 

@@ -12,8 +12,10 @@ pub view Method() {
     <section>
       <h2>"Possessions"</h2>
       <p class="note">
-        "A possession ends when the ball changes hands, or anyone enters or leaves the water. So an "
-        "attack that earns an exclusion is one even possession, and then one with the extra player."
+        "A possession ends when the ball changes hands, an exclusion is called, or anyone enters or "
+        "leaves the water. So an attack that earns an exclusion in even play is one even possession, "
+        "and then one with the extra player. Another exclusion as that one runs out starts a second "
+        "possession with the extra player."
       </p>
     </section>
     <section>
