@@ -63,6 +63,8 @@ These hold for every score sheet, and not just the invented ones. The claims are
 - Each exclusion after the match's first second ends exactly one possession. A possession has earned
   all those that were called on its defenders as it ended, and no others. Which side was defending,
   and adding up the exclusions that the page shows, are only tested.
+- A possession lasts at least a second. It only ends with a won ball, an exclusion, a change in the
+  water or the end of the match.
 - A selection has exactly the possessions of its situation that fit the marks.
 - Each lineup of a situation has one row, made from its own possessions in that situation. It's
   unranked just when it has too few, and of two ranked lineups the better one is ahead. Adding the

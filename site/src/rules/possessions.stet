@@ -59,6 +59,10 @@ pub fn rebuild(sheet: Sheet, round: Int) -> List<Possession> {
     })
   }
 
+  // No chance is made up. A possession has some play in it, and only ends for a reason.
+  claim every possession in result { possession.from < possession.to }
+  claim every possession in result { has_reason_to_end(sheet, possession.from, possession.to) }
+
   var possessions = List<Possession>(), from = 0, side = sheet.first_ball
   while from < match_seconds {
     invariant 0 <= from <= match_seconds and possessions.sum(each => each.seconds()) == from
@@ -84,6 +88,13 @@ pub fn rebuild(sheet: Sheet, round: Int) -> List<Possession> {
   possessions
 }
 
+spec fn has_reason_to_end(sheet: Sheet, from: Second, to: Int) -> Bool {
+  second = Second.of(to) else return to == match_seconds
+  sheet.turns.any(turn => turn.second == second)
+    or sheet.exclusions.any(each => each.second == second)
+    or sheet.water_at(second) != sheet.water_at(from)
+}
+
 fn ball_winner(sheet: Sheet, second: Second) -> Side? {
   sheet.turns.last_where(turn => turn.second == second)?.side
 }
@@ -92,6 +103,7 @@ fn possession_end(sheet: Sheet, from: Second) -> Int {
   claim from < result <= match_seconds
   claim every second in from..result { sheet.water_at(second) == sheet.water_at(from) }
   claim every exclusion in sheet.exclusions { not (from < exclusion.second < result) }
+  claim has_reason_to_end(sheet, from, result)
 
   water = sheet.water_at(from)
   for second in from + 1..match_seconds {
