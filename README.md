@@ -40,6 +40,9 @@ The brief left these open, and they were decided here.
   and then one with the extra player.
 - An exclusion that's called in the second when another runs out ends the possession too. That
   possession has earned it, in its own situation and lineup, and no even one comes between the two.
+- A defender is a player whose side didn't have the ball in the second before the call. Two who are
+  excluded in one second count as two. Nobody earns an attacker's exclusion, or one in the match's
+  first second, which has no possession to end. The invented matches have none of these.
 - A situation is an exact head count, so 6 on 4 isn't mixed with 6 on 5.
 - A lineup includes its goalkeeper. An excluded player counts as absent, and as resting.
 - Even play is ranked by goal difference, an extra player by goals scored, and a player down by

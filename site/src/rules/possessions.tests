@@ -1,4 +1,4 @@
-import ./events { Exclusion }
+import ./events { Exclusion, Turn }
 import ./fixtures { blank_sheet, excluded, short_match, shot, starters }
 import ./tally { Tally }
 
@@ -61,4 +61,15 @@ test "two defenders who are excluded in the same second are both counted" {
   sheet = opponents_out_at([100, 100])
   expect earned(sheet) == [2, 0, 0]
   expect Tally(rebuild(sheet, 1)).ours.exclusions_earned == 2
+}
+
+test "as the ball changes hands, only the side that had it can earn an exclusion" {
+  turns: List<Turn> = [Turn { second: 100, side: :them }]
+  expect earned(Sheet { ..opponents_out_at([100]), turns }) == [1, 0, 0]
+  expect earned(Sheet { ..blank_sheet(), turns, exclusions: [excluded(100, :rigo)] }) == [0, 0, 0]
+}
+
+test "an exclusion at the first swim-off has no possession to earn it, but any later one has" {
+  expect earned(opponents_out_at([0])) == [0, 0]
+  expect earned(opponents_out_at([1, 1919])) == [1, 0, 1, 0]
 }
