@@ -37,6 +37,8 @@ pub fn Side.other(self) -> Side {
 }
 
 pub fn Who.side(self) -> Side {
+  claim (result == :them) == (self == :theirs)
+
   match self {
     :ours(_) => :us
     :theirs => :them

@@ -1,7 +1,7 @@
 // Cuts a match into possessions. One ends when the ball is won, an exclusion is called, or anyone
 // enters or leaves the water. So an attack that earns an exclusion in even play is one even
 // possession, and then another with the extra player.
-import ./events { Second, Shot, Side, match_seconds }
+import ./events { Exclusion, Second, Shot, Side, match_seconds }
 import ./sheet { Sheet, Situation, Water }
 import ./squad { Player }
 
@@ -47,6 +47,18 @@ pub fn rebuild(sheet: Sheet, round: Int) -> List<Possession> {
     possession.shots == sheet.shots.filter(shot => possession.covers(shot.second))
   }
 
+  // A won ball always starts a new possession, even if the same side had the last one.
+  claim every turn in sheet.turns {
+    every possession in result { not (possession.from < turn.second < possession.to) }
+  }
+
+  // For each of its seconds, a possession belongs to the side that has the ball.
+  claim every possession in result {
+    every second: Second {
+      not possession.covers(second) or possession.side == ball_holder(sheet, second)
+    }
+  }
+
   // Each exclusion ends exactly one possession, unless it comes before there has been any play.
   claim every exclusion in sheet.exclusions {
     exclusion.second == 0 or result.count(each => each.to == exclusion.second) == 1
@@ -58,6 +70,10 @@ pub fn rebuild(sheet: Sheet, round: Int) -> List<Possession> {
       possession.from < each.second <= possession.to and each.who.side() != possession.side
     })
   }
+
+  // Over the match, no defender's exclusion is lost or counted twice.
+  claim result.sum(each => each.exclusions_earned)
+    == sheet.exclusions.count(each => is_on_defender(sheet, each))
 
   // No chance is made up. A possession has some play in it, and only ends for a reason.
   claim every possession in result { possession.from < possession.to }
@@ -75,6 +91,10 @@ pub fn rebuild(sheet: Sheet, round: Int) -> List<Possession> {
         == if 0 < exclusion.second <= from { 1 } else { 0 }
     }
 
+    invariant side == ball_holder(sheet, from - 1)
+    invariant possessions.sum(each => each.exclusions_earned)
+      == sheet.exclusions.count(each => each.second <= from and is_on_defender(sheet, each))
+
     side = ball_winner(sheet, from) else side
     water = sheet.water_at(from)
     to = possession_end(sheet, from)
@@ -86,6 +106,18 @@ pub fn rebuild(sheet: Sheet, round: Int) -> List<Possession> {
   }
 
   possessions
+}
+
+// The side that won the ball most recently. Within one second, the sheet's later line counts.
+spec fn ball_holder(sheet: Sheet, second: Int) -> Side {
+  if second < 0 { return sheet.first_ball }
+  turn =
+    sheet.turns.last_where(each => each.second == second) else return ball_holder(sheet, second - 1)
+  turn.side
+}
+
+spec fn is_on_defender(sheet: Sheet, exclusion: Exclusion) -> Bool {
+  exclusion.second > 0 and exclusion.who.side() != ball_holder(sheet, exclusion.second - 1)
 }
 
 spec fn has_reason_to_end(sheet: Sheet, from: Second, to: Int) -> Bool {
@@ -103,6 +135,8 @@ fn possession_end(sheet: Sheet, from: Second) -> Int {
   claim from < result <= match_seconds
   claim every second in from..result { sheet.water_at(second) == sheet.water_at(from) }
   claim every exclusion in sheet.exclusions { not (from < exclusion.second < result) }
+  claim every turn in sheet.turns { not (from < turn.second < result) }
+  claim every second in from..result { ball_holder(sheet, second) == ball_holder(sheet, from) }
   claim has_reason_to_end(sheet, from, result)
 
   water = sheet.water_at(from)

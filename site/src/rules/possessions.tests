@@ -73,3 +73,13 @@ test "an exclusion at the first swim-off has no possession to earn it, but any l
   expect earned(opponents_out_at([0])) == [0, 0]
   expect earned(opponents_out_at([1, 1919])) == [1, 0, 1, 0]
 }
+
+test "turns count by their time, and of two in one second the later line has the ball" {
+  turns: List<Turn> = [
+    Turn { second: 200, side: :them },
+    Turn { second: 200, side: :us },
+    Turn { second: 0, side: :them },
+  ]
+  expect rebuild(Sheet { ..blank_sheet(), turns }, 1).map(describe)
+    == ["0-200 them: 1 2 3 4 5 6 7 v 7, 0/0", "200-1920 us: 1 2 3 4 5 6 7 v 7, 0/0"]
+}
