@@ -19,6 +19,9 @@ fn are_distinct(players: [Player]) -> Bool {
 
 pub fn Rota.new(take starters: Seven) -> Rota {
   claim every second: Int { result.seven_at(second) == starters }
+  claim every player: Player {
+    every second: Int { result.last_place(player, second) == starters.find(player) }
+  }
 
   Rota { starters, shifts: [] }
 }
@@ -33,13 +36,39 @@ pub fn Rota.seven_at(self, second: Int) -> Seven {
 
 // The substitute has the place from the start of `second`.
 pub fn Rota.substitute(edit self, second: Int, leaving: Player, entering: Player) {
+  // It's only refused if it can't have happened.
+  claim succeeds
+    == ((old @seven_at(second)).has(leaving)
+      and not (old @seven_at(second)).has(entering)
+      and every shift in old @shifts { shift.from <= second })
+
   claim if fails { identical(self, old self) }
   claim if succeeds {
     @seven_at(second).has(entering) and not @seven_at(second).has(leaving)
   }
 
+  // He takes just that place, and keeps it until there's another substitution.
+  claim if succeeds {
+    every later: Int {
+      every place in 0..team_size {
+        holder = (old @seven_at(second))[place]
+        later < second
+          or @seven_at(later)[place] == if holder == leaving { entering } else { holder }
+      }
+    }
+  }
+
   claim every earlier: Int {
     earlier >= second or @seven_at(earlier) == old @seven_at(earlier)
+  }
+
+  // The player who leaves is remembered by the place that he had.
+  claim every player: Player {
+    every moment: Int {
+      if moment < second or player != entering {
+        @last_place(player, moment) == old @last_place(player, moment)
+      }
+    }
   }
 
   if @shifts.any(shift => shift.from > second) { fail Refusal.out_of_order }
@@ -54,9 +83,17 @@ pub fn Rota.substitute(edit self, second: Int, leaving: Player, entering: Player
 
 // The place that a player holds at `second`, or else the one that he held last.
 pub fn Rota.last_place(self, player: Player, second: Int) -> Size? {
-  for shift in reverse @shifts {
-    if shift.from <= second and shift.seven.has(player) { return shift.seven.find(player) }
+  claim if @seven_at(second).has(player) { result == @seven_at(second).find(player) }
+  claim if result is some(place) { place < team_size }
+
+  // Only someone who hasn't played yet has no place.
+  claim every earlier: Int {
+    if earlier <= second and @seven_at(earlier).has(player) { result is not none }
   }
 
-  @starters.find(player)
+  if @shifts.last_where(shift => shift.from <= second and shift.seven.has(player)) is some(shift) {
+    shift.seven.find(player)
+  } else {
+    @starters.find(player)
+  }
 }
