@@ -23,7 +23,11 @@ pub const even_play = Situation { ours: team_size, theirs: team_size }
 // The lineup is in cap order, so the same players always make the same lineup.
 pub data Water { lineup: List<Player>, opponents: Int }
 
-pub fn Water.situation(self) -> Situation { Situation { ours: @lineup.size, theirs: @opponents } }
+pub fn Water.situation(self) -> Situation {
+  claim result.ours == @lineup.size and result.theirs == @opponents
+
+  Situation { ours: @lineup.size, theirs: @opponents }
+}
 
 // An exclusion ends when its time is up, when anyone scores, or when the player's side wins the
 // ball.
@@ -42,6 +46,18 @@ pub fn Sheet.is_running(self, exclusion: Exclusion, second: Second) -> Bool {
       }
   }
 
+  // Nobody is kept out after a goal, or once his side has won the ball.
+  claim every shot in @shots {
+    if shot.outcome == :goal and exclusion.second <= shot.second < second { not result }
+  }
+
+  claim every turn in @turns {
+    if (turn.side == :them) == (exclusion.who == :theirs)
+        and exclusion.second < turn.second <= second {
+      not result
+    }
+  }
+
   called = exclusion.second
   called <= second < called + exclusion_seconds
     and not @shots.any(shot => shot.is_goal() and called <= shot.second < second)
@@ -49,6 +65,12 @@ pub fn Sheet.is_running(self, exclusion: Exclusion, second: Second) -> Bool {
 }
 
 pub fn Sheet.seconds_served(self, exclusion: Exclusion) -> Int {
+  claim every moment: Second {
+    @is_running(exclusion, moment) == (exclusion.second <= moment < exclusion.second + result)
+  }
+
+  claim exclusion.second + result <= match_seconds
+
   var second: Int = exclusion.second
   while second < match_seconds and @is_running(exclusion, second) { second += 1 }
   second - exclusion.second
@@ -56,6 +78,9 @@ pub fn Sheet.seconds_served(self, exclusion: Exclusion) -> Int {
 
 // A third exclusion puts a player out for the rest of the match.
 pub fn Sheet.has_fouled_out(self, player: Player, second: Second) -> Bool {
+  claim result
+    == (@exclusions.count(each => each.second <= second and each.who == :ours(player)) >= 3)
+
   @exclusions.count(each => each.second <= second and each.who == :ours(player)) >= exclusion_limit
 }
 
@@ -67,6 +92,16 @@ pub fn Sheet.is_excluded(self, player: Player, second: Second) -> Bool {
 fn Sheet.keeps_out(self, exclusion: Exclusion, player: Player, seven: [Player]) -> Bool {
   :ours(offender) = exclusion.who else return false
   offender == player or @rota.last_place(offender, exclusion.second) == seven.find(player)
+}
+
+// An exclusion empties the place that its player had when it was called.
+spec fn Sheet.is_place_empty(self, place: Int, second: Second) -> Bool {
+  any each in @exclusions {
+    each.who is :ours(offender)
+      and @is_running(each, second)
+      and @rota.last_place(offender, each.second) is some(held)
+      and held == place
+  }
 }
 
 pub fn Sheet.water_at(self, second: Second) -> Water {
@@ -89,6 +124,22 @@ pub fn Sheet.water_at(self, second: Second) -> Water {
     }
   }
 
+  // Whoever has an excluded player's place waits, and everyone else who may play is counted.
+  claim every place in 0..team_size {
+    player = @rota.seven_at(second)[place]
+    result.lineup.has(player)
+      == not (@is_place_empty(place, second)
+        or @is_excluded(player, second)
+        or @has_fouled_out(player, second))
+  }
+
+  // The opponents are one short for each of their exclusions that's running.
+  claim result.opponents
+    == 7 - @exclusions.count(each => each.who == :theirs and @is_running(each, second))
+
+  // Nobody is counted twice, and the same players never make two different lineups.
+  claim result.lineup == Player.all.filter(player => result.lineup.has(player))
+
   seven = @rota.seven_at(second)
   running = @exclusions.filter(each => @is_running(each, second))
   allowed = seven.filter(player => {
@@ -97,6 +148,59 @@ pub fn Sheet.water_at(self, second: Second) -> Water {
 
   lineup = Player.all.filter(player => allowed.has(player))
   Water { lineup, opponents: team_size - running.count(each => each.who == :theirs) }
+}
+
+// Even play is never filed as a player down, so long as those who foul out are replaced.
+pub proof fn no_exclusion_leaves_seven(sheet: Sheet, second: Second) {
+  spec seven = sheet.rota.seven_at(second)
+
+  require every player in seven { not sheet.has_fouled_out(player, second) }
+  require every each in sheet.exclusions {
+    each.who == :theirs or not sheet.is_running(each, second)
+  }
+
+  claim sheet.water_at(second).situation().ours == 7
+
+  same_size(sheet.water_at(second).lineup, seven)
+}
+
+// One exclusion costs exactly one player, whether or not he's replaced. It would cost two if he
+// were given a second place while he was still out.
+pub proof fn one_exclusion_leaves_six(
+  sheet: Sheet,
+  second: Second,
+  only: Exclusion,
+  offender: Player,
+  place: Size,
+) {
+  spec seven = sheet.rota.seven_at(second)
+
+  require every player in seven { not sheet.has_fouled_out(player, second) }
+  require sheet.exclusions.filter(each => each.who != :theirs and sheet.is_running(each, second))
+    == [only]
+  require only.who == :ours(offender) and sheet.rota.last_place(offender, only.second) == place
+  require seven[place] == offender or not seven.has(offender)
+
+  claim sheet.water_at(second).situation().ours == 6
+
+  lineup = sheet.water_at(second).lineup
+  prove every each in sheet.exclusions {
+    if each.who != :theirs and sheet.is_running(each, second) { each == only }
+  }
+
+  prove every other in 0..7 { sheet.is_place_empty(other, second) == (other == place) }
+  prove every other in 0..7 { lineup.has(seven[other]) == (other != place) }
+  same_size(lineup, seven.without(place))
+}
+
+proof fn same_size(lineup: [Player], players: [Player]) {
+  require lineup == Player.all.filter(player => lineup.has(player))
+  require players.all_distinct(player => player)
+  require every player: Player { lineup.has(player) == players.has(player) }
+  claim lineup.size == players.size
+
+  pigeonhole(lineup, player => player, players)
+  pigeonhole(players, player => player, lineup)
 }
 
 // The goals that a side has scored by the end of `second`.
