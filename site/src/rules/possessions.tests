@@ -1,6 +1,8 @@
-import ./events { Exclusion, Turn }
+import random
+import ./events { Exclusion, Turn, Who }
 import ./fixtures { blank_sheet, excluded, short_match, shot, starters }
 import ./tally { Tally }
+import ./timekeeper { note_possessions }
 
 fn describe(possession: Possession) -> Text {
   caps = possession.water.lineup.map(player => "{player.cap}").join(" ")
@@ -82,4 +84,44 @@ test "turns count by their time, and of two in one second the later line has the
   ]
   expect rebuild(Sheet { ..blank_sheet(), turns }, 1).map(describe)
     == ["0-200 them: 1 2 3 4 5 6 7 v 7, 0/0", "200-1920 us: 1 2 3 4 5 6 7 v 7, 0/0"]
+}
+
+// Two starters and two substitutes. With so few, the same player often comes up again.
+const regulars: List<Player> = [:kertesz, :rigo, :torok, :lantos]
+
+// Lines often share a second, or fall just either side of an exclusion's end.
+const gaps = [0, 0, 0, 1, 1, 2, 5, 9, 17, 18, 19]
+
+// A sheet with what no invented match has, such as exclusions of attackers or of players on the
+// bench, players who foul out and aren't replaced, and turns and exclusions out of order.
+fn unruly_sheet(seed: Int, start: Second, lines: Int) -> Sheet {
+  var rng = random.new(seed), sheet = blank_sheet(), clock: Int = start
+  if rng.chance(0.5) { sheet.first_ball = :them }
+  for _ in 0..lines {
+    clock += gaps[rng.below(gaps.size)]
+    second = min(clock, match_seconds - 1)
+    player = regulars[rng.below(regulars.size)]
+    who: Who = if rng.chance(0.6) { :ours(player) } else { :theirs }
+    match rng.below(7) {
+      0 => sheet.turns.push(Turn { second, side: who.side() })
+      1 => sheet.shots.push(shot(second, who, if rng.chance(0.5) { :goal } else { :saved }))
+      2 | 3 => sheet.exclusions.push(Exclusion { second, who })
+      else => {
+        seven = sheet.rota.seven_at(second)
+        entering = regulars[rng.below(regulars.size)]
+        if seven.has(player) and not seven.has(entering) {
+          sheet.rota.substitute(second, player, entering)
+        }
+      }
+    }
+  }
+
+  rng.shuffle(edit sheet.turns)
+  rng.shuffle(edit sheet.exclusions)
+  sheet
+}
+
+test "any sheet is rebuilt as a timekeeper would note it" (seed: Int, lines: u8, is_late: Bool) {
+  sheet = unruly_sheet(seed, if is_late { 1850 } else { 0 }, lines)
+  expect rebuild(sheet, 3) == note_possessions(sheet, 3)
 }

@@ -1,5 +1,11 @@
 const starters: Seven = [:bodnar, :szalai, :kertesz, :halasz, :rigo, :medve, :fodor]
 
+// For the timekeeper: each seven that was written down in one second, in order.
+pub fn sevens_written_at(rota: Rota, second: Int) -> List<Seven> {
+  changes = rota.shifts.filter(shift => shift.from == second).map(shift => shift.seven)
+  if second == 0 { [rota.starters] + changes } else { changes }
+}
+
 test "a substitute has the place from his second on" {
   var rota = Rota(starters)
   rota.substitute(100, :medve, :gulyas)
