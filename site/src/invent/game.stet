@@ -139,11 +139,15 @@ fn Game.field_players(self) -> List<Player> {
   @sheet.rota.seven_at(@clock).filter(player => player.role != :keeper)
 }
 
-// The field players who may still be sent in.
+// The field players who may be sent in now. One who was replaced during his exclusion has to serve
+// the rest of it first.
 fn Game.bench(self) -> List<Player> {
   playing = @field_players()
   Player.all.filter(player => {
-    player.role != :keeper and not playing.has(player) and not @sheet.has_fouled_out(player, @clock)
+    player.role != :keeper
+      and not playing.has(player)
+      and not @sheet.is_excluded(player, @clock)
+      and not @sheet.has_fouled_out(player, @clock)
   })
 }
 

@@ -38,6 +38,32 @@ test "an invented match makes sense" (number: Int, round: Round) {
   }
 }
 
+// The seconds in which someone took a place while he was excluded or fouled out.
+fn illegal_entries(played: Match) -> List<Int> {
+  var seconds = List<Int>()
+  for second, now in keep_time(played.sheet) {
+    before = played.sheet.rota.seven_at(second - 1)
+    for place, player in played.sheet.rota.seven_at(second) {
+      if player != before[place] and now.barred.has(player) { seconds.push(second) }
+    }
+  }
+
+  seconds
+}
+
+test "nobody is sent in while he isn't allowed to play" (number: Int, round: Round) {
+  expect illegal_entries(invent_match(number, round)) == []
+}
+
+// These once gave the excluded player a second place during the break, and so were two short.
+test "an exclusion that runs into the next quarter still costs just one player" {
+  (number, round, second) = each((53, 15, 480), (68, 8, 960), (74, 14, 1440))
+  played = invent_match(number, round)
+  expect played.sheet.exclusions.count(call => played.sheet.is_running(call, second)) == 1
+  expect played.sheet.water_at(second).lineup.size == 6
+  expect illegal_entries(played) == []
+}
+
 test "a season's number decides it" {
   expect invent_match(1, 5).possessions == invent_match(1, 5).possessions
   expect invent_match(1, 5).possessions != invent_match(2, 5).possessions
