@@ -1,5 +1,5 @@
 // What a lineup or a pair is judged by. A side that's a player short gets him back as soon as it
-// wins the ball, so uneven play has just one end of the pool to measure.
+// wins the ball, unless it has run out of substitutes, so uneven play is measured at one end.
 import ./sheet { Situation }
 import ./tally { Attack, Tally }
 

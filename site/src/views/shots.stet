@@ -10,17 +10,16 @@ import ../rules/events { Side }
 import ../rules/zones
 
 pub view Shots() {
-  var side_in_even_play = Side.us
+  var wanted_side: Side? = none
   var shows_zones = false
   var pointed_at: Text? = none
   var picked: Text? = none
 
-  // In uneven play, only the side that has more players has the ball.
-  live side: Side = match dashboard.judged_by {
-    :net => @side_in_even_play
-    :scoring => :us
-    :conceding => :them
-  }
+  // In uneven play, the side with fewer players only has the ball once it's out of substitutes.
+  live usual_side: Side = if dashboard.judged_by == :conceding { :them } else { :us }
+  live has_both_ends =
+    dashboard.judged_by == :net or dashboard.whole_tally.attack(@usual_side.other()).possessions > 0
+  live side: Side = if @has_both_ends { @wanted_side else @usual_side } else { @usual_side }
 
   live shots = taken_by(@side, dashboard.selected)
   live picked_index = @shots.find_where(each => @picked == each.id())
@@ -40,14 +39,10 @@ pub view Shots() {
         "{@shots.size.with_noun("shot", "shots")} {if @side == :us { "taken" } else { "faced" }}"
       </h2>
       <div class="row">
-        if dashboard.judged_by == :net {
+        if @has_both_ends {
           <div class="segmented" role="group" aria-label="Whose shots">
-            <button aria-pressed={@side == :us} on.click={@side_in_even_play = :us}>
-              "Attack"
-            </button>
-            <button aria-pressed={@side == :them} on.click={@side_in_even_play = :them}>
-              "Defense"
-            </button>
+            <button aria-pressed={@side == :us} on.click={@wanted_side = :us}>"Attack"</button>
+            <button aria-pressed={@side == :them} on.click={@wanted_side = :them}>"Defense"</button>
           </div>
         }
         <div class="segmented" role="group" aria-label="How to draw them">

@@ -24,6 +24,15 @@ test "the charts follow the marks, the side and the situation" {
   expect tab.is_visible("220 shots faced") and drawn(tab, "pool") == [103, 74, 20, 23]
 }
 
+test "a side that's out of substitutes attacks a player short, and those shots can be seen" {
+  tab = open_tab("/?season=39&match=19&play=6.7")
+  expect tab.is_visible("12 goals in 24 possessions") and drawn(tab, "pool")[0] == 12
+  tab.click("Attack")
+  expect tab.is_visible("2 goals in 5 possessions") and drawn(tab, "pool")[0] == 2
+  tab.type("Match", "18")
+  expect not tab.is_visible("Attack") and tab.has_text(css("#shots h2"), "faced")
+}
+
 test "a shot is drawn where it came from and where it went, and says who was in the water" {
   tab = open_tab("/?play=7.5&match=1")
   expect tab.attribute(css("#pool .mark"), "transform") == "translate(-133 571) scale(13)"
