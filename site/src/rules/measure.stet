@@ -1,7 +1,7 @@
 // What a lineup or a pair is judged by. A side that's a player short gets him back as soon as it
 // wins the ball, unless it has run out of substitutes, so uneven play is measured at one end.
 import ./sheet { Situation }
-import ./tally { Attack, Tally }
+import ./tally { Attack, Tally, rounding_keeps_order }
 
 pub table Measure | label: Str {
   net             | "Goal difference"
@@ -13,12 +13,27 @@ pub table Measure | label: Str {
 pub type Minimum = Int where it >= 1
 
 pub fn for_situation(situation: Situation) -> Measure {
+  claim (result == :net) == (situation.ours == situation.theirs)
+  claim (result == :scoring) == (situation.ours > situation.theirs)
+
   if situation.ours > situation.theirs { return :scoring }
   if situation.ours < situation.theirs { :conceding } else { :net }
 }
 
 // Goals per 100 possessions.
 pub fn Measure.rate(self, tally: Tally) -> Int? {
+  spec scored = tally.ours.goal_rate()
+  spec conceded = tally.theirs.goal_rate()
+  claim if self == :scoring { result == scored }
+  claim if self == :conceding { result == conceded }
+  claim if self == :net {
+    if scored is some(ours) and conceded is some(theirs) {
+      result is some(net) and net == ours - theirs
+    } else {
+      result is none
+    }
+  }
+
   match self {
     :net => tally.net_rate()
     :scoring => tally.ours.goal_rate()
@@ -28,6 +43,13 @@ pub fn Measure.rate(self, tally: Tally) -> Int? {
 
 // How many possessions a rate rests on. A goal difference is only as sound as its thinner end.
 pub fn Measure.evidence(self, tally: Tally) -> Int {
+  // There are enough just when each end that's measured has enough.
+  claim every minimum: Int {
+    (result >= minimum)
+      == ((self == :conceding or tally.ours.possessions >= minimum)
+        and (self == :scoring or tally.theirs.possessions >= minimum))
+  }
+
   match self {
     :net => min(tally.ours.possessions, tally.theirs.possessions)
     :scoring => tally.ours.possessions
@@ -39,13 +61,45 @@ pub fn Measure.evidence(self, tally: Tally) -> Int {
 pub fn Measure.merit(self, tally: Tally, minimum: Minimum) -> Int? {
   claim (result is none) == (@evidence(tally) < minimum)
 
+  // Scoring counts for a side and conceding against it, at each end that's measured.
+  claim if result is some(merit) {
+    scored = if self == :conceding { 0 } else { tally.ours.goal_rate() else 0 }
+    conceded = if self == :scoring { 0 } else { tally.theirs.goal_rate() else 0 }
+    merit == scored - conceded
+  }
+
   if @evidence(tally) < minimum { return none }
   rate = try @rate(tally)
   if self == :conceding { -rate } else { rate }
 }
 
+// Play that scores at least as often, and concedes no more often, is never judged to be the worse.
+// The goals per possession are compared exactly here, by cross-multiplying.
+pub proof fn better_play_never_has_less_merit(
+  rule: Measure,
+  better: Tally,
+  worse: Tally,
+  minimum: Minimum,
+) {
+  require better.ours.goals * worse.ours.possessions >= worse.ours.goals * better.ours.possessions
+  require better.theirs.goals * worse.theirs.possessions
+    <= worse.theirs.goals * better.theirs.possessions
+  claim if rule.merit(better, minimum) returns some(high)
+      and rule.merit(worse, minimum) returns some(low) {
+    high >= low
+  }
+
+  rounding_keeps_order(better.ours, worse.ours)
+  rounding_keeps_order(worse.theirs, better.theirs)
+}
+
 // How much better one tally is than another, if there's enough of both to judge by.
 pub fn Measure.gain(self, tally: Tally, other: Tally, minimum: Minimum) -> Int? {
+  claim (result is none) == (@evidence(tally) < minimum or @evidence(other) < minimum)
+  claim if result is some(gain) {
+    (@merit(other, minimum) else 0) + gain == (@merit(tally, minimum) else 0)
+  }
+
   (try @merit(tally, minimum)) - (try @merit(other, minimum))
 }
 

@@ -7,11 +7,24 @@ pub data Attack { possessions: Int, goals: Int, exclusions_earned: Int }
 pub data Tally { seconds: Int, ours: Attack, theirs: Attack }
 
 pub fn Tally.new(possessions: [Possession]) -> Tally {
+  claim result.seconds == possessions.sum(each => each.to - each.from)
+  claim adds_up(result.ours, possessions, :us) and adds_up(result.theirs, possessions, :them)
+
+  // No possession is dropped, or counted for both sides.
+  claim result.ours.possessions + result.theirs.possessions == possessions.size
+
   Tally {
     seconds: possessions.sum(each => each.seconds()),
     ours: Attack(possessions, :us),
     theirs: Attack(possessions, :them),
   }
+}
+
+spec fn adds_up(attack: Attack, all: [Possession], side: Side) -> Bool {
+  own = all.filter(each => each.side == side)
+  attack.possessions == all.count(each => each.side == side)
+    and attack.goals == own.sum(each => each.shots.count(shot => shot.outcome == :goal))
+    and attack.exclusions_earned == own.sum(each => each.exclusions_earned)
 }
 
 fn Attack.new(possessions: [Possession], side: Side) -> Attack {
@@ -24,6 +37,11 @@ fn Attack.new(possessions: [Possession], side: Side) -> Attack {
 }
 
 pub fn Tally.attack(self, side: Side) -> Attack {
+  claim result == match side {
+    :us => @ours
+    :them => @theirs
+  }
+
   if side == :us { @ours } else { @theirs }
 }
 
@@ -36,7 +54,30 @@ pub fn per_hundred(part: Int, whole: Int) -> Int? {
   (200 * part + whole).floor_div(2 * whole)
 }
 
-pub fn Attack.goal_rate(self) -> Int? { per_hundred(@goals, @possessions) }
+pub fn Attack.goal_rate(self) -> Int? {
+  claim (result is none) == (@possessions <= 0)
+  claim if result is some(rate) {
+    -@possessions < 2 * (rate * @possessions - 100 * @goals) <= @possessions
+  }
+
+  per_hundred(@goals, @possessions)
+}
+
+// Rounding can make two rates equal, but never swaps them.
+pub proof fn rounding_keeps_order(high: Attack, low: Attack) {
+  require high.goals * low.possessions >= low.goals * high.possessions
+  claim if high.goal_rate() returns some(high_rate) and low.goal_rate() returns some(low_rate) {
+    high_rate >= low_rate
+  }
+
+  if high.goal_rate() returns some(high_rate) and low.goal_rate() returns some(low_rate) {
+    prove (2 * high_rate + 1) * high.possessions * low.possessions
+      > 200 * high.goals * low.possessions
+    prove (2 * low_rate - 1) * high.possessions * low.possessions
+      <= 200 * low.goals * high.possessions
+    prove (high_rate - low_rate + 1) * (high.possessions * low.possessions) > 0
+  }
+}
 
 // This subtracts the rounded rates, so that the three figures agree on the screen.
 pub fn Tally.net_rate(self) -> Int? { (try @ours.goal_rate()) - (try @theirs.goal_rate()) }
