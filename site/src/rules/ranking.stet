@@ -1,5 +1,5 @@
 // Ranks the lineups of one situation.
-import ./measure { Minimum }
+import ./measure { Measure, Minimum }
 import ./sample { Sample }
 import ./squad { Player }
 import ./tally { Tally }
@@ -13,6 +13,10 @@ pub fn standings(sample: Sample, minimum: Minimum) -> List<Standing> {
   // Each lineup that played has one row, which adds up its possessions in this situation alone.
   claim every each in sample.possessions {
     result.count(row => row.lineup == each.water.lineup) == 1
+  }
+
+  claim every row in result {
+    sample.possessions.any(each => each.water.lineup == row.lineup)
   }
 
   claim every row in result {
@@ -37,14 +41,80 @@ pub fn standings(sample: Sample, minimum: Minimum) -> List<Standing> {
     }
   }
 
+  // The best is first, and only the ranked lineups that are better push one down.
+  claim every row in result {
+    if row.rank is some(rank) and rule.merit(row.tally, minimum) is some(merit) {
+      rank == 1 + count_better(result, rule, minimum, merit)
+    }
+  }
+
   judged_by = measure.for_situation(sample.situation)
   lineups = lineups_in(sample)
-  merits = lineups.filter_map(lineup => judged_by.merit(tally_of(lineup, sample), minimum))
-  lineups.map(lineup => {
-    total = tally_of(lineup, sample)
-    rank = judged_by.merit(total, minimum).map(merit => 1 + merits.count(other => other > merit))
-    Standing { lineup, tally: total, rank }
+  totals = lineups.map(lineup => tally_of(lineup, sample))
+  merits = totals.map(total => judged_by.merit(total, minimum))
+  rows = List.filled_by(lineups.size, index => {
+    Standing {
+      lineup: lineups[index],
+      tally: totals[index],
+      rank: rank_among(merits, merits[index]),
+    }
   })
+
+  prove every lineup in lineups { rows.count(row => row.lineup == lineup) == 1 } by {
+    counts_agree(rows, row => row.lineup == lineup, lineups, other => other == lineup)
+  }
+
+  prove every index in 0..rows.size { rule.merit(rows[index].tally, minimum) == merits[index] }
+  prove every row in rows {
+    merits.has(rule.merit(row.tally, minimum))
+      and row.rank == rank_among(merits, rule.merit(row.tally, minimum))
+  }
+
+  prove every merit: Int {
+    count_better(rows, rule, minimum, merit) == merits.count(other => beats(other, merit))
+  } by {
+    counts_agree(
+      rows,
+      row => (rule.merit(row.tally, minimum) else merit) > merit,
+      merits,
+      other => beats(other, merit),
+    )
+  }
+
+  proof ranks_follow_merit(merits)
+
+  rows
+}
+
+spec fn count_better(rows: [Standing], rule: Measure, minimum: Minimum, merit: Int) -> Int {
+  opaque
+  rows.count(row => (rule.merit(row.tally, minimum) else merit) > merit)
+}
+
+fn beats(rival: Int?, merit: Int) -> Bool { rival is some(other) and other > merit }
+
+fn rank_among(merits: [Int?], merit: Int?) -> Int? {
+  own = try merit
+  1 + merits.count(rival => beats(rival, own))
+}
+
+proof fn ranks_follow_merit(merits: [Int?]) {
+  claim every a in merits {
+    every b in merits {
+      if a is some(merit_a) and b is some(merit_b) {
+        (merits.count(rival => beats(rival, merit_a))
+            < merits.count(rival => beats(rival, merit_b)))
+          == (merit_a > merit_b)
+      }
+    }
+  }
+}
+
+proof fn counts_agree<A: Exact, B: Exact>(xs: [A], f: fn(A) -> Bool, ys: [B], g: fn(B) -> Bool) {
+  require xs.size == ys.size and every index in 0..xs.size { f(xs[index]) == g(ys[index]) }
+  claim xs.count(f) == ys.count(g)
+
+  if xs.size > 0 { counts_agree(xs[..xs.size - 1], f, ys[..ys.size - 1], g) }
 }
 
 fn tally_of(lineup: [Player], sample: Sample) -> Tally {
@@ -53,6 +123,7 @@ fn tally_of(lineup: [Player], sample: Sample) -> Tally {
 
 fn lineups_in(sample: Sample) -> List<List<Player>> {
   claim every each in sample.possessions { result.has(each.water.lineup) }
+  claim every lineup in result { sample.possessions.any(each => each.water.lineup == lineup) }
   claim every lineup in result { result.count(other => other == lineup) == 1 }
 
   var found = List<List<Player>>()
