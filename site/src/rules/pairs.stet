@@ -1,9 +1,11 @@
 // Compares two players together, each without the other, and both resting.
 import ./measure { Minimum }
 import ./possessions { Possession }
-import ./sample { Marks, Sample }
+import ./sample { Mark, Marks, Sample, fits }
 import ./squad { Player }
 import ./tally { Tally }
+
+part proofs/pairs
 
 pub data Pair { first: Player, second: Player } where first != second
 
@@ -29,7 +31,13 @@ pub fn Pair.part_of(self, possession: Possession) -> Part {
   }
 }
 
+spec fn Pair.is_in(self, wanted: Part, lineup: [Player]) -> Bool {
+  lineup.has(@first) == wanted.has_first and lineup.has(@second) == wanted.has_second
+}
+
 pub fn Pair.tally(self, sample: Sample, wanted: Part) -> Tally {
+  claim result == Tally(sample.possessions.filter(each => @is_in(wanted, each.water.lineup)))
+
   Tally(sample.possessions.filter(each => @part_of(each) == wanted))
 }
 
@@ -44,31 +52,50 @@ pub proof fn parts_add_up(pair: Pair, sample: Sample) {
   seconds_add_up(pair, sample.possessions)
 }
 
-spec fn seconds_in(pair: Pair, all: [Possession], wanted: Part) -> Int {
-  all.filter(each => pair.part_of(each) == wanted).sum(each => each.seconds())
-}
-
-proof fn seconds_add_up(pair: Pair, all: [Possession]) {
-  claim seconds_in(pair, all, :together)
-      + seconds_in(pair, all, :first_alone)
-      + seconds_in(pair, all, :second_alone)
-      + seconds_in(pair, all, :neither)
-    == all.sum(each => each.seconds())
-
-  if all.size > 0 { seconds_add_up(pair, all[..all.size - 1]) }
-}
-
 // A mark on either of the pair would empty two of the parts, so a comparison leaves those out.
 pub fn Pair.other_marks(self, take marks: Marks) -> Marks {
+  claim every player: Player {
+    result.get(player)
+      == if player == @first or player == @second { none } else { (old marks).get(player) }
+  }
+
   marks.retain((player, _) => player != @first and player != @second)
   marks
 }
 
 // The marks that pick out one part.
 pub fn Pair.marks_for(self, wanted: Part, take marks: Marks) -> Marks {
+  claim result.get(@first) == if wanted.has_first { Mark.present } else { Mark.absent }
+  claim result.get(@second) == if wanted.has_second { Mark.present } else { Mark.absent }
+  claim every player: Player {
+    player == @first or player == @second or result.get(player) == (old marks).get(player)
+  }
+
   marks[@first] = if wanted.has_first { :present } else { :absent }
   marks[@second] = if wanted.has_second { :present } else { :absent }
   marks
+}
+
+// Whether a lineup is in one part, and fits the marks on the other players.
+spec fn Pair.is_wanted(self, wanted: Part, marks: Marks, lineup: [Player]) -> Bool {
+  @is_in(wanted, lineup) and every player, mark in marks {
+    player == @first or player == @second or lineup.has(player) == (mark == :present)
+  }
+}
+
+spec fn Pair.play_in(self, wanted: Part, marks: Marks, all: [Possession]) -> [Possession] {
+  opaque
+  all.filter(each => @is_wanted(wanted, marks, each.water.lineup))
+}
+
+// A part's row adds up the very play that a click on it selects.
+pub proof fn marks_pick_out_part(pair: Pair, wanted: Part, sample: Sample, marks: Marks) {
+  spec play = pair.play_in(wanted, marks, sample.possessions)
+  claim identical(sample.narrow(pair.marks_for(wanted, marks)).possessions, play)
+  claim pair.tally(sample.narrow(pair.other_marks(marks)), wanted) == Tally(play)
+
+  marked_play(pair, wanted, marks, pair.marks_for(wanted, marks), sample.possessions)
+  narrowed_play(pair, wanted, marks, pair.other_marks(marks), sample.possessions)
 }
 
 // Choosing a player who is already the other half of the pair swaps the two.
@@ -94,13 +121,39 @@ pub fn Verdict.is_beyond_luck(self) -> Bool { @gain.abs() > @margin }
 
 // How every pair did together, under the marks on the other players. Each is there in both orders.
 pub fn all_together(sample: Sample, marks: Marks) -> Map<Pair, Tally> {
+  // Each has the figures of that pair's Together row, which marks_pick_out_part ties to this play.
+  claim every pair: Pair {
+    result.get(pair) == Tally(pair.play_in(:together, marks, sample.possessions))
+  }
+
   var totals = Map<Pair, Tally>()
   for index, first in Player.all {
-    for second in Player.all[..index] {
-      pair = Pair { first, second }
-      total = Tally(sample.narrow(pair.marks_for(:together, copy marks)).possessions)
+    invariant every pair, total in totals {
+      total == Tally(pair.play_in(:together, marks, sample.possessions))
+    }
+
+    invariant every pair: Pair {
+      Int(pair.first) >= index or Int(pair.second) >= index or totals.has(pair)
+    }
+
+    for done, second in Player.all[..index] {
+      invariant every pair, total in totals {
+        total == Tally(pair.play_in(:together, marks, sample.possessions))
+      }
+
+      invariant every pair: Pair {
+        (low, high) =
+          (min(Int(pair.first), Int(pair.second)), max(Int(pair.first), Int(pair.second)))
+        if high < index or (high == index and low < done) { totals.has(pair) }
+      }
+
+      (pair, swapped) = (Pair { first, second }, Pair { first: second, second: first })
+      marked = pair.marks_for(:together, copy marks)
+      proof marked_play(pair, :together, marks, marked, sample.possessions)
+      proof together_has_no_order(pair, swapped, marks, sample.possessions)
+      total = Tally(sample.narrow(marked).possessions)
       totals[pair] = total
-      totals[Pair { first: second, second: first }] = total
+      totals[swapped] = total
     }
   }
 
