@@ -109,6 +109,14 @@ pub fn Pair.with_second(self, player: Player) -> Pair {
 
 // It's none if the two have played too little together, or too little apart.
 pub fn Pair.verdict(self, sample: Sample, minimum: Minimum) -> Verdict? {
+  spec rule = measure.for_situation(sample.situation)
+  spec with_one = sample.possessions.filter(
+    each => each.water.lineup.has(@first) != each.water.lineup.has(@second)
+  )
+  claim if result is some(found) {
+    rule.gain(@tally(sample, :together), Tally(with_one), minimum) == found.gain
+  }
+
   judged_by = measure.for_situation(sample.situation)
   together = @tally(sample, :together)
   apart = Tally(sample.possessions.filter(each => each.has(@first) != each.has(@second)))

@@ -18,7 +18,13 @@ pub data Possession {
 
 pub fn Possession.covers(self, second: Int) -> Bool { @from <= second < @to }
 pub fn Possession.seconds(self) -> Int { @to - @from }
-pub fn Possession.situation(self) -> Situation { @water.situation() }
+
+pub fn Possession.situation(self) -> Situation {
+  claim result.ours == @water.lineup.size and result.theirs == @water.opponents
+
+  @water.situation()
+}
+
 pub fn Possession.has(self, player: Player) -> Bool { @water.lineup.has(player) }
 pub fn Possession.goals(self) -> Int { @shots.count(shot => shot.is_goal()) }
 
@@ -32,6 +38,7 @@ pub fn rebuild(sheet: Sheet, round: Int) -> List<Possession> {
   }
 
   claim result.sum(each => each.seconds()) == match_seconds
+  claim every possession in result { possession.round == round }
 
   // No possession counts a player for any second of his exclusion.
   claim every possession in result {

@@ -43,6 +43,8 @@ pub fn Sample.narrow(self, marks: Marks) -> Sample {
 // The situations that come up, from the most even to the least.
 pub fn situations_in(all: [Possession]) -> List<Situation> {
   claim every possession in all { result.has(possession.situation()) }
+  claim result.all_distinct(situation => situation)
+  claim every situation in result { all.any(each => each.situation() == situation) }
 
   var found = List<Situation>()
   for possession in all {
