@@ -1,0 +1,151 @@
+// Reads back every panel, on drawn seasons and choices. They're all compared with one reckoning
+// from the score sheets, so they have to agree with each other too.
+import random { Rng }
+import test_tabs { BrowserTab, css, open_tab }
+import ./choices { Choices }
+import ./reckoning {
+  Book, chances, difference, figure, goals, is_enough, marked, minutes, percent, rate, seconds,
+  shots, with_sign,
+}
+import ./rules/events { Outcome, Side }
+import ./rules/pairs { Pair }
+import ./rules/possessions { Possession }
+import ./rules/sheet { Situation }
+import ./rules/squad { Player }
+
+with test_tabs
+
+// A draw takes seconds, so a generated seed's 200 runs would take too long. Raise this to search.
+const draws = 10
+
+fn check_tabs(tab: BrowserTab, play: [Possession]) {
+  var times = Map<Text, Int>()
+  for each in play {
+    head_count = "{each.water.lineup.size - 1} on {each.water.opponents - 1}"
+    times.get_or_insert(head_count, 0) += each.to - each.from
+  }
+
+  shown = tab.texts(css(".situation small")).filter(label => not label.ends_with(" 0:00"))
+  expect shown.sorted() == times.map((label, time) => "{label} · {minutes(time)}").sorted()
+}
+
+fn check_rates(tab: BrowserTab, play: [Possession], chosen: Choices) {
+  expect tab.texts(css("#rates b")) == [
+    minutes(seconds(play)),
+    figure(rate(play, :us)),
+    figure(rate(play, :them)),
+    with_sign(difference(play)),
+  ]
+  expect (tab.count(css("#rates .badge")) == 0) == is_enough(play, chosen)
+  for side in Side.all {
+    if chances(play, side) == 0 { continue }
+    earned = play.filter(each => each.side == side).sum(each => each.exclusions_earned)
+    lines = tab.texts(css("#goals-{side.name} dd"))[1..3].join(" ")
+    expect numbers_in(lines) == [goals(play, side), chances(play, side), earned]
+  }
+}
+
+fn numbers_in(text: Str) -> List<Int> { text.split(' ').list().filter_map(word => word.to_int()) }
+
+fn check_roster(tab: BrowserTab, play: [Possession], chosen: Choices) {
+  expect tab.texts(css(".state")) == Player.all.map(player => {
+    own = play.filter(each => each.water.lineup.has(player))
+    match chosen.marks.get(player) {
+      none => percent(seconds(own), seconds(play)).map(share => "{share}%") else "–"
+      some(:present) => "In"
+      some(:absent) => "Out"
+    }
+  })
+}
+
+// Every shot of a side that had the ball can be seen, both by itself and in a zone.
+fn check_charts(tab: BrowserTab, play: [Possession], side: Side) {
+  (button, verb) = if side == :us { ("Attack", "taken") } else { ("Defense", "faced") }
+  if tab.is_visible(button) { tab.click(button) }
+  if not tab.has_text(css("#shots h2"), verb) {
+    expect chances(play, side) == 0
+    return
+  }
+
+  taken = shots(play, side)
+  expect numbers_in(tab.texts(css("#shots h2"))[0]) == [taken.size]
+  for outcome in Outcome.all {
+    count = taken.count(shot => shot.outcome == outcome)
+    expect tab.texts(css("#shots .legend b"))[Int(outcome)] == "{count}"
+    expect tab.count(css("#pool .mark.{outcome.name}")) == count
+    expect tab.count(css("#goal-mouth .mark.{outcome.name}"))
+      == if outcome == :blocked { 0 } else { count }
+  }
+
+  tab.click("Zones")
+  expect zone_totals(tab, "pool") == (goals(play, side), taken.size)
+  expect zone_totals(tab, "goal-mouth")
+    == (goals(play, side), taken.count(shot => shot.outcome is :goal | :saved))
+  tab.click("Each shot")
+}
+
+fn zone_totals(tab: BrowserTab, chart: Str) -> (Int, Int) {
+  zones = tab.texts(css("#{chart} .count"))
+    .filter(text => text != "no shots")
+    .map(text => numbers_in(text))
+  (zones.sum(zone => zone[0]), zones.sum(zone => zone[1]))
+}
+
+fn check_page(tab: BrowserTab, book: Book, chosen: Choices) {
+  whole = book.in_situation(chosen)
+  selected = marked(whole, chosen)
+  check_tabs(tab, book.in_matches(chosen))
+  check_rates(tab, selected, chosen)
+  check_roster(tab, selected, chosen)
+  for side in Side.all { check_charts(tab, selected, side) }
+}
+
+fn draw_pair(edit rng: Rng) -> Pair {
+  two = rng.sample(Player.all, 2)
+  Pair { first: two[0], second: two[1] }
+}
+
+// The three common situations. Most choices that Stet would generate select no play at all.
+fn draw_situation(edit rng: Rng) -> Situation {
+  (ours, theirs) = [(7, 7), (7, 6), (6, 7)][rng.below(3)]
+  Situation { ours, theirs }
+}
+
+fn draw_choices(edit rng: Rng) -> Choices {
+  var chosen = Choices { season: u16(rng.below(65536)) }
+  chosen.situation = draw_situation(edit rng)
+  chosen.pair = draw_pair(edit rng)
+  chosen.minimum = 5 + rng.below(if rng.chance(0.7) { 4 } else { 56 })
+  if rng.chance(0.4) { chosen.round = 1 + rng.below(22) }
+  count = rng.below(4)
+  for player in rng.sample(Player.all, count) {
+    chosen.marks[player] = if rng.chance(0.5) { :present } else { :absent }
+  }
+
+  chosen
+}
+
+test "the panels agree with the score sheets at drawn addresses" {
+  set_time_limit(180s)
+  var rng = random.new(each(0..draws))
+  chosen = draw_choices(edit rng)
+  check_page(open_tab("/{chosen.address()}"), Book(chosen.season), chosen)
+}
+
+test "the panels agree with the score sheets in matches that a draw would seldom find" {
+  set_time_limit(180s)
+  (season, round, ours) = each(
+    (39, 19, 6),    // We run out of substitutes.
+    (16369, 1, 5),  // Two who foul out aren't replaced.
+    (53, 15, 6),    // An excluded player is replaced between quarters.
+    (1, 3, 2),      // This head count never comes up.
+  )
+  chosen = Choices {
+    season: u16(season),
+    round,
+    situation: Situation { ours, theirs: 7 },
+    minimum: 5,
+  }
+
+  check_page(open_tab("/{chosen.address()}"), Book(season), chosen)
+}

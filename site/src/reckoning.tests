@@ -1,0 +1,77 @@
+// Works out what the page ought to show, from the score sheets and the timekeeper alone. It calls
+// none of the page's own sums, filters or words, so that a slip in one can't be in both.
+import ./choices { Choices }
+import ./invent/season
+import ./rules/events { Shot, Side }
+import ./rules/possessions { Possession }
+import ./rules/sheet { Sheet }
+import ./rules/squad { Player }
+import ./rules/timekeeper { note_possessions }
+
+// One season's score sheets in order, and the timekeeper's notes on them.
+pub data Book { sheets: List<Sheet>, notes: List<Possession> }
+
+pub fn Book.new(number: Int) -> Book {
+  sheets = season.invent(number).map(played => played.sheet)
+  var notes = List<Possession>()
+  for index, sheet in sheets { notes.append(note_possessions(sheet, index + 1)) }
+  Book { sheets, notes }
+}
+
+pub fn Book.in_matches(self, chosen: Choices) -> List<Possession> {
+  @notes.filter(each => (chosen.round else each.round) == each.round)
+}
+
+pub fn Book.in_situation(self, chosen: Choices) -> List<Possession> {
+  @in_matches(chosen).filter(each => {
+    each.water.lineup.size == chosen.situation.ours and each.water.opponents == chosen.situation.theirs
+  })
+}
+
+// The play that fits the marks, apart from any on the `ignored` players.
+pub fn marked(play: [Possession], chosen: Choices, ignored: [Player] = []) -> List<Possession> {
+  var kept: List<Possession> = play
+  for player, mark in chosen.marks {
+    if ignored.has(player) { continue }
+    kept.retain(each => each.water.lineup.has(player) == (mark == :present))
+  }
+
+  kept
+}
+
+pub fn seconds(play: [Possession]) -> Int { play.sum(each => each.to - each.from) }
+pub fn chances(play: [Possession], side: Side) -> Int { play.count(each => each.side == side) }
+
+// These go by who the sheet says took them, where the page goes by who had the ball.
+pub fn shots(play: [Possession], side: Side) -> List<Shot> {
+  play.flat_map(each => each.shots).filter(shot => (shot.who == :theirs) == (side == :them))
+}
+
+pub fn goals(play: [Possession], side: Side) -> Int {
+  shots(play, side).count(shot => shot.outcome == :goal)
+}
+
+pub fn percent(part: Int, whole: Int) -> Int? {
+  if whole == 0 { return none }
+  100 * part / whole + if 2 * (100 * part % whole) >= whole { 1 } else { 0 }
+}
+
+pub fn rate(play: [Possession], side: Side) -> Int? { percent(goals(play, side), chances(play, side)) }
+pub fn difference(play: [Possession]) -> Int? { (try rate(play, :us)) - (try rate(play, :them)) }
+
+// The sides whose attacks the chosen situation is judged by.
+pub fn ends(chosen: Choices) -> List<Side> {
+  lead = chosen.situation.ours - chosen.situation.theirs
+  if lead > 0 { [:us] } else if lead < 0 { [:them] } else { [:us, :them] }
+}
+
+pub fn is_enough(play: [Possession], chosen: Choices) -> Bool {
+  ends(chosen).all(side => chances(play, side) >= chosen.minimum)
+}
+
+pub fn minutes(total: Int) -> Text { "{total / 60}:{total % 60 / 10}{total % 10}" }
+pub fn figure(number: Int?) -> Text { number.map(known => "{known}") else "–" }
+
+pub fn with_sign(number: Int?) -> Text {
+  if (number else 0) > 0 { "+" + figure(number) } else { figure(number).replace("-", "−") }
+}
