@@ -4,8 +4,8 @@ import random { Rng }
 import test_tabs { BrowserTab, css, open_tab }
 import ./choices { Choices }
 import ./reckoning {
-  Book, chances, difference, figure, goals, is_enough, marked, minutes, percent, rate, seconds,
-  shots, with_sign,
+  Book, caps, chances, ends, headline, record, worth, difference, figure, goals, is_enough, marked,
+  minutes, percent, rate, seconds, shots, with_sign,
 }
 import ./rules/events { Outcome, Side }
 import ./rules/pairs { Pair }
@@ -91,6 +91,86 @@ fn zone_totals(tab: BrowserTab, chart: Str) -> (Int, Int) {
   (zones.sum(zone => zone[0]), zones.sum(zone => zone[1]))
 }
 
+fn check_four_ways(tab: BrowserTab, whole: [Possession], chosen: Choices) {
+  (first, second) = (chosen.pair.first, chosen.pair.second)
+  play = marked(whole, chosen, ignored: [first, second])
+  parts = [(true, true), (true, false), (false, true), (false, false)].map(wanted => {
+    play.filter(each => (each.water.lineup.has(first), each.water.lineup.has(second)) == wanted)
+  })
+
+  expect tab.texts(css(".way b")) == parts.map(own => headline(own, chosen))
+  expect tab.texts(css(".way .record"))
+    == parts.map(own => "{minutes(seconds(own))} · {record(own, chosen)}")
+  expect tab.count(css(".way .ball")) == parts.count(own => is_enough(own, chosen))
+
+  verdict = tab.texts(css(".verdict"))[0]
+  match (worth(parts[0], chosen), worth(parts[1] + parts[2], chosen)) {
+    (some(both), some(one)) if both == one => expect verdict.contains("as well with just one")
+    (some(both), some(one)) => {
+      expect numbers_in(verdict) == [(both - one).abs(), 100]
+      expect verdict.contains(if both > one { "better" } else { "worse" })
+    }
+    else => expect verdict.contains("too few possessions")
+  }
+}
+
+fn check_grid(tab: BrowserTab, whole: [Possession], chosen: Choices) {
+  team = worth(whole, chosen)
+  var cells = List<Text>(), worse = List<Text>()
+  for first in Player.all {
+    with_first = whole.filter(each => each.water.lineup.has(first))
+    for second in Player.all {
+      if first == second { continue }
+      with_both = with_first.filter(each => each.water.lineup.has(second))
+      play = marked(with_both, chosen, ignored: [first, second])
+      cell = if is_enough(play, chosen) { headline(play, chosen) } else { "·" }
+      cells.push(cell)
+      if worth(play, chosen) is some(own) and own < (team else own) { worse.push(cell) }
+    }
+  }
+
+  expect tab.texts(css("#pairs .cell")) == cells
+  expect tab.texts(css("#pairs .cell.worse")) == worse
+}
+
+// Every page of the table is read. Lineups that tie in both rank and time may be in either order.
+fn check_lineups(tab: BrowserTab, whole: [Possession], chosen: Choices) {
+  groups = whole.group_by(each => each.water.lineup)
+  worths = groups.values().filter_map(play => worth(play, chosen))
+  var order = Map<Text, (Int, Int)>(), ranked = 0
+  for lineup, play in groups {
+    if marked(play, chosen).is_empty() { continue }
+    rank = worth(play, chosen).map(own => 1 + worths.count(other => other > own))
+    if rank is not none { ranked += 1 }
+    order["{caps(lineup)} {lineup_figures(play, rank, chosen)}"] =
+      (rank else groups.size + 1, -seconds(play))
+  }
+
+  expect tab.texts(css("#lineups .counts")) == ["{ranked} ranked, {order.size - ranked} unranked"]
+  var shown = List<Text>()
+  for page in 0..order.size.ceil_div(10) {
+    if page > 0 { tab.click("Next page") }
+    shown.append(tab.texts(css("#lineups tbody tr")))
+  }
+
+  expect shown.sorted() == order.keys().sorted()
+  expect shown == shown.sorted_by(row => order[row])
+}
+
+fn lineup_figures(play: [Possession], rank: Int?, chosen: Choices) -> Text {
+  var row = "{if rank is none { "Unranked" } else { figure(rank) }} {minutes(seconds(play))}"
+  for side in ends(chosen) {
+    row.add(" {figure(if rank is none { none } else { rate(play, side) })}")
+    row.add(" {goals(play, side)} in {chances(play, side)}")
+  }
+
+  if ends(chosen).size == 2 {
+    row.add(" {with_sign(if rank is none { none } else { difference(play) })}")
+  }
+
+  row
+}
+
 fn check_page(tab: BrowserTab, book: Book, chosen: Choices) {
   whole = book.in_situation(chosen)
   selected = marked(whole, chosen)
@@ -98,6 +178,9 @@ fn check_page(tab: BrowserTab, book: Book, chosen: Choices) {
   check_rates(tab, selected, chosen)
   check_roster(tab, selected, chosen)
   for side in Side.all { check_charts(tab, selected, side) }
+  check_four_ways(tab, whole, chosen)
+  check_grid(tab, whole, chosen)
+  check_lineups(tab, whole, chosen)
 }
 
 fn draw_pair(edit rng: Rng) -> Pair {

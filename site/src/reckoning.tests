@@ -24,7 +24,8 @@ pub fn Book.in_matches(self, chosen: Choices) -> List<Possession> {
 
 pub fn Book.in_situation(self, chosen: Choices) -> List<Possession> {
   @in_matches(chosen).filter(each => {
-    each.water.lineup.size == chosen.situation.ours and each.water.opponents == chosen.situation.theirs
+    each.water.lineup.size == chosen.situation.ours
+      and each.water.opponents == chosen.situation.theirs
   })
 }
 
@@ -56,7 +57,10 @@ pub fn percent(part: Int, whole: Int) -> Int? {
   100 * part / whole + if 2 * (100 * part % whole) >= whole { 1 } else { 0 }
 }
 
-pub fn rate(play: [Possession], side: Side) -> Int? { percent(goals(play, side), chances(play, side)) }
+pub fn rate(play: [Possession], side: Side) -> Int? {
+  percent(goals(play, side), chances(play, side))
+}
+
 pub fn difference(play: [Possession]) -> Int? { (try rate(play, :us)) - (try rate(play, :them)) }
 
 // The sides whose attacks the chosen situation is judged by.
@@ -67,6 +71,29 @@ pub fn ends(chosen: Choices) -> List<Side> {
 
 pub fn is_enough(play: [Possession], chosen: Choices) -> Bool {
   ends(chosen).all(side => chances(play, side) >= chosen.minimum)
+}
+
+// Higher is better, and it's none if there are too few possessions to judge by.
+pub fn worth(play: [Possession], chosen: Choices) -> Int? {
+  if not is_enough(play, chosen) { return none }
+  ends(chosen).sum(side => (rate(play, side) else 0) * if side == :us { 1 } else { -1 })
+}
+
+// The rate that the chosen situation is judged by, as it's written.
+pub fn headline(play: [Possession], chosen: Choices) -> Text {
+  if ends(chosen) is [side] { figure(rate(play, side)) } else { with_sign(difference(play)) }
+}
+
+pub fn record(play: [Possession], chosen: Choices) -> Text {
+  ends(chosen)
+    .map(side => {
+      "{if side == :us { "scored" } else { "conceded" }} {goals(play, side)} in {chances(play, side)}"
+    })
+    .join(", ")
+}
+
+pub fn caps(players: [Player]) -> Text {
+  players.map(player => "{player.cap} {player.surname}").join(" ")
 }
 
 pub fn minutes(total: Int) -> Text { "{total / 60}:{total % 60 / 10}{total % 10}" }
