@@ -1,5 +1,5 @@
-// The figures in the page tests were worked out from the score sheets, apart from this program. So
-// a change to how seasons are invented means working them out again.
+// The fixed figures in the page tests were worked out from the score sheets, apart from this
+// program. After a change to how seasons are invented, panels.tests says if the new ones are right.
 import test_tabs { css, open_tab }
 
 with test_tabs
@@ -61,6 +61,7 @@ test "one match can be chosen, even if the situation never came up in it" {
 }
 
 test "another season has other figures, which a reload keeps" {
+  set_time_limit(120s)
   tab = open_tab("/")
   tab.click("Another season")
   figures = tab.texts(css("#rates b"))

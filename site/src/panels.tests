@@ -4,14 +4,15 @@ import random { Rng }
 import test_tabs { BrowserTab, css, open_tab }
 import ./choices { Choices }
 import ./reckoning {
-  Book, caps, chances, ends, headline, record, worth, difference, figure, goals, is_enough, marked,
-  minutes, percent, rate, seconds, shots, with_sign,
+  Book, caps, chances, difference, ends, figure, goals, headline, is_enough, marked, minutes,
+  percent, rate, record, score, seconds, shots, with_sign, worth,
 }
 import ./rules/events { Outcome, Side }
 import ./rules/pairs { Pair }
 import ./rules/possessions { Possession }
 import ./rules/sheet { Situation }
 import ./rules/squad { Player }
+import ./rules/timekeeper { keep_time }
 
 with test_tabs
 
@@ -153,6 +154,7 @@ fn check_lineups(tab: BrowserTab, whole: [Possession], chosen: Choices) {
     shown.append(tab.texts(css("#lineups tbody tr")))
   }
 
+  if order.size > 10 { tab.click("Page 1") }
   expect shown.sorted() == order.keys().sorted()
   expect shown == shown.sorted_by(row => order[row])
 }
@@ -171,6 +173,29 @@ fn lineup_figures(play: [Possession], rank: Int?, chosen: Choices) -> Text {
   row
 }
 
+// It stops on both sides of our last exclusion, and at the last second.
+fn check_replay(tab: BrowserTab, book: Book, selected: [Possession], round: Int) {
+  sheet = book.sheets[round - 1]
+  notes = book.notes.filter(each => each.round == round)
+  calls = sheet.exclusions.filter(each => each.who != :theirs)
+  expect tab.count(css("#rota .stretch rect")) == notes.sum(each => each.water.lineup.size)
+  expect tab.count(css("#rota .selected")) == selected.count(each => each.round == round)
+  expect tab.count(css("#rota .exclusion")) == calls.size
+
+  readings = keep_time(sheet)
+  called: Int = calls.last()?.second else 1
+  for second in [called - 1, called, 1919] {
+    tab.type("Moment of the match", "{second}")
+    now = readings[second]
+    board = tab.texts(css(".board > *"))
+    whose = if now.ball == :us { "our" } else { "their" }
+    expect board[0] == score(sheet, second)
+    expect board[2] == "{now.water.lineup.size - 1} on {now.water.opponents - 1}, {whose} ball"
+    expect tab.texts(css("#in-water .lineup")).join("") == caps(now.water.lineup)
+    expect tab.texts(css("#excluded .lineup")).join("") == caps(now.barred)
+  }
+}
+
 fn check_page(tab: BrowserTab, book: Book, chosen: Choices) {
   whole = book.in_situation(chosen)
   selected = marked(whole, chosen)
@@ -181,6 +206,7 @@ fn check_page(tab: BrowserTab, book: Book, chosen: Choices) {
   check_four_ways(tab, whole, chosen)
   check_grid(tab, whole, chosen)
   check_lineups(tab, whole, chosen)
+  check_replay(tab, book, selected, chosen.round else 1)
 }
 
 fn draw_pair(edit rng: Rng) -> Pair {
@@ -231,4 +257,59 @@ test "the panels agree with the score sheets in matches that a draw would seldom
   }
 
   check_page(open_tab("/{chosen.address()}"), Book(season), chosen)
+}
+
+type Control = cap | situation | round | cell | way | minimum
+
+// Uses one control, and notes in `chosen` what that ought to change.
+fn use_control(tab: BrowserTab, control: Control, edit chosen: Choices, edit rng: Rng) {
+  match control {
+    :cap => {
+      player = Player.all[rng.below(Player.all.size)]
+      tab.click(css("#player-{player.cap}"))
+      chosen.click(player)
+    }
+    :situation => {
+      chosen.situation = draw_situation(edit rng)
+      tab.click(
+        css(".situation", showing: "{chosen.situation.ours - 1} on {chosen.situation.theirs - 1}")
+      )
+    }
+    :round => {
+      round = 1 + rng.below(22)
+      tab.type("Match", "{round}")
+      chosen.round = round
+    }
+    :cell => {
+      chosen.pair = draw_pair(edit rng)
+      tab.click(css("#pair-{chosen.pair.first.cap}-{chosen.pair.second.cap}"))
+    }
+    :way => {
+      (first, second) = (chosen.pair.first, chosen.pair.second)
+      tab.click(css("#way-first_alone"))
+      if chosen.marks.get(first) == :present and chosen.marks.get(second) == :absent {
+        chosen.marks.retain((player, _) => player != first and player != second)
+      } else {
+        chosen.marks[first] = :present
+        chosen.marks[second] = :absent
+      }
+    }
+    :minimum => {
+      chosen.minimum = 5 + rng.below(10)
+      tab.type("Fewest possessions", "{chosen.minimum}")
+    }
+  }
+}
+
+test "no panel is left behind as the coach goes from one control to another" {
+  set_time_limit(300s)
+  var rng = random.new(each(0..draws / 3))
+  var chosen = Choices { season: u16(rng.below(65536)) }
+  tab = open_tab("/?season={chosen.season -% 1}")
+  tab.click("Another season")
+  book = Book(chosen.season)
+  for control in rng.sample(Control.all, Control.all.size) {
+    use_control(tab, control, edit chosen, edit rng)
+    check_page(tab, book, chosen)
+  }
 }

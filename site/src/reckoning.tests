@@ -92,6 +92,11 @@ pub fn record(play: [Possession], chosen: Choices) -> Text {
     .join(", ")
 }
 
+pub fn score(sheet: Sheet, second: Int) -> Text {
+  scored = sheet.shots.filter(shot => shot.outcome == :goal and shot.second <= second)
+  "{scored.count(shot => shot.who != :theirs)}–{scored.count(shot => shot.who == :theirs)}"
+}
+
 pub fn caps(players: [Player]) -> Text {
   players.map(player => "{player.cap} {player.surname}").join(" ")
 }
