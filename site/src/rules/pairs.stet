@@ -136,14 +136,6 @@ pub fn all_together(sample: Sample, marks: Marks) -> Map<Pair, Tally> {
 
   var totals = Map<Pair, Tally>()
   for index, first in Player.all {
-    invariant every pair, total in totals {
-      total == Tally(pair.play_in(:together, marks, sample.possessions))
-    }
-
-    invariant every pair: Pair {
-      Int(pair.first) >= index or Int(pair.second) >= index or totals.has(pair)
-    }
-
     for done, second in Player.all[..index] {
       invariant every pair, total in totals {
         total == Tally(pair.play_in(:together, marks, sample.possessions))

@@ -75,7 +75,6 @@ pub proof fn rounding_keeps_order(high: Attack, low: Attack) {
       > 200 * high.goals * low.possessions
     prove (2 * low_rate - 1) * high.possessions * low.possessions
       <= 200 * low.goals * high.possessions
-    prove (high_rate - low_rate + 1) * (high.possessions * low.possessions) > 0
   }
 }
 
