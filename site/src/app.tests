@@ -60,6 +60,13 @@ test "one match can be chosen, even if the situation never came up in it" {
   expect tab.texts(css("#time b")) == ["587:01"]
 }
 
+test "the rates only come with a warning when there are fewer possessions than the minimum" {
+  tab = open_tab("/?match=17&play=7.6&min=18")
+  expect tab.is_visible("6 goals in 18 possessions") and tab.count(css("#rates .badge")) == 0
+  tab.type("Fewest possessions", "19")
+  expect tab.texts(css("#rates .badge")) == ["Too few possessions to judge by"]
+}
+
 test "another season has other figures, which a reload keeps" {
   set_time_limit(120s)
   tab = open_tab("/")
