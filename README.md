@@ -35,6 +35,12 @@ The brief left these open, and they were decided here.
 
 - An exclusion lasts 18 seconds, or until a goal is scored or the player's side wins the ball. A
   third is for the rest of the match. A substitute for an excluded player waits out the time.
+- An exclusion empties the place that its player has, or had last. If he's given a second place
+  while he's out, both stay empty. The invented coach never sends such a player in.
+- Once six have fouled out there's no substitute, and we play on a player short, as in season 39's
+  match 19. Our attacks then count as a player down. The rates and charts show them, but lineups and
+  pairs there are still judged by goals conceded alone.
+- The ball belongs to the side that last won it. Of two wins in one second, the later line counts.
 - A possession ends when the ball is won, an exclusion is called, or anyone enters or leaves the
   water. So an attack that earns an exclusion in even play is one even possession without a goal,
   and then one with the extra player.
@@ -57,36 +63,72 @@ The brief left these open, and they were decided here.
 
 These hold for every score sheet, and not just the invented ones. The claims are in site/src/rules.
 
+**Who is in the water** (rule 2)
+
+- A substitution changes just one place, from its second on. It's refused just when it's out of
+  order, the one leaving isn't playing, or the one entering already is.
+- An exclusion runs from its call until 18 seconds are up, a goal is scored or the player's side
+  wins the ball, whichever is first.
+- Our lineup is exactly those who hold a place, less anyone who is excluded, has fouled out, or has
+  the place of an excluded player. The same players always make the same lineup.
+- The opponents are one short for each of their exclusions that's running.
+- We have seven in when none of our exclusions is running, and six when one is. That supposes that
+  those who fouled out were replaced, and that the excluded player has played and wasn't given a
+  second place.
+
+**Possessions** (rules 1 and 5)
+
 - Each second of a match is in exactly one possession, which has that second's lineup, head count
-  and shots.
-- No possession counts a player for a second in which he's excluded, fouled out or on the bench.
-  While none of our exclusions is running, everyone else who holds a place is counted.
-- An exclusion starts when it's called and lasts at most 18 seconds. It ends sooner only after a
-  goal or a won ball.
+  and shots, and belongs to the side that had the ball.
+- A possession lasts at least a second. It ends with a won ball, an exclusion, a change in the water
+  or the end of the match, and for no other reason.
 - Each exclusion after the match's first second ends exactly one possession. A possession has earned
-  all those that were called on its defenders as it ended, and no others. Which side was defending,
-  and adding up the exclusions that the page shows, are only tested.
-- A possession lasts at least a second. It only ends with a won ball, an exclusion, a change in the
-  water or the end of the match.
-- A selection has exactly the possessions of its situation that fit the marks.
-- Each lineup of a situation has one row, made from its own possessions in that situation. It's
-  unranked just when it has too few, and of two ranked lineups the better one is ahead. Adding the
-  possessions up, which of them count toward the minimum, and what makes a rate better in each
-  situation are only tested.
-- A pair's four parts put each possession in the right part, and their times add up to the whole.
-- A rate is rounded to the nearest whole number, and the charts' zones have no gaps or overlaps.
+  all those that were called on its defenders as it ended, and no others. A match's total is that of
+  the defenders' exclusions on its sheet.
+
+**Figures and rankings** (rules 3 and 4)
+
+- Each situation that came up is listed once. A selection has exactly the possessions of its
+  situation that fit the marks.
+- A total has its possessions' time, and each side's own possessions, goals and exclusions earned. A
+  rate is goals per 100 of those possessions, rounded to the nearest whole number.
+- Each lineup that played in a situation has one row, made from its own possessions there, and there
+  are no other rows. It's unranked just when an end that it's judged by has too few possessions.
+- Even play is judged by goal difference, an extra player by more goals scored, and a player down by
+  fewer conceded. A rank is one more than the number of ranked lineups that did better. Scoring at
+  least as often, while conceding no more often, is never judged to be worse.
+- A pair's four parts put each possession in the right part, and their times add up to the whole. A
+  part's marks select just the play that its row adds up.
+- The grid's figures for every pair, in both orders, are those of its Together row, under any marks.
+- Where a pair gets a verdict, its gain compares their play together with that of just one of them.
+- The shots for the charts are those of one side's selected possessions, each once and with its own
+  lineup. The charts' zones have no gaps or overlaps.
+
+**Where the proofs stop.** They cover calls that return, and so not sums too large for an Int. They
+take the sheet at its word: a goal counts for the side that had the ball, whoever is said to have
+shot, and nothing stops more opponents being excluded than there are. Nothing is proved about
+inventing a season, or about what the page passes to these rules and draws from their answers.
+
+## What's checked as it runs
+
+That the seven places have seven different players, and that a pair has two.
 
 ## What's only tested
 
-- That a goal or a won ball does end an exclusion, that a substitute waits, that the other players
-  stay counted during an exclusion, and how many opponents are in. Invented matches are compared at
-  every second with a separate model of a timekeeper.
-- That a substitution leaves the other six places alone, and lasts until the next one.
-- Whose ball each possession is, the totals, the margins for luck and the verdict on a pair.
-- That invented matches make sense, and that the address keeps the choices.
-- All that the page shows. Page tests read back its figures, lists and drawings, and compare them
-  with answers that the owner or a separate program worked out from the score sheets. That program
-  isn't kept here, so a change to site/src/invent means working those answers out again.
+- That invented matches make sense: only the side with the ball shoots, a shooter is in the water,
+  and nobody is sent in while he isn't allowed to play.
+- The margins for luck, when a pair gets a verdict, the zones' counts, the scorers and the saves.
+- That the address keeps the choices.
+- All that the page shows. site/src/panels.tests reads back the tabs, rates, squad, shot counts,
+  four ways, grid, lineups and replay, at ten drawn addresses, in four odd matches and after clicks.
+  It compares them with reckoning.tests, which works from the score sheets with none of the page's
+  rules. The draws are the same each time, and raising `draws` tries more.
+- Where things are drawn, the luck and the scorers, only at fixed addresses. Those tests' figures
+  came from the owner or from a program that isn't kept, and change if site/src/invent does.
+
+As a check on the claims themselves, rules/timekeeper.tests follows a match with a countdown for each
+exclusion. Its possessions are compared with the page's, for invented matches and for drawn sheets
+that have what those don't, such as exclusions of attackers or of players on the bench.
 
 ## The code
 
