@@ -17,6 +17,18 @@ test "even play is ranked by goal difference, and lineups that tie share a rank"
   expect ranks(played, even_play, 10) == [3, 1, 1]
 }
 
+test "rounding doesn't put the worse goal difference ahead" {
+  // The first is 13.46 - 19.64 = -6.18, and the second is 6.67 - 13.33 = -6.67.
+  played = both_ends(7, (7, 52), (11, 56)) + both_ends(8, (1, 15), (2, 15))
+  expect ranks(played, even_play, 15) == [1, 2]
+}
+
+test "rounding doesn't part two lineups that have exactly the same goal difference" {
+  // The first is 12.5 - 0, and the second is 25 - 12.5.
+  played = both_ends(7, (2, 16), (0, 15)) + both_ends(8, (4, 16), (2, 16))
+  expect ranks(played, even_play, 15) == [1, 1]
+}
+
 test "a lineup that's one possession short at either end is unranked, and pushes nobody down" {
   played =
     both_ends(7, (9, 9), (0, 30)) + both_ends(8, (30, 30), (0, 9)) + both_ends(9, (0, 10), (9, 10))
