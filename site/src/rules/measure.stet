@@ -73,6 +73,37 @@ pub fn Measure.merit(self, tally: Tally, minimum: Minimum) -> Int? {
   if self == :conceding { -rate } else { rate }
 }
 
+// Whether `tally` is at least as good as `other` before any rounding.
+pub spec fn Measure.is_no_worse(self, tally: Tally, other: Tally) -> Bool {
+  ((goals, chances), (other_goals, other_chances)) = (@fraction(tally), @fraction(other))
+  goals * other_chances >= other_goals * chances
+}
+
+// The goals gained for each possession, as a numerator and a denominator.
+spec fn Measure.fraction(self, tally: Tally) -> (Int, Int) {
+  (ours, theirs) = (tally.ours, tally.theirs)
+  match self {
+    :scoring => (ours.goals, ours.possessions)
+    :conceding => (-theirs.goals, theirs.possessions)
+    :net => (
+      ours.goals * theirs.possessions - theirs.goals * ours.possessions,
+      ours.possessions * theirs.possessions,
+    )
+  }
+}
+
+// Rounding can make two merits equal, but never swaps them or parts two that are the same.
+pub proof fn merit_keeps_exact_order(rule: Measure, better: Tally, worse: Tally, minimum: Minimum) {
+  require rule.is_no_worse(better, worse)
+  claim if rule.merit(better, minimum) returns some(high)
+      and rule.merit(worse, minimum) returns some(low) {
+    high >= low
+  }
+
+  if rule == :scoring { rounding_keeps_order(better.ours, worse.ours) }
+  if rule == :conceding { rounding_keeps_order(worse.theirs, better.theirs) }
+}
+
 // Play that scores at least as often, and concedes no more often, is never judged to be the worse.
 // The goals per possession are compared exactly here, by cross-multiplying.
 pub proof fn better_play_never_has_less_merit(

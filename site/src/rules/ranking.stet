@@ -86,6 +86,24 @@ pub fn standings(sample: Sample, minimum: Minimum) -> List<Standing> {
   rows
 }
 
+// A lineup is never ranked behind one that did no better, going by their exact goals per
+// possession.
+pub proof fn no_lineup_is_behind_a_worse_one(
+  sample: Sample,
+  minimum: Minimum,
+  row: Standing,
+  rival: Standing,
+) {
+  spec rule = measure.for_situation(sample.situation)
+
+  require standings(sample, minimum).has(row) and standings(sample, minimum).has(rival)
+  require rule.is_no_worse(row.tally, rival.tally)
+
+  claim if row.rank is some(rank) and rival.rank is some(rival_rank) { rank <= rival_rank }
+
+  measure.merit_keeps_exact_order(rule, row.tally, rival.tally, minimum)
+}
+
 spec fn count_better(rows: [Standing], rule: Measure, minimum: Minimum, merit: Int) -> Int {
   opaque
   rows.count(row => (rule.merit(row.tally, minimum) else merit) > merit)
