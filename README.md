@@ -53,6 +53,8 @@ The brief left these open, and they were decided here.
 - A lineup includes its goalkeeper. An excluded player counts as absent, and as resting.
 - Even play is ranked by goal difference, an extra player by goals scored, and a player down by
   goals conceded. All are whole goals per 100 possessions, and lineups that tie share a rank.
+- A goal difference is rounded once, and a half away from zero. So it can be one away from the
+  difference of the two rates beside it: 29.5 less 16.2 is shown as 30, 16 and +13.
 - "Few" is under 15 possessions, which the coach can set from 5 to 60. Even play needs that many at
   each end. An unranked lineup's row has its counts, but no rates.
 - Marks hide lineups without changing their ranks. A pair's figures ignore marks on those two.

@@ -54,7 +54,7 @@ test "one match can be chosen, even if the situation never came up in it" {
   tab.type("Match", "3")
   expect tab.is_visible("This never happened at 6 on 4")
   tab.click(css(".situation", showing: "Even play"))
-  expect tab.texts(css("#rates b")) == ["26:29", "26", "11", "+15"]
+  expect tab.texts(css("#rates b")) == ["26:29", "26", "11", "+14"]
   expect tab.count(css("#rates .badge")) == 0
   tab.type("Match", "0")
   expect tab.texts(css("#time b")) == ["587:01"]

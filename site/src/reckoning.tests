@@ -61,7 +61,12 @@ pub fn rate(play: [Possession], side: Side) -> Int? {
   percent(goals(play, side), chances(play, side))
 }
 
-pub fn difference(play: [Possession]) -> Int? { (try rate(play, :us)) - (try rate(play, :them)) }
+pub fn difference(play: [Possession]) -> Int? {
+  (ours, theirs) = (chances(play, :us), chances(play, :them))
+  if ours == 0 or theirs == 0 { return none }
+  lead = goals(play, :us) * theirs - goals(play, :them) * ours
+  (F64(100 * lead) / F64(ours * theirs)).round().to_int()
+}
 
 // The sides whose attacks the chosen situation is judged by.
 pub fn ends(chosen: Choices) -> List<Side> {
@@ -76,7 +81,8 @@ pub fn is_enough(play: [Possession], chosen: Choices) -> Bool {
 // Higher is better, and it's none if there are too few possessions to judge by.
 pub fn worth(play: [Possession], chosen: Choices) -> Int? {
   if not is_enough(play, chosen) { return none }
-  ends(chosen).sum(side => (rate(play, side) else 0) * if side == :us { 1 } else { -1 })
+  [side] = ends(chosen) else return difference(play)
+  (try rate(play, side)) * if side == :us { 1 } else { -1 }
 }
 
 // The rate that the chosen situation is judged by, as it's written.

@@ -1,7 +1,7 @@
 // What a lineup or a pair is judged by. A side that's a player short gets him back as soon as it
 // wins the ball, unless it has run out of substitutes, so uneven play is measured at one end.
 import ./sheet { Situation }
-import ./tally { Attack, Tally, rounding_keeps_order }
+import ./tally { Attack, Tally, net_rate_keeps_order, rounding_keeps_order }
 
 pub table Measure | label: Str {
   net             | "Goal difference"
@@ -26,13 +26,7 @@ pub fn Measure.rate(self, tally: Tally) -> Int? {
   spec conceded = tally.theirs.goal_rate()
   claim if self == :scoring { result == scored }
   claim if self == :conceding { result == conceded }
-  claim if self == :net {
-    if scored is some(ours) and conceded is some(theirs) {
-      result is some(net) and net == ours - theirs
-    } else {
-      result is none
-    }
-  }
+  claim if self == :net { result == tally.net_rate() }
 
   match self {
     :net => tally.net_rate()
@@ -63,9 +57,11 @@ pub fn Measure.merit(self, tally: Tally, minimum: Minimum) -> Int? {
 
   // Scoring counts for a side and conceding against it, at each end that's measured.
   claim if result is some(merit) {
-    scored = if self == :conceding { 0 } else { tally.ours.goal_rate() else 0 }
-    conceded = if self == :scoring { 0 } else { tally.theirs.goal_rate() else 0 }
-    merit == scored - conceded
+    match self {
+      :net => tally.net_rate() == merit
+      :scoring => tally.ours.goal_rate() == merit
+      :conceding => tally.theirs.goal_rate() is some(conceded) and merit == -conceded
+    }
   }
 
   if @evidence(tally) < minimum { return none }
@@ -81,14 +77,10 @@ pub spec fn Measure.is_no_worse(self, tally: Tally, other: Tally) -> Bool {
 
 // The goals gained for each possession, as a numerator and a denominator.
 spec fn Measure.fraction(self, tally: Tally) -> (Int, Int) {
-  (ours, theirs) = (tally.ours, tally.theirs)
   match self {
-    :scoring => (ours.goals, ours.possessions)
-    :conceding => (-theirs.goals, theirs.possessions)
-    :net => (
-      ours.goals * theirs.possessions - theirs.goals * ours.possessions,
-      ours.possessions * theirs.possessions,
-    )
+    :net => tally.exact_net()
+    :scoring => (tally.ours.goals, tally.ours.possessions)
+    :conceding => (-tally.theirs.goals, tally.theirs.possessions)
   }
 }
 
@@ -100,6 +92,7 @@ pub proof fn merit_keeps_exact_order(rule: Measure, better: Tally, worse: Tally,
     high >= low
   }
 
+  if rule == :net { net_rate_keeps_order(better, worse) }
   if rule == :scoring { rounding_keeps_order(better.ours, worse.ours) }
   if rule == :conceding { rounding_keeps_order(worse.theirs, better.theirs) }
 }
@@ -120,8 +113,20 @@ pub proof fn better_play_never_has_less_merit(
     high >= low
   }
 
-  rounding_keeps_order(better.ours, worse.ours)
-  rounding_keeps_order(worse.theirs, better.theirs)
+  if rule.evidence(better) > 0 and rule.evidence(worse) > 0 {
+    (attacks, defenses) = (
+      better.ours.possessions * worse.ours.possessions,
+      better.theirs.possessions * worse.theirs.possessions,
+    )
+    if rule == :net {
+      prove better.ours.goals * worse.ours.possessions * defenses
+        >= worse.ours.goals * better.ours.possessions * defenses
+      prove better.theirs.goals * worse.theirs.possessions * attacks
+        <= worse.theirs.goals * better.theirs.possessions * attacks
+    }
+
+    merit_keeps_exact_order(rule, better, worse, minimum)
+  }
 }
 
 // How much better one tally is than another, if there's enough of both to judge by.

@@ -78,5 +78,52 @@ pub proof fn rounding_keeps_order(high: Attack, low: Attack) {
   }
 }
 
-// This subtracts the rounded rates, so that the three figures agree on the screen.
-pub fn Tally.net_rate(self) -> Int? { (try @ours.goal_rate()) - (try @theirs.goal_rate()) }
+// Our goals per possession less theirs, as a numerator and a denominator.
+pub spec fn Tally.exact_net(self) -> (Int, Int) {
+  (
+    @ours.goals * @theirs.possessions - @theirs.goals * @ours.possessions,
+    @ours.possessions * @theirs.possessions,
+  )
+}
+
+// It's rounded once, and a half away from zero. Subtracting the two rounded rates could make the
+// worse of two goal differences look the better.
+pub fn Tally.net_rate(self) -> Int? {
+  claim (result is none) == (@ours.possessions <= 0 or @theirs.possessions <= 0)
+  claim if result is some(rate) { is_nearest(rate, @exact_net()) }
+
+  if @ours.possessions <= 0 or @theirs.possessions <= 0 { return none }
+  lead = @ours.goals * @theirs.possessions - @theirs.goals * @ours.possessions
+  size = try per_hundred(lead.abs(), @ours.possessions * @theirs.possessions)
+  if lead < 0 { -size } else { size }
+}
+
+// Nor does rounding swap two goal differences.
+pub proof fn net_rate_keeps_order(high: Tally, low: Tally) {
+  require high.exact_net().0 * low.exact_net().1 >= low.exact_net().0 * high.exact_net().1
+  claim if high.net_rate() returns some(high_rate) and low.net_rate() returns some(low_rate) {
+    high_rate >= low_rate
+  }
+
+  if high.net_rate() returns some(high_rate) and low.net_rate() returns some(low_rate) {
+    nearest_keeps_order(high_rate, high.exact_net(), low_rate, low.exact_net())
+  }
+}
+
+spec fn is_nearest(rate: Int, exact: (Int, Int)) -> Bool {
+  (goals, chances) = exact
+  error = 2 * (rate * chances - 100 * goals)
+  if goals < 0 { -chances <= error < chances } else { -chances < error <= chances }
+}
+
+proof fn nearest_keeps_order(high_rate: Int, high: (Int, Int), low_rate: Int, low: (Int, Int)) {
+  require is_nearest(high_rate, high) and is_nearest(low_rate, low)
+  require high.0 * low.1 >= low.0 * high.1
+  claim high_rate >= low_rate
+
+  prove (2 * high_rate + 1) * high.1 * low.1 >= 200 * high.0 * low.1
+  prove (2 * low_rate - 1) * high.1 * low.1 <= 200 * low.0 * high.1
+  prove high.0 < 0 or (2 * high_rate + 1) * high.1 * low.1 > 200 * high.0 * low.1
+  prove low.0 >= 0 or (2 * low_rate - 1) * high.1 * low.1 < 200 * low.0 * high.1
+  prove high.0 >= 0 or low.0 < 0
+}

@@ -1,4 +1,4 @@
-import ./fixtures { short_match_possessions }
+import ./fixtures { attacks, short_match_possessions }
 
 test "each side's possessions are added up apart" {
   total = Tally(short_match_possessions())
@@ -6,6 +6,13 @@ test "each side's possessions are added up apart" {
   expect total.ours == Attack { possessions: 4, goals: 1, exclusions_earned: 1 }
   expect total.theirs == Attack { possessions: 3, goals: 0, exclusions_earned: 1 }
   expect total.net_rate() == 25
+}
+
+test "a goal difference is rounded once, and alike for both sides" {
+  (scored, conceded, net) = each((2, 0, 13), (0, 2, -13), (2, 1, 6), (1, 2, -6), (3, 3, 0))
+  caps = [1, 2, 3, 4, 5, 6, 7]
+  expect Tally(attacks(caps, :us, scored, 16) + attacks(caps, :them, conceded, 16)).net_rate()
+    == net
 }
 
 expect Tally([]).net_rate() is none

@@ -5,8 +5,8 @@ with test_tabs
 test "even lineups are ranked by goal difference" {
   tab = open_tab("/")
   expect tab.is_visible("16 ranked, 115 unranked")
-  expect tab.texts(css(".rank")).join(" ") == "1 2 3 4 5 6 6 8 9 10"
-  expect tab.texts(css(".difference")).join(" ") == "+30 +25 +24 +23 +11 +7 +7 +6 +2 +1"
+  expect tab.texts(css(".rank")).join(" ") == "1 2 3 4 5 6 7 8 9 9"
+  expect tab.texts(css(".difference")).join(" ") == "+30 +25 +24 +23 +11 +8 +7 +6 +2 +2"
   expect tab.texts(css("#lineups .cap"))[..7].join(" ") == "1 4 6 7 8 9 10"
   first_row = [".time", ".scored", ".conceded"].map(cell => tab.texts(css(cell))[0])
   expect first_row == ["36:00", "33 20 in 61", "3 2 in 61"]
@@ -41,7 +41,7 @@ test "a mark hides lineups, keeps their ranks, and goes back to the first page" 
   expect tab.texts(css(".rank"))[0] == "11"
   tab.click(css("#player-13"))
   expect tab.is_visible("4 ranked, 44 unranked")
-  expect tab.texts(css(".rank"))[..5] == ["2", "4", "6", "14", "Unranked"]
+  expect tab.texts(css(".rank"))[..5] == ["2", "4", "7", "14", "Unranked"]
 }
 
 test "a click on a lineup filters the page by it, and another undoes that" {

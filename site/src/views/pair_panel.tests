@@ -6,7 +6,7 @@ test "a pair is shown together, each alone and both resting" {
   tab = open_tab("/")
   expect tab.texts(css(".way strong"))
     == ["Together", "Halász alone", "Medve alone", "Both resting"]
-  expect tab.texts(css(".way b")) == ["+15", "+3", "−8", "+2"]
+  expect tab.texts(css(".way b")) == ["+16", "+3", "−8", "+2"]
   expect tab.texts(css(".way .record")) == [
     "204:21 · scored 105 in 348, conceded 49 in 334",
     "98:47 · scored 30 in 164, conceded 25 in 165",
@@ -14,10 +14,10 @@ test "a pair is shown together, each alone and both resting" {
     "171:02 · scored 41 in 287, conceded 35 in 290",
   ]
 
-  // With just one, they scored 48 in 351 and conceded 60 in 362, which is 14 - 17.
+  // With just one, they scored 48 in 351 and conceded 60 in 362, which is 13.7 - 16.6, or −3.
   expect tab.has_text(
     css(".verdict.better"),
-    "18 goals per 100 better than with just one. That's more than luck",
+    "19 goals per 100 better than with just one. That's more than luck",
   )
 }
 
@@ -34,7 +34,7 @@ test "with an extra player, a pair is compared by goals scored" {
 test "the four figures are drawn on one scale" {
   // Medve alone is 13 below the team, give or take 6.9, so the scale reaches 19.9 each way.
   tab = open_tab("/")
-  expect tab.attribute(css("#way-together .ball"), "style") == "left: 75%;"
+  expect tab.attribute(css("#way-together .ball"), "style") == "left: 78%;"
   expect tab.attribute(css("#way-second_alone .band"), "style") == "left: 0%; width: 35%;"
 }
 
@@ -42,14 +42,14 @@ test "choosing the same player twice swaps the pair" {
   tab = open_tab("/")
   tab.type("First player", "medve")
   expect tab.value("Second player") == "halasz"
-  expect tab.texts(css(".way b")) == ["+15", "−8", "+3", "+2"]
+  expect tab.texts(css(".way b")) == ["+16", "−8", "+3", "+2"]
 }
 
 test "a row filters the page without emptying the other rows, and a second click undoes that" {
   tab = open_tab("/")
   tab.click(css("#way-second_alone"))
   expect tab.is_visible("With Medve, without Halász") and tab.is_visible("100 shots taken")
-  expect tab.texts(css(".way b")) == ["+15", "+3", "−8", "+2"]
+  expect tab.texts(css(".way b")) == ["+16", "+3", "−8", "+2"]
   tab.click(css("#way-second_alone"))
   expect tab.is_visible("535 shots taken")
 }
@@ -69,7 +69,7 @@ test "a pair that never played together isn't judged" {
 
 test "the grid has each pair's rate together, and a click compares that pair" {
   tab = open_tab("/")
-  expect tab.texts(css("[id^=pair-6-]")).join(" ") == "+8 +3 +9 +15 −1 +11 +8 +6 +8 +8 +4 +6"
+  expect tab.texts(css("[id^=pair-6-]")).join(" ") == "+8 +3 +9 +16 −1 +11 +9 +5 +8 +8 +4 +6"
   expect tab.count(css("#pair-5-9.worse")) == 1 and tab.count(css("#pair-4-6.worse")) == 0
   tab.click(css("#pair-9-5"))
   expect tab.value("First player") == "lantos" and tab.value("Second player") == "rigo"
@@ -79,7 +79,7 @@ test "the grid has each pair's rate together, and a click compares that pair" {
 test "a mark narrows the grid, except for that player's own pairs" {
   tab = open_tab("/?out=4")
   expect tab.texts(css("#pairs .badge")) == ["Without Halász"]
-  expect tab.texts(css("[id^=pair-6-]")).join(" ") == "−8 −8 −1 +15 −8 −5 −9 −9 −10 +2 −9 −9"
+  expect tab.texts(css("[id^=pair-6-]")).join(" ") == "−8 −9 −1 +16 −8 −5 −9 −9 −10 +2 −9 −9"
 }
 
 test "the verdict tells a clash from a small gap" {
@@ -90,10 +90,10 @@ test "the verdict tells a clash from a small gap" {
     "18 goals per 100 worse than with just one. That's more",
   )
 
-  // Bodnár and Fodor are at +8 together, and +3 apart. Luck could make that gap as wide as 7.
+  // Bodnár and Fodor are at +9 together, and +2 apart. Luck could make that gap as wide as 7.
   tab.visit("/?pair=1.7")
   expect tab.has_text(
     css(".verdict"),
-    "5 goals per 100 better than with just one. Luck could explain",
+    "7 goals per 100 better than with just one. Luck could explain",
   )
 }

@@ -6,8 +6,8 @@ test "clicks put a player in, then out, then back to either" {
   tab = open_tab("/")
   tab.click("4 Halász Márton, in or out")
   expect tab.is_visible("With Halász") and tab.is_visible("52% of all 6 on 6")
-  expect tab.texts(css("#rates b")) == ["303:08", "26", "15", "+11"]
-  expect tab.texts(css("#rates .better")) == ["6 better than the team", "6 better than the team"]
+  expect tab.texts(css("#rates b")) == ["303:08", "26", "15", "+12"]
+  expect tab.texts(css("#rates .better")) == ["6 better than the team", "7 better than the team"]
   expect tab.has_text(css("#goals-them"), "Level with the team")
 
   tab.click("4 Halász Márton, in the water")
