@@ -45,6 +45,14 @@ test "choosing the same player twice swaps the pair" {
   expect tab.texts(css(".way b")) == ["+16", "−8", "+3", "+2"]
 }
 
+test "Medve stays in the pair as the arrow keys take the other list past him" {
+  tab = open_tab("/?match=3&pair=5.6")
+  _ = tab.bounding_box("First player")  // This moves the test to a real browser's lists.
+  tab.press_in("First player", "down")
+  tab.press("down")
+  expect tab.value("Second player") == "medve"
+}
+
 test "a row filters the page without emptying the other rows, and a second click undoes that" {
   tab = open_tab("/")
   tab.click(css("#way-second_alone"))
