@@ -53,6 +53,23 @@ test "Medve stays in the pair as the arrow keys take the other list past him" {
   expect tab.value("Second player") == "medve"
 }
 
+test "the arrow keys try each partner in turn, in either list and either direction" {
+  set_time_limit(120s)
+  (moved, kept) = each(("First player", "Second player"), ("Second player", "First player"))
+  key = each("down", "up")
+  tab = open_tab("/?match=3")
+  _ = tab.bounding_box(moved)  // This moves the test to a real browser's lists.
+  stays = tab.value(kept)
+  var partners = Player.all.filter(player => player.name != stays)
+  if key == "up" { partners.reverse() }
+  tab.type(moved, partners[0].name)
+  for partner in partners[1..] {
+    tab.press_in(moved, key)
+    expect tab.value(moved) == partner.name and tab.value(kept) == stays
+    expect tab.is_visible("{partner.surname} alone")
+  }
+}
+
 test "a row filters the page without emptying the other rows, and a second click undoes that" {
   tab = open_tab("/")
   tab.click(css("#way-second_alone"))
