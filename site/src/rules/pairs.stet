@@ -98,15 +98,6 @@ pub proof fn marks_pick_out_part(pair: Pair, wanted: Part, sample: Sample, marks
   narrowed_play(pair, wanted, marks, pair.other_marks(marks), sample.possessions)
 }
 
-// Choosing a player who is already the other half of the pair swaps the two.
-pub fn Pair.with_first(self, player: Player) -> Pair {
-  Pair { first: player, second: if player == @second { @first } else { @second } }
-}
-
-pub fn Pair.with_second(self, player: Player) -> Pair {
-  Pair { first: if player == @first { @second } else { @first }, second: player }
-}
-
 // It's none if the two have played too little together, or too little apart.
 pub fn Pair.verdict(self, sample: Sample, minimum: Minimum) -> Verdict? {
   spec rule = measure.for_situation(sample.situation)

@@ -30,7 +30,3 @@ test "a part's marks pick out just that part" (pair: Pair, wanted: Part, marks: 
   expect Tally(marked.possessions)
     == pair.tally(player_short().narrow(pair.other_marks(marks)), wanted)
 }
-
-expect wings.with_first(:fodor) == Pair { first: :fodor, second: :szalai }
-expect wings.with_second(:szalai) == Pair { first: :fodor, second: :szalai }
-expect wings.with_second(:rigo) == Pair { first: :szalai, second: :rigo }

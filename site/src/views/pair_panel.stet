@@ -1,6 +1,7 @@
 import ./four_ways { FourWays }
 import ./pair_grid { PairGrid }
 import ../dashboard
+import ../rules/pairs { Pair }
 import ../rules/squad { Player }
 import ../words
 
@@ -32,13 +33,15 @@ pub view PairPanel() {
           <PlayerSelect
             label="First player"
             player={@pair.first}
-            on.pick={dashboard.choose(it => it.pair = it.pair.with_first(value))}
+            partner={@pair.second}
+            on.pick={dashboard.choose(it => it.pair = Pair { ..it.pair, first: value })}
           />
           "and"
           <PlayerSelect
             label="Second player"
             player={@pair.second}
-            on.pick={dashboard.choose(it => it.pair = it.pair.with_second(value))}
+            partner={@pair.first}
+            on.pick={dashboard.choose(it => it.pair = Pair { ..it.pair, second: value })}
           />
         </div>
         <FourWays pair={@pair} sample={dashboard.whole.narrow(@other_marks)}/>
@@ -47,10 +50,11 @@ pub view PairPanel() {
   </section>
 }
 
-view PlayerSelect(label: Str, player: Player, on.pick: Player) {
+// The partner can't be chosen, so the arrow keys pass over him and he stays in the pair.
+view PlayerSelect(label: Str, player: Player, partner: Player, on.pick: Player) {
   <select aria-label={label} value={player} on.change={on.pick(value)}>
     for each in Player.all {
-      <option value={each.name}>"{each.cap} {each.full_name()}"</option>
+      <option value={each.name} disabled={each == partner}>"{each.cap} {each.full_name()}"</option>
     }
   </select>
 }

@@ -38,10 +38,12 @@ test "the four figures are drawn on one scale" {
   expect tab.attribute(css("#way-second_alone .band"), "style") == "left: 0%; width: 35%;"
 }
 
-test "choosing the same player twice swaps the pair" {
+test "the same player can't be chosen twice, and the grid has the pair in the other order" {
   tab = open_tab("/")
-  tab.type("First player", "medve")
-  expect tab.value("Second player") == "halasz"
+  expect tab.count(css("[aria-label='First player'] [value=medve][disabled]")) == 1
+  expect tab.count(css("[aria-label='Second player'] [value=halasz][disabled]")) == 1
+  tab.click(css("#pair-6-4"))
+  expect tab.value("First player") == "medve" and tab.value("Second player") == "halasz"
   expect tab.texts(css(".way b")) == ["+16", "−8", "+3", "+2"]
 }
 
