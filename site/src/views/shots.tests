@@ -56,6 +56,22 @@ test "a picked shot stays until it's filtered out" {
   expect tab.is_visible("0 shots taken") and tab.is_disabled("Next shot")
 }
 
+test "a shot that goes from under the pointer is no longer described" {
+  tab = open_tab("/?play=7.5&match=1")
+  tab.hover(css("#pool .mark"))
+  tab.press_in("Zones", "enter")
+  tab.hover(css("h1"))
+  expect tab.is_visible("Top scorers")
+}
+
+test "a picked shot doesn't turn into the one that another season has in the same second" {
+  tab = open_tab("/?season=9&match=8")
+  tab.click("Next shot")
+  expect tab.has_text(css(".detail"), "Q1 7:49")
+  tab.click("Another season")
+  expect tab.is_visible("Top scorers")
+}
+
 test "the buttons step through the shots, and wrap around" {
   tab = open_tab("/?play=7.5")
   tab.click("Previous shot")
