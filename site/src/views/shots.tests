@@ -8,6 +8,9 @@ fn drawn(tab: BrowserTab, chart: Str) -> List<Int> {
   Outcome.all.map(outcome => tab.count(css("#{chart} .mark.{outcome.name}")))
 }
 
+// What's said about one shot, if any is being described.
+fn described(tab: BrowserTab) -> List<Text> { tab.texts(css(".detail:has(.lineup)")) }
+
 test "the charts follow the marks, the side and the situation" {
   tab = open_tab("/")
   expect tab.is_visible("535 shots taken") and drawn(tab, "pool") == [194, 199, 57, 85]
@@ -70,6 +73,30 @@ test "a picked shot doesn't turn into the one that another season has in the sam
   expect tab.has_text(css(".detail"), "Q1 7:49")
   tab.click("Another season")
   expect tab.is_visible("Top scorers")
+}
+
+test "whatever changed under the pointer, only the picked shot is described once it has left" {
+  set_time_limit(120s)
+  tab = open_tab("/?season=9&match=8")
+  if each(false, true) { tab.click("Next shot") }
+  picked = described(tab)
+  tab.hover(css("#{each("pool", "goal-mouth")} .mark:nth-of-type(3)"))
+  expect described(tab) != picked
+
+  // Each of these takes the shot away, and then brings it back.
+  match each("zones", "side", "match", "season") {
+    "zones" => for button in ["Zones", "Each shot"] { tab.press_in(button, "enter") }
+    "side" => for button in ["Defense", "Attack"] { tab.press_in(button, "enter") }
+    "match" => for round in ["9", "8"] { tab.type("Match", round) }
+    else => {
+      tab.press_in("Another season", "enter")
+      expect described(tab) == []
+      tab.back()
+    }
+  }
+
+  tab.hover(css("h1"))
+  expect described(tab) == picked
 }
 
 test "the buttons step through the shots, and wrap around" {
