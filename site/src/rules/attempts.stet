@@ -6,6 +6,7 @@ import ./squad { Player }
 // A shot, with the match that it's from and the lineup that we had in the water.
 pub data Attempt { round: Int, lineup: List<Player>, shot: Shot }
 
+// This only tells apart the shots of one season.
 pub fn Attempt.id(self) -> Text { "{@round}-{@shot.second}" }
 
 pub fn taken_by(side: Side, sample: Sample) -> List<Attempt> {

@@ -20,16 +20,16 @@ pub view GoalChart(children: view(), ...svg) {
 }
 
 // A blocked shot never gets as far as the goal, so it isn't drawn.
-pub view GoalShots(attempts: List<Attempt>, shown: Attempt?, on.point: Text?, on.pick: Text) {
+pub view GoalShots(attempts: List<Attempt>, shown: Attempt?, on.point: Attempt?, on.pick: Attempt) {
   for attempt in in_drawing_order(attempts) if attempt.shot.outcome != :blocked key attempt.id() {
     <ShotMark
       outcome={attempt.shot.outcome}
       x={attempt.shot.aim.right}
       y={-attempt.shot.aim.up}
       size={if attempts.size > 300 { 2.9 } else { 3.7 }}
-      on.pointerenter={on.point(attempt.id())}
+      on.pointerenter={on.point(attempt)}
       on.pointerleave={on.point(none)}
-      on.click={on.pick(attempt.id())}
+      on.click={on.pick(attempt)}
     />
   }
   if shown?.shot is some(shot) and shot.outcome != :blocked {

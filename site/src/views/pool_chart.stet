@@ -29,16 +29,16 @@ pub view PoolChart(children: view(), ...svg) {
   </svg>
 }
 
-pub view PoolShots(attempts: List<Attempt>, shown: Attempt?, on.point: Text?, on.pick: Text) {
+pub view PoolShots(attempts: List<Attempt>, shown: Attempt?, on.point: Attempt?, on.pick: Attempt) {
   for attempt in in_drawing_order(attempts) key attempt.id() {
     <ShotMark
       outcome={attempt.shot.outcome}
       x={attempt.shot.from.right}
       y={attempt.shot.from.out}
       size={if attempts.size > 300 { 10.5 } else { 13.0 }}
-      on.pointerenter={on.point(attempt.id())}
+      on.pointerenter={on.point(attempt)}
       on.pointerleave={on.point(none)}
-      on.click={on.pick(attempt.id())}
+      on.click={on.pick(attempt)}
     />
   }
   if shown?.shot is some(shot) {

@@ -5,15 +5,15 @@ import ./pool_chart { PoolChart, PoolShots }
 import ./shot_notes { Credits, Legend, ShotDetail }
 import ./zone_tile { ZoneTile }
 import ../dashboard
-import ../rules/attempts { taken_by }
+import ../rules/attempts { Attempt, taken_by }
 import ../rules/events { Side }
 import ../rules/zones
 
 pub view Shots() {
   var wanted_side: Side? = none
   var shows_zones = false
-  var pointed_at: Text? = none
-  var picked: Text? = none
+  var pointed_at: Attempt? = none
+  var picked: Attempt? = none
 
   // In uneven play, the side with fewer players only has the ball once it's out of substitutes.
   live usual_side: Side = if dashboard.judged_by == :conceding { :them } else { :us }
@@ -22,13 +22,20 @@ pub view Shots() {
   live side: Side = if @has_both_ends { @wanted_side else @usual_side } else { @usual_side }
 
   live shots = taken_by(@side, dashboard.selected)
-  live picked_index = @shots.find_where(each => @picked == each.id())
-  live shown = @shots.first_where(each => @pointed_at == each.id())
-    else @picked_index.map(index => @shots[index])
+  live picked_index = @shots.find_where(each => @picked == each)
+  live shown =
+    @shots.first_where(each => @pointed_at == each) else @picked_index.map(index => @shots[index])
+
+  // A mark that's removed from under the pointer never hears it leave.
+  task stop_pointing {
+    restart on @shots, @shows_zones
+
+    @pointed_at = none
+  }
 
   fn step(change: Int) {
     index = @picked_index else if change > 0 { -1 } else { 0 }
-    @picked = @shots[(index + change).floor_mod(@shots.size)].id()
+    @picked = @shots[(index + change).floor_mod(@shots.size)]
     @pointed_at = none
     @shows_zones = false
   }
