@@ -67,6 +67,14 @@ test "the rates only come with a warning when there are fewer possessions than t
   expect tab.texts(css("#rates .badge")) == ["Too few possessions to judge by"]
 }
 
+test "rates from a handful of short-handed attacks come with a warning too" {
+  tab = open_tab("/?season=39&play=6.7")
+  expect tab.is_visible("2 goals in 5 possessions") and tab.texts(css("#difference b")) == ["+3"]
+  expect tab.texts(css("#rates .badge")) == ["Too few short-handed attacks to judge by"]
+  tab.type("Fewest possessions", "5")
+  expect tab.count(css("#rates .badge")) == 0
+}
+
 test "another season has other figures, which a reload keeps" {
   set_time_limit(120s)
   tab = open_tab("/")
