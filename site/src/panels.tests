@@ -37,7 +37,10 @@ fn check_rates(tab: BrowserTab, play: [Possession], chosen: Choices) {
     figure(rate(play, :them)),
     with_sign(difference(play)),
   ]
-  expect (tab.count(css("#rates .badge")) == 0) == is_enough(play, chosen)
+
+  // No rate is shown from too few possessions without a warning.
+  has_thin_rate = Side.all.any(side => 0 < chances(play, side) < chosen.minimum)
+  expect (tab.count(css("#rates .badge")) == 0) == (is_enough(play, chosen) and not has_thin_rate)
   for side in Side.all {
     if chances(play, side) == 0 { continue }
     earned = play.filter(each => each.side == side).sum(each => each.exclusions_earned)
@@ -243,18 +246,14 @@ test "the panels agree with the score sheets at drawn addresses" {
 
 test "the panels agree with the score sheets in matches that a draw would seldom find" {
   set_time_limit(180s)
-  (season, round, ours) = each(
-    (39, 19, 6),    // We run out of substitutes.
-    (16369, 1, 5),  // Two who foul out aren't replaced.
-    (53, 15, 6),    // An excluded player is replaced between quarters.
-    (1, 3, 2),      // This head count never comes up.
+  (season, round, ours, minimum) = each(
+    (39, 19, 6, 5),    // We run out of substitutes, and attack five times.
+    (39, 19, 6, 6),    // Those attacks are too few, while theirs are enough.
+    (16369, 1, 5, 5),  // Two who foul out aren't replaced.
+    (53, 15, 6, 5),    // An excluded player is replaced between quarters.
+    (1, 3, 2, 5),      // This head count never comes up.
   )
-  chosen = Choices {
-    season: u16(season),
-    round,
-    situation: Situation { ours, theirs: 7 },
-    minimum: 5,
-  }
+  chosen = Choices { season: u16(season), round, situation: Situation { ours, theirs: 7 }, minimum }
 
   check_page(open_tab("/{chosen.address()}"), Book(season), chosen)
 }
