@@ -17,6 +17,9 @@ pub view Rates() {
         <span class="badge warning">"This never happened at {@play}"</span>
       } else if @evidence < dashboard.chosen.minimum {
         <span class="badge warning">"Too few possessions to judge by"</span>
+      } else if 0 < Measure.net.evidence(@total) < dashboard.chosen.minimum {
+        // Uneven play is judged at one end, but both are shown here.
+        <span class="badge warning">"Too few short-handed attacks to judge by"</span>
       }
     </header>
     <dl>
