@@ -124,6 +124,15 @@ test "zones count the selected shots" {
   expect tab.count(css("#pool .mark")) == 285
 }
 
+test "the zones are named on the charts, where no pointer is needed" {
+  tab = open_tab("/?match=3")
+  tab.press_in("Zones", "enter")
+  expect tab.texts(css("#pool text.name")).join(" ")
+    == "Left wing Center Right wing Left flat Point Right flat"
+  expect tab.texts(css("#goal-mouth text.name")).join(" ")
+    == "High left High middle High right Low left Low middle Low right"
+}
+
 test "the scorers and the goalkeepers are credited with the selected shots" {
   tab = open_tab("/?in=4")
   expect tab.texts(css(".credits .cap")).join(" ") == "6 4 2 10 11 7 3"
