@@ -95,6 +95,15 @@ test "the page fits a phone, a tablet and a small laptop" {
   }
 }
 
+test "nothing is left to the browser's own tooltips, which only a mouse can open" {
+  tab = open_tab("/?match=3&in=4")
+  tab.click(each("Next shot", "Zones"))
+  expect tab.count(css("svg title")) == 0
+
+  // The data table's headings have titles, which only repeat what they show.
+  expect tab.count(css("body [title]")) == tab.count(css("thead [title]"))
+}
+
 test "an address that was edited by hand does no harm" {
   tab = open_tab("/?play={each("-9223372036854775808.7", "9223372036854775807.-5")}&match=0&pair=3")
   expect tab.texts(css("#rates b")) == ["587:01", "20", "15", "+5"]
