@@ -4,3 +4,4 @@ circle { fill: var(--deep-water); stroke: #3f7fa8; stroke-width: 4.5 }
 text { fill: white; text-anchor: middle }
 .share { font-size: 16px; font-weight: 800 }
 .count { font-size: 9.5px }
+.name { font-size: 8.5px; text-anchor: start }

@@ -8,8 +8,12 @@ pub view ZoneTile(total: ZoneTally, top: Int, radius: F64) {
   percent = per_hundred(total.goals, total.shots)
 
   <g class="zone">
-    <title>{zone.name}</title>
     <rect x={zone.left} y={top} width={width} height={height}/>
+    <g transform="translate({zone.left} {top}) scale({radius / 30.0})">
+      for line, word in zone.name.split(' ').list() key line {
+        <text class="name" x="3" y={9 + 9 * line}>{word}</text>
+      }
+    </g>
     <g transform="translate({zone.left + width / 2} {top + height / 2}) scale({radius / 30.0})">
       <circle r="28"/>
       if percent is some(share) {
