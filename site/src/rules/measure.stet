@@ -114,17 +114,6 @@ pub proof fn better_play_never_has_less_merit(
   }
 
   if rule.evidence(better) > 0 and rule.evidence(worse) > 0 {
-    (attacks, defenses) = (
-      better.ours.possessions * worse.ours.possessions,
-      better.theirs.possessions * worse.theirs.possessions,
-    )
-    if rule == :net {
-      prove better.ours.goals * worse.ours.possessions * defenses
-        >= worse.ours.goals * better.ours.possessions * defenses
-      prove better.theirs.goals * worse.theirs.possessions * attacks
-        <= worse.theirs.goals * better.theirs.possessions * attacks
-    }
-
     merit_keeps_exact_order(rule, better, worse, minimum)
   }
 }

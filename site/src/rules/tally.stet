@@ -98,7 +98,7 @@ pub fn Tally.net_rate(self) -> Int? {
   if lead < 0 { -size } else { size }
 }
 
-// Nor does rounding swap two goal differences.
+// Rounding can make two goal differences equal, but never swaps them.
 pub proof fn net_rate_keeps_order(high: Tally, low: Tally) {
   require high.exact_net().0 * low.exact_net().1 >= low.exact_net().0 * high.exact_net().1
   claim if high.net_rate() returns some(high_rate) and low.net_rate() returns some(low_rate) {
@@ -121,9 +121,9 @@ proof fn nearest_keeps_order(high_rate: Int, high: (Int, Int), low_rate: Int, lo
   require high.0 * low.1 >= low.0 * high.1
   claim high_rate >= low_rate
 
+  // Over a common denominator, the one was rounded down by at most a half.
   prove (2 * high_rate + 1) * high.1 * low.1 >= 200 * high.0 * low.1
+
+  // The other was rounded up by at most a half.
   prove (2 * low_rate - 1) * high.1 * low.1 <= 200 * low.0 * high.1
-  prove high.0 < 0 or (2 * high_rate + 1) * high.1 * low.1 > 200 * high.0 * low.1
-  prove low.0 >= 0 or (2 * low_rate - 1) * high.1 * low.1 < 200 * low.0 * high.1
-  prove high.0 >= 0 or low.0 < 0
 }
