@@ -10,12 +10,29 @@ experimental, and has been tried only in Chromium.
     stet prove          # proves the claims
     stet release        # writes the site to site/dist
 
+## Questions for the owner
+
+1. **Should a pair have to beat each player alone to be called better?** Today the verdict pools the
+   two Alone rows. So with an extra player in season 1, Medve and Szalai (51) are "14 goals per 100
+   better than with just one", beyond luck, though Medve alone is at 56. About one clear verdict in
+   twenty has an Alone row that says the opposite.
+2. **Should play with no substitute left be a situation of its own?** Today it's mixed in with
+   exclusions, as a player down, where a lineup gets no credit for the goals that it scores. It
+   comes up in about one match in 1,200.
+3. **Should an excluded player count as resting?** Today he does, so a player down, the goals that
+   follow his own exclusion go against his partner alone or Both resting, and never against him.
+   The four ways could leave those possessions out.
+4. **Will it ever read real score sheets?** They would have to be checked first. Today a goal counts
+   for whoever had the ball, two with no restart between them make 200 per 100, and eight opponents
+   can be out at once. An exclusion on the bench takes a teammate out of the water, and a shot from
+   9.7 m out or more is in no zone. The invented seasons have none of these.
+
 ## Using it
 
 - **Choose a situation:** even play, an extra player or a player down, over the season or one match.
 - **Click a cap** once for in the water, and twice for out. The rates, the pool chart and the
   goal-mouth chart follow. Pick a shot to see its lineup, or switch to zones.
-- **Pick a pair** from the grid, to see the two together, each alone and both resting.
+- **Pick a pair** from the grid or the two lists, to see them together, each alone and both resting.
 - **Rank the lineups,** and set how many possessions are enough.
 - **Replay a match,** to see who was in the water at any second.
 
@@ -38,8 +55,8 @@ The brief left these open, and they were decided here.
 - An exclusion empties the place that its player has, or had last. If he's given a second place
   while he's out, both stay empty. The invented coach never sends such a player in.
 - Once six have fouled out there's no substitute, and we play on a player short, as in season 39's
-  match 19. Our attacks then count as a player down. The rates and charts show them, but lineups and
-  pairs there are still judged by goals conceded alone.
+  match 19. Our attacks then count as a player down. The rates and charts show them, and the rates
+  have a warning if they're few. Lineups and pairs there are still judged by goals conceded alone.
 - The ball belongs to the side that last won it. Of two wins in one second, the later line counts.
 - A possession ends when the ball is won, an exclusion is called, or anyone enters or leaves the
   water. So an attack that earns an exclusion in even play is one even possession without a goal,
@@ -93,18 +110,21 @@ These hold for every score sheet, and not just the invented ones. The claims are
 - Each situation that came up is listed once. A selection has exactly the possessions of its
   situation that fit the marks.
 - A total has its possessions' time, and each side's own possessions, goals and exclusions earned. A
-  rate is goals per 100 of those possessions, rounded to the nearest whole number.
+  rate is goals per 100 of those possessions, rounded to the nearest whole number. A goal difference
+  is the nearest whole number to the exact one.
 - Each lineup that played in a situation has one row, made from its own possessions there, and there
   are no other rows. It's unranked just when an end that it's judged by has too few possessions.
 - Even play is judged by goal difference, an extra player by more goals scored, and a player down by
-  fewer conceded. A rank is one more than the number of ranked lineups that did better. Scoring at
-  least as often, while conceding no more often, is never judged to be worse.
+  fewer conceded. A rank is one more than the number of ranked lineups whose rounded figure is
+  better. Scoring at least as often, while conceding no more often, is never judged to be worse.
+- Rounding can make two lineups tie, but never ranks one behind another that did no better.
 - A pair's four parts put each possession in the right part, and their times add up to the whole. A
   part's marks select just the play that its row adds up.
 - The grid's figures for every pair, in both orders, are those of its Together row, under any marks.
 - Where a pair gets a verdict, its gain compares their play together with that of just one of them.
 - The shots for the charts are those of one side's selected possessions, each once and with its own
-  lineup. The charts' zones have no gaps or overlaps.
+  lineup. The zones have no gaps or overlaps inside the goal's frame, or in the pool short of 9.7 m
+  out and 7.5 m to either side.
 
 **Where the proofs stop.** They cover calls that return, and so not sums too large for an Int. They
 take the sheet at its word: a goal counts for the side that had the ball, whoever is said to have
@@ -125,6 +145,8 @@ That the seven places have seven different players, and that a pair has two.
   four ways, grid, lineups and replay, at ten drawn addresses, in four odd matches and after clicks.
   It compares them with reckoning.tests, which works from the score sheets with none of the page's
   rules. The draws are the same each time, and raising `draws` tries more.
+- That the arrow keys go through a player's partners, and that only a shot that's picked or pointed
+  at is described.
 - Where things are drawn, the luck and the scorers, only at fixed addresses. Those tests' figures
   came from the owner or from a program that isn't kept, and change if site/src/invent does.
 
