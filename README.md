@@ -16,16 +16,6 @@ experimental, and has been tried only in Chromium.
    two Alone rows. So with an extra player in season 1, Medve and Szalai (51) are "14 goals per 100
    better than with just one", beyond luck, though Medve alone is at 56. About one clear verdict in
    twenty has an Alone row that says the opposite.
-2. **Should play with no substitute left be a situation of its own?** Today it's mixed in with
-   exclusions, as a player down, where a lineup gets no credit for the goals that it scores. It
-   comes up in about one match in 1,200.
-3. **Should an excluded player count as resting?** Today he does, so a player down, the goals that
-   follow his own exclusion go against his partner alone or Both resting, and never against him.
-   The four ways could leave those possessions out.
-4. **Will it ever read real score sheets?** They would have to be checked first. Today a goal counts
-   for whoever had the ball, two with no restart between them make 200 per 100, and eight opponents
-   can be out at once. An exclusion on the bench takes a teammate out of the water, and a shot from
-   9.7 m out or more is in no zone. The invented seasons have none of these.
 
 ## Using it
 
@@ -48,15 +38,16 @@ site/src/invent/talent.stet.
 4. Lineups with few possessions go unranked.
 5. Every exclusion of a defender is counted exactly once, as earned by the possession that it ends.
 
-The brief left these open, and they were decided here.
+The brief left these open, and they have been decided since.
 
 - An exclusion lasts 18 seconds, or until a goal is scored or the player's side wins the ball. A
   third is for the rest of the match. A substitute for an excluded player waits out the time.
 - An exclusion empties the place that its player has, or had last. If he's given a second place
   while he's out, both stay empty. The invented coach never sends such a player in.
 - Once six have fouled out there's no substitute, and we play on a player short, as in season 39's
-  match 19. Our attacks then count as a player down. The rates and charts show them, and the rates
-  have a warning if they're few. Lineups and pairs there are still judged by goals conceded alone.
+  match 19. That counts as a player down, along with exclusions, so lineups and pairs there are
+  judged by goals conceded alone. The rates and charts show our attacks too, and the rates have a
+  warning if they're few.
 - The ball belongs to the side that last won it. Of two wins in one second, the later line counts.
 - A possession ends when the ball is won, an exclusion is called, or anyone enters or leaves the
   water. So an attack that earns an exclusion in even play is one even possession without a goal,
@@ -67,7 +58,9 @@ The brief left these open, and they were decided here.
   excluded in one second count as two. Nobody earns an attacker's exclusion, or one in the match's
   first second, which has no possession to end. The invented matches have none of these.
 - A situation is an exact head count, so 6 on 4 isn't mixed with 6 on 5.
-- A lineup includes its goalkeeper. An excluded player counts as absent, and as resting.
+- A lineup includes its goalkeeper.
+- An excluded player counts as absent, and as resting. So the goals that follow his own exclusion go
+  against his partner alone or Both resting, and never against him.
 - Even play is ranked by goal difference, an extra player by goals scored, and a player down by
   goals conceded. All are whole goals per 100 possessions, and lineups that tie share a rank.
 - A goal difference is rounded once, and a half away from zero. So it can be one away from the
@@ -77,6 +70,10 @@ The brief left these open, and they were decided here.
 - Marks hide lineups without changing their ranks. A pair's figures ignore marks on those two.
 - "Luck" is an approximate 95% interval. It doesn't allow for teammates or opponents.
 - The invented matches have no penalty shots, timeouts or shoot-outs.
+- The page reads only invented sheets, and the rules trust them. A goal counts for whoever had the
+  ball, two with no restart between them make 200 per 100, and eight opponents can be out at once.
+  An exclusion on the bench takes a teammate out of the water, and a shot from 9.7 m out or more is
+  in no zone. The invented seasons have none of these.
 
 ## What's proved
 
