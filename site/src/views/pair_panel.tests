@@ -124,3 +124,13 @@ test "the verdict tells a clash from a small gap" {
     "7 goals per 100 better than with just one. Luck could explain",
   )
 }
+
+test "Medve and Szalai aren't called a partnership, since Medve does better alone" {
+  tab = open_tab("/?play=7.6&pair=6.2")
+  expect tab.texts(css(".way b")) == ["51", "56", "30", "52"]
+  expect tab.count(css(".verdict.better, .verdict.worse")) == 0
+  expect tab.texts(css(".verdict")) == [
+    "With both, the team is 5 goals per 100 worse than with Medve alone, and 21 better than with "
+      + "Szalai alone. That shows neither a partnership nor a clash.",
+  ]
+}
