@@ -4,8 +4,8 @@ import random { Rng }
 import test_tabs { BrowserTab, css, open_tab }
 import ./choices { Choices }
 import ./reckoning {
-  Book, caps, chances, difference, ends, figure, goals, headline, is_enough, marked, minutes,
-  percent, rate, record, score, seconds, shots, with_sign, worth,
+  Book, caps, chances, difference, ends, figure, four_ways, goals, headline, is_enough, marked,
+  minutes, percent, rate, record, score, seconds, shots, verdict, with_sign, worth,
 }
 import ./rules/events { Outcome, Side }
 import ./rules/pairs { Pair }
@@ -96,25 +96,16 @@ fn zone_totals(tab: BrowserTab, chart: Str) -> (Int, Int) {
 }
 
 fn check_four_ways(tab: BrowserTab, whole: [Possession], chosen: Choices) {
-  (first, second) = (chosen.pair.first, chosen.pair.second)
-  play = marked(whole, chosen, ignored: [first, second])
-  parts = [(true, true), (true, false), (false, true), (false, false)].map(wanted => {
-    play.filter(each => (each.water.lineup.has(first), each.water.lineup.has(second)) == wanted)
-  })
-
+  parts = four_ways(whole, chosen)
   expect tab.texts(css(".way b")) == parts.map(own => headline(own, chosen))
   expect tab.texts(css(".way .record"))
     == parts.map(own => "{minutes(seconds(own))} · {record(own, chosen)}")
   expect tab.count(css(".way .ball")) == parts.count(own => is_enough(own, chosen))
 
-  verdict = tab.texts(css(".verdict"))[0]
-  match (worth(parts[0], chosen), worth(parts[1] + parts[2], chosen)) {
-    (some(both), some(one)) if both == one => expect verdict.contains("as well with just one")
-    (some(both), some(one)) => {
-      expect numbers_in(verdict) == [(both - one).abs(), 100]
-      expect verdict.contains(if both > one { "better" } else { "worse" })
-    }
-    else => expect verdict.contains("too few possessions")
+  (said, color) = verdict(parts, chosen)
+  expect tab.texts(css(".verdict")) == [said]
+  for name in ["better", "worse"] {
+    expect (tab.count(css(".verdict.{name}")) == 1) == (color == name)
   }
 }
 
@@ -256,6 +247,46 @@ test "the panels agree with the score sheets in matches that a draw would seldom
   chosen = Choices { season: u16(season), round, situation: Situation { ours, theirs: 7 }, minimum }
 
   check_page(open_tab("/{chosen.address()}"), Book(season), chosen)
+}
+
+fn every_pair() -> List<Pair> {
+  Player.all.flat_map(first => {
+    Player.all.filter(second => second != first).map(second => Pair { first, second })
+  })
+}
+
+// Few pairs are beyond luck, so the reckoning sorts them by their verdicts, and one of each is
+// drawn.
+test "each kind of verdict agrees with the score sheets, in each kind of play" {
+  set_time_limit(180s)
+  (ours, theirs) = each((7, 7), (7, 6), (6, 7))
+  var rng = random.new(100 * ours + theirs)
+  var chosen = Choices { situation: Situation { ours, theirs } }
+  var wanted: List<(Text, Text)> = [
+    ("Both gaps", "better"),
+    ("Both gaps", "worse"),
+    ("Luck could", ""),
+    ("neither", ""),
+    ("level", ""),
+    ("too few", ""),
+  ]
+  tab = open_tab("/?match=1")
+  for _ in 0..draws {
+    if wanted.is_empty() { break }
+    chosen.season = u16(rng.below(65536))
+    whole = Book(chosen.season).in_situation(chosen)
+    pairs = every_pair()
+    for pair in rng.sample(pairs, pairs.size) {
+      chosen.pair = pair
+      (said, color) = verdict(four_ways(whole, chosen), chosen)
+      kind = wanted.find_where(each => said.contains(each.0) and color == each.1) else continue
+      wanted.remove(kind)
+      tab.visit("/{chosen.address()}")
+      check_four_ways(tab, whole, chosen)
+    }
+  }
+
+  expect wanted == []
 }
 
 type Control = cap | situation | round | cell | way | minimum

@@ -85,6 +85,65 @@ pub fn worth(play: [Possession], chosen: Choices) -> Int? {
   (try rate(play, side)) * if side == :us { 1 } else { -1 }
 }
 
+// The chosen pair's play together, with the first alone, with the second alone and with neither.
+pub fn four_ways(whole: [Possession], chosen: Choices) -> List<List<Possession>> {
+  (first, second) = (chosen.pair.first, chosen.pair.second)
+  play = marked(whole, chosen, ignored: [first, second])
+  [(true, true), (true, false), (false, true), (false, false)].map(wanted => {
+    play.filter(each => (each.water.lineup.has(first), each.water.lineup.has(second)) == wanted)
+  })
+}
+
+// Agresti and Coull's 95% margin, per 100, for a figure that's made from these sides' rates in
+// each of these `parts` of the play.
+pub fn luck(parts: [List<Possession>], sides: [Side]) -> F64 {
+  var variance = 0.0
+  for play in parts {
+    for side in sides {
+      (hits, misses) = (goals(play, side) + 2, chances(play, side) - goals(play, side) + 2)
+      variance += F64(hits * misses) / F64((hits + misses).pow(3))
+    }
+  }
+
+  196.0 * variance.sqrt()
+}
+
+// How much better the play with `both` was than that with `one`, and the margin for luck.
+pub fn gap(both: [Possession], one: [Possession], chosen: Choices) -> (Int, Int)? {
+  gain = (try worth(both, chosen)) - (try worth(one, chosen))
+  (gain, luck([both, one], ends(chosen)).round().to_int() else panic("a margin is a number"))
+}
+
+// What's said under the four ways, and the class that colors it, if any.
+pub fn verdict(parts: [List<Possession>], chosen: Choices) -> (Text, Text) {
+  [(first, first_luck), (second, second_luck)] =
+    parts[1..=2].filter_map(one => gap(parts[0], one, chosen)) else {
+    return ("These two have too few possessions together, or too few apart, to be judged.", "")
+  }
+
+  (ending, color) = if first * second <= 0 {
+    ("That shows neither a partnership nor a clash.", "")
+  } else if first.abs() <= first_luck or second.abs() <= second_luck {
+    ("Luck could explain at least one of those gaps.", "")
+  } else {
+    ("Both gaps are more than luck usually explains.", if first > 0 { "better" } else { "worse" })
+  }
+
+  var said = "With both, the team is"
+  for (gain, player) in [(first, chosen.pair.first), (second, chosen.pair.second)] {
+    if player == chosen.pair.second { said.add(", and") }
+    if gain != 0 { said.add(" {gain.abs()}") }
+    if gain != 0 and not said.contains("per 100") {
+      said.add(if gain.abs() == 1 { " goal per 100" } else { " goals per 100" })
+    }
+
+    said.add(if gain == 0 { " level" } else if gain > 0 { " better than" } else { " worse than" })
+    said.add(" with {player.surname} alone")
+  }
+
+  ("{said}. {ending}", color)
+}
+
 // The rate that the chosen situation is judged by, as it's written.
 pub fn headline(play: [Possession], chosen: Choices) -> Text {
   if ends(chosen) is [side] { figure(rate(play, side)) } else { with_sign(difference(play)) }

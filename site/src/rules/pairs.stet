@@ -118,6 +118,22 @@ pub fn Pair.verdict(self, sample: Sample, minimum: Minimum) -> Verdict? {
 
 pub fn Verdict.is_beyond_luck(self) -> Bool { @gain.abs() > @margin }
 
+// A coach is never told to keep two together when the team did as well with one of them alone, or
+// to part them when it did as badly. The rates are compared exactly here, before any rounding.
+pub proof fn no_row_contradicts_a_clear_verdict(
+  pair: Pair,
+  sample: Sample,
+  minimum: Minimum,
+  alone: Part,
+) {
+  require alone.has_first != alone.has_second
+  spec rule = measure.for_situation(sample.situation)
+  spec (both, one) = (pair.tally(sample, :together), pair.tally(sample, alone))
+  claim if pair.verdict(sample, minimum) returns some(found) and found.is_beyond_luck() {
+    if found.gain > 0 { not rule.is_no_worse(one, both) } else { not rule.is_no_worse(both, one) }
+  }
+}
+
 // How every pair did together, under the marks on the other players. Each is there in both orders.
 pub fn all_together(sample: Sample, marks: Marks) -> Map<Pair, Tally> {
   // Each has the figures of that pair's Together row, which marks_pick_out_part ties to this play.
