@@ -10,13 +10,6 @@ experimental, and has been tried only in Chromium.
     stet prove          # proves the claims
     stet release        # writes the site to site/dist
 
-## Questions for the owner
-
-1. **Should a pair have to beat each player alone to be called better?** Today the verdict pools the
-   two Alone rows. So with an extra player in season 1, Medve and Szalai (51) are "14 goals per 100
-   better than with just one", beyond luck, though Medve alone is at 56. About one clear verdict in
-   twenty has an Alone row that says the opposite.
-
 ## Using it
 
 - **Choose a situation:** even play, an extra player or a player down, over the season or one match.
@@ -37,6 +30,10 @@ site/src/invent/talent.stet.
 3. Lineups are compared only within the same situation.
 4. Lineups with few possessions go unranked.
 5. Every exclusion of a defender is counted exactly once, as earned by the possession that it ends.
+6. A pair is called better or worse beyond luck just when it's so against each player alone, in the
+   same situation.
+7. A pair is judged just when Together and both Alone rows have enough possessions.
+8. Swapping the two players swaps the gaps, and never changes the conclusion.
 
 The brief left these open, and they have been decided since.
 
@@ -68,6 +65,12 @@ The brief left these open, and they have been decided since.
 - "Few" is under 15 possessions, which the coach can set from 5 to 60. Even play needs that many at
   each end. An unranked lineup's row has its counts, but no rates.
 - Marks hide lineups without changing their ranks. A pair's figures ignore marks on those two.
+- A pair's verdict gives two gaps, in the pair's order: Together against each Alone row. A gap is the
+  difference between the figures shown, and has its own margin for luck, from those two rows. Both
+  resting plays no part.
+- A verdict is green or red only if both gaps go the same way, and each is larger than its rounded
+  margin. If they go the same way otherwise, it says that luck could explain one. If they go opposite
+  ways, or either is 0, it shows neither a partnership nor a clash.
 - "Luck" is an approximate 95% interval. It doesn't allow for teammates or opponents.
 - The invented matches have no penalty shots, timeouts or shoot-outs.
 - The page reads only invented sheets, and the rules trust them. A goal counts for whoever had the
@@ -118,10 +121,20 @@ These hold for every score sheet, and not just the invented ones. The claims are
 - A pair's four parts put each possession in the right part, and their times add up to the whole. A
   part's marks select just the play that its row adds up.
 - The grid's figures for every pair, in both orders, are those of its Together row, under any marks.
-- Where a pair gets a verdict, its gain compares their play together with that of just one of them.
 - The shots for the charts are those of one side's selected possessions, each once and with its own
   lineup. The zones have no gaps or overlaps inside the goal's frame, or in the pool short of 9.7 m
   out and 7.5 m to either side.
+
+**A pair's verdict** (rules 6 to 8)
+
+- A pair is judged just when Together and both Alone rows have enough possessions. Its two gaps are
+  then the differences between those rows' figures, in one situation.
+- It's a partnership just when both gaps are for the better and larger than their margins, and a
+  clash just when both are for the worse and larger. It's neither just when they go opposite ways or
+  one is 0. The sizes of the margins are only tested.
+- Whatever the margins, a pair is never called a partnership if the team did as well with either
+  player alone, or a clash if it did as badly, even before rounding.
+- Swapping the two players swaps the gaps and their margins, and never changes the conclusion.
 
 **Where the proofs stop.** They cover calls that return, and so not sums too large for an Int. They
 take the sheet at its word: a goal counts for the side that had the ball, whoever is said to have
@@ -130,13 +143,14 @@ inventing a season, or about what the page passes to these rules and draws from 
 
 ## What's checked as it runs
 
-That the seven places have seven different players, and that a pair has two.
+That the seven places have seven different players, that a pair has two, and that a gap's margin is a
+number. It wouldn't be if a row had many more goals than possessions.
 
 ## What's only tested
 
 - That invented matches make sense: only the side with the ball shoots, a shooter is in the water,
   and nobody is sent in while he isn't allowed to play.
-- The margins for luck, when a pair gets a verdict, the zones' counts, the scorers and the saves.
+- The margins for luck, the zones' counts, the scorers and the saves.
 - That the address keeps the choices.
 - All that the page shows. site/src/panels.tests reads back the tabs, rates, squad, shot counts,
   four ways, grid, lineups and replay, at ten drawn addresses, in four odd matches and after clicks.

@@ -116,10 +116,9 @@ pub fn gap(both: [Possession], one: [Possession], chosen: Choices) -> (Int, Int)
 
 // What's said under the four ways, and the class that colors it, if any.
 pub fn verdict(parts: [List<Possession>], chosen: Choices) -> (Text, Text) {
-  [(first, first_luck), (second, second_luck)] =
-    parts[1..=2].filter_map(one => gap(parts[0], one, chosen)) else {
-    return ("These two have too few possessions together, or too few apart, to be judged.", "")
-  }
+  [(first, first_luck), (second, second_luck)] = parts[1..=2].filter_map(
+    one => gap(parts[0], one, chosen)
+  ) else return ("These two have too few possessions together, or too few apart, to be judged.", "")
 
   (ending, color) = if first * second <= 0 {
     ("That shows neither a partnership nor a clash.", "")

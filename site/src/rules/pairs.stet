@@ -1,5 +1,5 @@
 // Compares two players together, each without the other, and both resting.
-import ./measure { Minimum }
+import ./measure { Measure, Minimum }
 import ./possessions { Possession }
 import ./sample { Mark, Marks, Sample, fits }
 import ./squad { Player }
@@ -16,8 +16,14 @@ pub table Part | has_first: Bool | has_second: Bool {
   neither      | false           | false
 }
 
-// `gain` is how much better the team does with both than with just one, per 100 possessions.
-pub data Verdict { gain: Int, margin: Int }
+// How much better the team does with both than with one of them alone, per 100 possessions, and how
+// wide a gap luck could make.
+pub data Gap { gain: Int, margin: Int }
+
+// The gaps to the first player alone, and to the second.
+pub data Verdict { first: Gap, second: Gap }
+
+pub type Conclusion = partnership | clash | maybe_luck | neither
 
 pub fn Pair.part_of(self, possession: Possession) -> Part {
   claim result.has_first == possession.water.lineup.has(@first)
@@ -98,25 +104,64 @@ pub proof fn marks_pick_out_part(pair: Pair, wanted: Part, sample: Sample, marks
   narrowed_play(pair, wanted, marks, pair.other_marks(marks), sample.possessions)
 }
 
-// It's none if the two have played too little together, or too little apart.
+// It's none if the two have played too little together, or either has played too little alone.
 pub fn Pair.verdict(self, sample: Sample, minimum: Minimum) -> Verdict? {
   spec rule = measure.for_situation(sample.situation)
-  spec with_one = sample.possessions.filter(
-    each => each.water.lineup.has(@first) != each.water.lineup.has(@second)
-  )
+  spec both = @tally(sample, :together)
+  claim (result is not none) == every each: Part {
+    each == :neither or rule.evidence(@tally(sample, each)) >= minimum
+  }
+
   claim if result is some(found) {
-    rule.gain(@tally(sample, :together), Tally(with_one), minimum) == found.gain
+    gap(rule, both, @tally(sample, :first_alone), minimum) == found.first
+      and gap(rule, both, @tally(sample, :second_alone), minimum) == found.second
   }
 
   judged_by = measure.for_situation(sample.situation)
   together = @tally(sample, :together)
-  apart = Tally(sample.possessions.filter(each => each.has(@first) != each.has(@second)))
-  gain = try judged_by.gain(together, apart, minimum)
-  margin = judged_by.margin(together).hypot(judged_by.margin(apart))
-  Verdict { gain, margin: try margin.round().to_int() }
+  Verdict {
+    first: try gap(judged_by, together, @tally(sample, :first_alone), minimum),
+    second: try gap(judged_by, together, @tally(sample, :second_alone), minimum),
+  }
 }
 
-pub fn Verdict.is_beyond_luck(self) -> Bool { @gain.abs() > @margin }
+fn gap(judged_by: Measure, together: Tally, alone: Tally, minimum: Minimum) -> Gap? {
+  claim result?.gain == judged_by.gain(together, alone, minimum)
+
+  gain = try judged_by.gain(together, alone, minimum)
+  margin = judged_by.margin(together).hypot(judged_by.margin(alone))
+  Gap { gain, margin: margin.round().to_int() else panic("more goals than possessions") }
+}
+
+pub fn Verdict.conclusion(self) -> Conclusion {
+  spec gaps = [@first, @second]
+  claim (result == :partnership) == every each in gaps { each.gain > max(each.margin, 0) }
+  claim (result == :clash) == every each in gaps { -each.gain > max(each.margin, 0) }
+  claim (result == :neither) == (@first.gain * @second.gain <= 0)
+
+  are_better = @first.gain > 0 and @second.gain > 0
+  are_worse = @first.gain < 0 and @second.gain < 0
+  if not are_better and not are_worse { return :neither }
+  if not @first.is_beyond_luck() or not @second.is_beyond_luck() { return :maybe_luck }
+  if are_better { :partnership } else { :clash }
+}
+
+fn Gap.is_beyond_luck(self) -> Bool { @gain.abs() > @margin }
+
+// Swapping the two players swaps the gaps, and never changes the conclusion.
+pub proof fn swapping_swaps_the_gaps(pair: Pair, swapped: Pair, sample: Sample, minimum: Minimum) {
+  require swapped.first == pair.second and swapped.second == pair.first
+  claim if pair.verdict(sample, minimum) returns one
+      and swapped.verdict(sample, minimum) returns other {
+    one?.first == other?.second
+      and one?.second == other?.first
+      and one?.conclusion() == other?.conclusion()
+  }
+
+  same_part(pair, :together, swapped, :together, sample)
+  same_part(pair, :first_alone, swapped, :second_alone, sample)
+  same_part(pair, :second_alone, swapped, :first_alone, sample)
+}
 
 // A coach is never told to keep two together when the team did as well with one of them alone, or
 // to part them when it did as badly. The rates are compared exactly here, before any rounding.
@@ -127,11 +172,19 @@ pub proof fn no_row_contradicts_a_clear_verdict(
   alone: Part,
 ) {
   require alone.has_first != alone.has_second
+
   spec rule = measure.for_situation(sample.situation)
   spec (both, one) = (pair.tally(sample, :together), pair.tally(sample, alone))
-  claim if pair.verdict(sample, minimum) returns some(found) and found.is_beyond_luck() {
-    if found.gain > 0 { not rule.is_no_worse(one, both) } else { not rule.is_no_worse(both, one) }
+  claim if pair.verdict(sample, minimum) returns some(found) {
+    match found.conclusion() {
+      :partnership => not rule.is_no_worse(one, both)
+      :clash => not rule.is_no_worse(both, one)
+      else => true
+    }
   }
+
+  if rule.is_no_worse(one, both) { measure.merit_keeps_exact_order(rule, one, both, minimum) }
+  if rule.is_no_worse(both, one) { measure.merit_keeps_exact_order(rule, both, one, minimum) }
 }
 
 // How every pair did together, under the marks on the other players. Each is there in both orders.

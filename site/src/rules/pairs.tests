@@ -1,5 +1,6 @@
 import ./fixtures { attacks }
 import ./sheet { Situation }
+import ../invent/season
 
 const wings = Pair { first: :szalai, second: :fodor }
 
@@ -19,10 +20,29 @@ test "each possession of the situation is in its own part" {
     == [(10, 100), (30, 60), (20, 40), (1, 5)]
 }
 
-test "conceding less together is a gain" {
-  // The margin is 196 * sqrt(12 * 92 / 104^3 + 52 * 52 / 104^3), which is 11.4.
-  expect wings.verdict(player_short(), 100) == Verdict { gain: 40, margin: 11 }
-  expect wings.verdict(player_short(), 101) is none
+test "conceding less together is a gain, and each player needs enough possessions alone" {
+  // The margins are 196 * sqrt(12 * 92 / 104^3 + 32 * 32 / 64^3), which is 13.7, and the same with
+  // 22 * 22 / 44^3, which is 16.0.
+  expect wings.verdict(player_short(), 40)
+    == Verdict { first: Gap { gain: 40, margin: 14 }, second: Gap { gain: 40, margin: 16 } }
+  expect wings.verdict(player_short(), 41) is none
+}
+
+test "season 1's pairs have the gaps and margins that the owner worked out" {
+  (ours, theirs, pair, first, second) = each(
+    (7, 7, Pair { first: :halasz, second: :medve }, (13, 10), (24, 9)),
+    (7, 7, Pair { first: :rigo, second: :lantos }, (-14, 9), (-21, 8)),
+    (7, 7, Pair { first: :bodnar, second: :halasz }, (14, 7), (1, 12)),
+    (7, 7, Pair { first: :torok, second: :somogyi }, (-13, 12), (-15, 15)),
+    (7, 7, Pair { first: :fodor, second: :revesz }, (4, 8), (13, 8)),
+    (7, 6, Pair { first: :halasz, second: :medve }, (24, 17), (28, 17)),
+    (6, 7, Pair { first: :bodnar, second: :revesz }, (16, 13), (20, 18)),
+  )
+  play = season.invent(1).flat_map(played => played.possessions)
+  expect pair.verdict(Sample(play, Situation { ours, theirs }), 15) == Verdict {
+    first: Gap { gain: first.0, margin: first.1 },
+    second: Gap { gain: second.0, margin: second.1 },
+  }
 }
 
 test "a part's marks pick out just that part" (pair: Pair, wanted: Part, marks: Marks) {

@@ -1,8 +1,9 @@
 // A pair together, each alone and both resting, on one scale.
 import ./cap { Cap }
 import ../dashboard
-import ../rules/pairs { Pair, Part, Verdict }
+import ../rules/pairs { Conclusion, Pair, Part, Verdict }
 import ../rules/sample { Sample }
+import ../rules/squad { Player }
 import ../rules/tally { Tally }
 import ../words
 
@@ -45,7 +46,7 @@ pub view FourWays(pair: Pair, sample: Sample) {
       <Way pair={pair} shown={each} total={@totals[index]} scale={@scale}/>
     }
   </div>
-  <Summary verdict={pair.verdict(sample, dashboard.chosen.minimum)}/>
+  <Summary pair={pair} verdict={pair.verdict(sample, dashboard.chosen.minimum)}/>
   <p class="note">
     "Each band shows how far luck could move that figure, and the dashed line is the whole team. "
     "An excluded player counts as resting. Click a row to filter the page by it."
@@ -92,27 +93,43 @@ view Way(pair: Pair, shown: Part, total: Tally, scale: Scale) {
   </button>
 }
 
-view Summary(verdict: Verdict?) {
-  is_clear = verdict?.is_beyond_luck() else false
-  gain = verdict?.gain else 0
+view Summary(pair: Pair, verdict: Verdict?) {
+  conclusion = verdict?.conclusion()
 
   <p
     class="verdict"
-    class.better={is_clear and gain > 0}
-    class.worse={is_clear and gain < 0}
+    class.better={conclusion == :partnership}
+    class.worse={conclusion == :clash}
     aria-live="polite"
   >
-    if verdict is none {
-      "These two have too few possessions together, or too few apart, to be judged."
-    } else if gain == 0 {
-      "The team does as well with just one of them as with both."
-    } else {
+    if verdict is some(found) {
       "With both, the team is "
-      <strong>
-        "{gain.abs().with_noun("goal", "goals")} per 100 {if gain > 0 { "better" } else { "worse" }}"
-      </strong>
-      " than with just one. "
-      if is_clear { "That's more than luck usually explains." } else { "Luck could explain that." }
+      <Against player={pair.first} gain={found.first.gain} has_unit={true}/>
+      ", and "
+      <Against player={pair.second} gain={found.second.gain} has_unit={found.first.gain == 0}/>
+      ". {ending(found.conclusion())}"
+    } else {
+      "These two have too few possessions together, or too few apart, to be judged."
     }
   </p>
+}
+
+// Only the first figure in the sentence has its unit.
+view Against(player: Player, gain: Int, has_unit: Bool) {
+  if gain == 0 {
+    <strong>"level"</strong>
+  } else {
+    <strong>
+      if has_unit { "{gain.abs().with_noun("goal", "goals")} per 100" } else { "{gain.abs()}" }
+      if gain > 0 { " better" } else { " worse" }
+    </strong>
+    " than"
+  }
+  " with {player.surname} alone"
+}
+
+table ending(conclusion: Conclusion) -> Str {
+  :partnership or :clash => "Both gaps are more than luck usually explains."
+  :maybe_luck            => "Luck could explain at least one of those gaps."
+  :neither               => "That shows neither a partnership nor a clash."
 }

@@ -1,6 +1,17 @@
-import test_tabs { css, open_tab }
+import test_tabs { BrowserTab, css, open_tab }
 
 with test_tabs
+
+const beyond_luck = "Both gaps are more than luck usually explains."
+const maybe_luck = "Luck could explain at least one of those gaps."
+const neither = "That shows neither a partnership nor a clash."
+const not_judged = "These two have too few possessions together, or too few apart, to be judged."
+
+fn expect_verdict(tab: BrowserTab, first: Str, second: Str, ending: Str, color: Str = "") {
+  expect tab.texts(css(".verdict"))
+    == ["With both, the team is {first} alone, and {second} alone. {ending}"]
+  expect tab.attribute(css(".verdict"), "class") == "verdict {color}".trim()
+}
 
 test "a pair is shown together, each alone and both resting" {
   tab = open_tab("/")
@@ -14,10 +25,12 @@ test "a pair is shown together, each alone and both resting" {
     "171:02 · scored 41 in 287, conceded 35 in 290",
   ]
 
-  // With just one, they scored 48 in 351 and conceded 60 in 362, which is 13.7 - 16.6, or −3.
-  expect tab.has_text(
-    css(".verdict.better"),
-    "19 goals per 100 better than with just one. That's more than luck",
+  expect_verdict(
+    tab,
+    "13 goals per 100 better than with Halász",
+    "24 better than with Medve",
+    beyond_luck,
+    color: "better",
   )
 }
 
@@ -28,7 +41,25 @@ test "with an extra player, a pair is compared by goals scored" {
   expect tab.has_text(css("#way-first_alone .record"), "scored 19 in 50")
   expect tab.has_text(css("#way-second_alone .record"), "scored 15 in 44")
   expect tab.has_text(css("#way-neither .record"), "scored 31 in 86")
-  expect tab.has_text(css(".verdict"), "26 goals per 100 better than with just one.")
+  expect_verdict(
+    tab,
+    "24 goals per 100 better than with Halász",
+    "28 better than with Medve",
+    beyond_luck,
+    color: "better",
+  )
+}
+
+test "a player down, conceding less together is better" {
+  tab = open_tab("/?play=6.7&pair=1.10")
+  expect tab.texts(css(".way b"))[..3] == ["28", "44", "48"]
+  expect_verdict(
+    tab,
+    "16 goals per 100 better than with Bodnár",
+    "20 better than with Révész",
+    beyond_luck,
+    color: "better",
+  )
 }
 
 test "the four figures are drawn on one scale" {
@@ -109,28 +140,92 @@ test "a mark narrows the grid, except for that player's own pairs" {
   expect tab.texts(css("[id^=pair-6-]")).join(" ") == "−8 −9 −1 +16 −8 −5 −9 −9 −10 +2 −9 −9"
 }
 
-test "the verdict tells a clash from a small gap" {
-  // Rigó and Lantos are at −5 together, and +13 apart.
+test "the verdict tells a clash from gaps that luck could explain" {
   tab = open_tab("/?pair=5.9")
-  expect tab.has_text(
-    css(".verdict.worse"),
-    "18 goals per 100 worse than with just one. That's more",
+  expect_verdict(
+    tab,
+    "14 goals per 100 worse than with Rigó",
+    "21 worse than with Lantos",
+    beyond_luck,
+    color: "worse",
+  )
+  tab.visit("/?pair=1.4")
+  expect_verdict(
+    tab,
+    "14 goals per 100 better than with Bodnár",
+    "1 better than with Halász",
+    maybe_luck,
+  )
+  tab.visit("/?pair=4.1")
+  expect_verdict(
+    tab,
+    "1 goal per 100 better than with Halász",
+    "14 better than with Bodnár",
+    maybe_luck,
   )
 
-  // Bodnár and Fodor are at +9 together, and +2 apart. Luck could make that gap as wide as 7.
-  tab.visit("/?pair=1.7")
-  expect tab.has_text(
-    css(".verdict"),
-    "7 goals per 100 better than with just one. Luck could explain",
+  // The gap to Somogyi alone is just as wide as its margin.
+  tab.visit("/?pair=8.13")
+  expect_verdict(
+    tab,
+    "13 goals per 100 worse than with Török",
+    "15 worse than with Somogyi",
+    maybe_luck,
   )
 }
 
 test "Medve and Szalai aren't called a partnership, since Medve does better alone" {
   tab = open_tab("/?play=7.6&pair=6.2")
   expect tab.texts(css(".way b")) == ["51", "56", "30", "52"]
-  expect tab.count(css(".verdict.better, .verdict.worse")) == 0
-  expect tab.texts(css(".verdict")) == [
-    "With both, the team is 5 goals per 100 worse than with Medve alone, and 21 better than with "
-      + "Szalai alone. That shows neither a partnership nor a clash.",
-  ]
+  expect_verdict(
+    tab,
+    "5 goals per 100 worse than with Medve",
+    "21 better than with Szalai",
+    neither,
+  )
+  tab.visit("/?play=7.6&pair=2.6")
+  expect_verdict(
+    tab,
+    "21 goals per 100 better than with Szalai",
+    "5 worse than with Medve",
+    neither,
+  )
+}
+
+test "a gap of 0 reads as level, and the other gap has the unit" {
+  tab = open_tab("/?pair=5.12")
+  expect tab.texts(css(".way b"))[..3] == ["0", "0", "+6"]
+  expect_verdict(tab, "level with Rigó", "6 goals per 100 worse than with Pintér", neither)
+  tab.visit("/?pair=12.5")
+  expect_verdict(tab, "6 goals per 100 worse than with Pintér", "level with Rigó", neither)
+}
+
+test "a pair isn't judged until each player has enough possessions alone" {
+  tab = open_tab("/?play=7.6&pair=2.3&min=12")
+  expect tab.has_text(css("#way-second_alone .record"), "scored 7 in 11")
+  expect tab.texts(css(".verdict")) == [not_judged]
+  tab.type("Fewest possessions", "11")
+  expect tab.texts(css("#way-second_alone b")) == ["64"]
+  expect_verdict(
+    tab,
+    "5 goals per 100 better than with Szalai",
+    "21 worse than with Kertész",
+    neither,
+  )
+
+  // Marking Lantos out leaves too little of Medve alone.
+  tab.visit("/?pair=4.6&out=9")
+  expect tab.has_text(css("#way-second_alone .record"), "scored 2 in 10, conceded 2 in 11")
+  expect tab.texts(css(".verdict")) == [not_judged]
+}
+
+test "a pair is judged however seldom both were resting" {
+  tab = open_tab("/?pair=7.10")
+  expect tab.has_text(css("#way-neither .record"), "scored 1 in 4, conceded 3 in 3")
+  expect_verdict(
+    tab,
+    "4 goals per 100 better than with Fodor",
+    "13 better than with Révész",
+    maybe_luck,
+  )
 }

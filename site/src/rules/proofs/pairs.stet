@@ -66,3 +66,15 @@ proof fn together_has_no_order(pair: Pair, swapped: Pair, marks: Marks, all: [Po
     each => swapped.is_wanted(:together, marks, each.water.lineup),
   )
 }
+
+proof fn same_part(pair: Pair, wanted: Part, swapped: Pair, mirrored: Part, sample: Sample) {
+  require swapped.first == pair.second and swapped.second == pair.first
+  require mirrored.has_first == wanted.has_second and mirrored.has_second == wanted.has_first
+  claim pair.tally(sample, wanted) == swapped.tally(sample, mirrored)
+
+  filter_same(
+    sample.possessions,
+    each => pair.is_in(wanted, each.water.lineup),
+    each => swapped.is_in(mirrored, each.water.lineup),
+  )
+}
