@@ -229,3 +229,11 @@ test "a pair is judged however seldom both were resting" {
     maybe_luck,
   )
 }
+
+test "a row with too few possessions has a dash, and keeps its time and counts" {
+  tab = open_tab("/?pair=7.10")
+  expect tab.texts(css(".way b")) == ["+11", "+7", "−2", "–"]
+  expect tab.has_text(css("#way-neither .record"), " · scored 1 in 4, conceded 3 in 3")
+  tab.visit("/?play=7.6&pair=2.3&min=12")
+  expect tab.texts(css("#way-second_alone b")) == ["–"]
+}
