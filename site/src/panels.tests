@@ -97,7 +97,8 @@ fn zone_totals(tab: BrowserTab, chart: Str) -> (Int, Int) {
 
 fn check_four_ways(tab: BrowserTab, whole: [Possession], chosen: Choices) {
   parts = four_ways(whole, chosen)
-  expect tab.texts(css(".way b")) == parts.map(own => headline(own, chosen))
+  expect tab.texts(css(".way b"))
+    == parts.map(own => if is_enough(own, chosen) { headline(own, chosen) } else { "–" })
   expect tab.texts(css(".way .record"))
     == parts.map(own => "{minutes(seconds(own))} · {record(own, chosen)}")
   expect tab.count(css(".way .ball")) == parts.count(own => is_enough(own, chosen))
