@@ -63,7 +63,8 @@ The brief left these open, and they have been decided since.
 - A goal difference is rounded once, and a half away from zero. So it can be one away from the
   difference of the two rates beside it: 29.5 less 16.2 is shown as 30, 16 and +13.
 - "Few" is under 15 possessions, which the coach can set from 5 to 60. Even play needs that many at
-  each end. An unranked lineup's row has its counts, but no rates.
+  each end. An unranked lineup, or a four-way row with too few, has its time and counts, and a dash
+  for each rate.
 - Marks hide lineups without changing their ranks. A pair's figures ignore marks on those two.
 - A pair's verdict gives two gaps, in the pair's order: Together against each Alone row. A gap is the
   difference between the figures shown, and has its own margin for luck, from those two rows. Both
