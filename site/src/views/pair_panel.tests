@@ -237,3 +237,11 @@ test "a row with too few possessions has a dash, and keeps its time and counts" 
   tab.visit("/?play=7.6&pair=2.3&min=12")
   expect tab.texts(css("#way-second_alone b")) == ["–"]
 }
+
+test "the grid's key only has the team's rate if there is one" {
+  // The bar of colors comes between the two ends of the key.
+  tab = open_tab("/?match=3&play=7.5")
+  expect tab.texts(css("#pairs .key span"))[0] == "Worse than the team" + "Better"
+  tab.visit("/")
+  expect tab.texts(css("#pairs .key span"))[0] == "Worse than the team's +5" + "Better"
+}
