@@ -127,6 +127,10 @@ fn check_grid(tab: BrowserTab, whole: [Possession], chosen: Choices) {
 
   expect tab.texts(css("#pairs .cell")) == cells
   expect tab.texts(css("#pairs .cell.worse")) == worse
+
+  has_rate = ends(chosen).all(side => chances(whole, side) > 0)
+  usual = if has_rate { "the team's {headline(whole, chosen)}" } else { "the team" }
+  expect tab.texts(css("#pairs .key span"))[0] == "Worse than {usual}" + "Better"
 }
 
 // Every page of the table is read. Lineups that tie in both rank and time may be in either order.
