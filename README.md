@@ -72,6 +72,7 @@ The brief left these open, and they have been decided since.
 - A verdict is green or red only if both gaps go the same way, and each is larger than its rounded
   margin. If they go the same way otherwise, it says that luck could explain one. If they go opposite
   ways, or either is 0, it shows neither a partnership nor a clash.
+- The grid's key gives the team's rate. Where there's none, it just reads "Worse than the team".
 - "Luck" is an approximate 95% interval. It doesn't allow for teammates or opponents.
 - The invented matches have no penalty shots, timeouts or shoot-outs.
 - The page reads only invented sheets, and the rules trust them. A goal counts for whoever had the

@@ -30,7 +30,11 @@ pub view PairGrid() {
     </div>
     <p class="note key">
       <span>
-        "Worse than the team's {words.rate(dashboard.judged_by, dashboard.whole_tally)}"
+        if dashboard.judged_by.rate(dashboard.whole_tally) is none {
+          "Worse than the team"
+        } else {
+          "Worse than the team's {words.rate(dashboard.judged_by, dashboard.whole_tally)}"
+        }
         <i></i>
         "Better"
       </span>
