@@ -133,7 +133,8 @@ These hold for every score sheet, and not just the invented ones. The claims are
   then the differences between those rows' figures, in one situation.
 - It's a partnership just when both gaps are for the better and larger than their margins, and a
   clash just when both are for the worse and larger. It's neither just when they go opposite ways or
-  one is 0. The sizes of the margins are only tested.
+  one is 0.
+- A row's margin for luck depends only on the ends that are measured. Its size is only tested.
 - Whatever the margins, a pair is never called a partnership if the team did as well with either
   player alone, or a clash if it did as badly, even before rounding.
 - Swapping the two players swaps the gaps and their margins, and never changes the conclusion.
@@ -152,7 +153,10 @@ number. It wouldn't be if a row had many more goals than possessions.
 
 - That invented matches make sense: only the side with the ball shoots, a shooter is in the water,
   and nobody is sent in while he isn't allowed to play.
-- The margins for luck, the zones' counts, the scorers and the saves.
+- The sizes of the margins for luck. Gaps and margins are compared with reckoning.tests for generated
+  seasons and pairs, in all three kinds of play. So are the bands and the words on the page, for a
+  drawn pair with each kind of verdict in each kind of play.
+- The zones' counts, the scorers and the saves.
 - That the address keeps the choices.
 - All that the page shows. site/src/panels.tests reads back the tabs, rates, squad, shot counts,
   four ways, grid, lineups and replay, at ten drawn addresses, in four odd matches and after clicks.
@@ -160,7 +164,7 @@ number. It wouldn't be if a row had many more goals than possessions.
   rules. The draws are the same each time, and raising `draws` tries more.
 - That the arrow keys go through a player's partners, and that only a shot that's picked or pointed
   at is described.
-- Where things are drawn, the luck and the scorers, only at fixed addresses. Those tests' figures
+- Where shots are drawn, and the scorers, only at fixed addresses. Those tests' figures
   came from the owner or from a program that isn't kept, and change if site/src/invent does.
 
 As a check on the claims themselves, rules/timekeeper.tests follows a match with a countdown for each

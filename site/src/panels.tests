@@ -4,11 +4,11 @@ import random { Rng }
 import test_tabs { BrowserTab, css, open_tab }
 import ./choices { Choices }
 import ./reckoning {
-  Book, caps, chances, difference, ends, figure, four_ways, goals, headline, is_enough, marked,
-  minutes, percent, rate, record, score, seconds, shots, verdict, with_sign, worth,
+  Book, caps, chances, difference, ends, figure, four_ways, goals, headline, is_enough, judged_rate,
+  luck, marked, minutes, percent, rate, record, score, seconds, shots, verdict, with_sign, worth,
 }
 import ./rules/events { Outcome, Side }
-import ./rules/pairs { Pair }
+import ./rules/pairs { Pair, Part }
 import ./rules/possessions { Possession }
 import ./rules/sheet { Situation }
 import ./rules/squad { Player }
@@ -41,6 +41,9 @@ fn check_rates(tab: BrowserTab, play: [Possession], chosen: Choices) {
   // No rate is shown from too few possessions without a warning.
   has_thin_rate = Side.all.any(side => 0 < chances(play, side) < chosen.minimum)
   expect (tab.count(css("#rates .badge")) == 0) == (is_enough(play, chosen) and not has_thin_rate)
+  margin = "Give or take {luck([play], Side.all).round()} for luck"
+  expect tab.texts(css("#difference dd"))[1]
+    == if difference(play) is none { "Needs play at both ends" } else { margin }
   for side in Side.all {
     if chances(play, side) == 0 { continue }
     earned = play.filter(each => each.side == side).sum(each => each.exclusions_earned)
@@ -102,12 +105,37 @@ fn check_four_ways(tab: BrowserTab, whole: [Possession], chosen: Choices) {
   expect tab.texts(css(".way .record"))
     == parts.map(own => "{minutes(seconds(own))} · {record(own, chosen)}")
   expect tab.count(css(".way .ball")) == parts.count(own => is_enough(own, chosen))
+  check_bands(tab, parts, whole, chosen)
 
   (said, color) = verdict(parts, chosen)
   expect tab.texts(css(".verdict")) == [said]
   for name in ["better", "worse"] {
     expect (tab.count(css(".verdict.{name}")) == 1) == (color == name)
   }
+}
+
+// The team's rate is at 50%, and the band that reaches furthest from it touches an edge.
+fn check_bands(tab: BrowserTab, parts: [List<Possession>], whole: [Possession], chosen: Choices) {
+  team = judged_rate(whole, chosen) else return
+  var bands = Map<Text, (F64, F64)>()
+  for index, own in parts {
+    if is_enough(own, chosen) and judged_rate(own, chosen) is some(found) {
+      bands["#way-{Part.all[index].name}"] = (F64(found - team), luck([own], ends(chosen)))
+    }
+  }
+
+  reach = bands.map((_, band) => band.0.abs() + band.1).max() else return
+  for row, (lead, margin) in bands {
+    at = [lead - margin, lead, lead + margin].map(each => (50.0 + 50.0 * each / reach).round())
+    expect style_percent(tab, "{row} .band", "left") == at[0]
+    expect style_percent(tab, "{row} .band", "width") == at[2] - at[0]
+    expect style_percent(tab, "{row} .ball", "left") == at[1]
+  }
+}
+
+fn style_percent(tab: BrowserTab, selector: Str, property: Str) -> F64? {
+  style = try tab.attribute(css(selector), "style")
+  (try style.cut_text("{property}: ").1).cut('%').0.to_float()
 }
 
 fn check_grid(tab: BrowserTab, whole: [Possession], chosen: Choices) {

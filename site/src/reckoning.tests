@@ -143,7 +143,12 @@ pub fn verdict(parts: [List<Possession>], chosen: Choices) -> (Text, Text) {
   ("{said}. {ending}", color)
 }
 
-// The rate that the chosen situation is judged by, as it's written.
+// The rate that the chosen situation is judged by.
+pub fn judged_rate(play: [Possession], chosen: Choices) -> Int? {
+  if ends(chosen) is [side] { rate(play, side) } else { difference(play) }
+}
+
+// That rate, as it's written.
 pub fn headline(play: [Possession], chosen: Choices) -> Text {
   if ends(chosen) is [side] { figure(rate(play, side)) } else { with_sign(difference(play)) }
 }

@@ -139,6 +139,15 @@ pub fn Measure.margin(self, tally: Tally) -> F64 {
   1.96 * 100.0 * total.sqrt()
 }
 
+// Nothing that happens at an end that isn't measured can make a rate look more or less sure.
+pub proof fn margin_comes_from_the_measured_end(rule: Measure, tally: Tally, other: Tally) {
+  require rule == :conceding or tally.ours == other.ours
+  require rule == :scoring or tally.theirs == other.theirs
+  claim if rule.margin(tally) returns margin and rule.margin(other) returns other_margin {
+    identical(margin, other_margin)
+  }
+}
+
 // Adding two goals and two misses, as Agresti and Coull do, keeps 0 of 3 from looking certain.
 fn variance(attack: Attack) -> F64 {
   trials = F64(attack.possessions + 4)

@@ -1,6 +1,8 @@
 import ./fixtures { attacks }
 import ./sheet { Situation }
+import ../choices { Choices }
 import ../invent/season
+import ../reckoning { Book }
 
 const wings = Pair { first: :szalai, second: :fodor }
 
@@ -42,6 +44,25 @@ test "season 1's pairs have the gaps and margins that the owner worked out" {
   expect pair.verdict(Sample(play, Situation { ours, theirs }), 15) == Verdict {
     first: Gap { gain: first.0, margin: first.1 },
     second: Gap { gain: second.0, margin: second.1 },
+  }
+}
+
+test "the gaps and margins agree with the score sheets, in each kind of play" (
+  number: u16,
+  pair: Pair,
+) {
+  set_time_limit(120s)
+  book = Book(number)
+  play = season.invent(number).flat_map(played => played.possessions)
+  for (ours, theirs) in [(7, 7), (7, 6), (6, 7)] {
+    chosen = Choices { situation: Situation { ours, theirs }, pair }
+    parts = reckoning.four_ways(book.in_situation(chosen), chosen)
+    gaps = parts[1..=2].filter_map(alone => reckoning.gap(parts[0], alone, chosen))
+    if pair.verdict(Sample(play, chosen.situation), chosen.minimum) is some(found) {
+      expect [found.first, found.second].map(each => (each.gain, each.margin)) == gaps
+    } else {
+      expect gaps.size < 2
+    }
   }
 }
 

@@ -89,7 +89,9 @@ view Way(pair: Pair, shown: Part, total: Tally, scale: Scale) {
         if total.seconds == 0 { "Never happened" } else { "Too few possessions" }
       </small>
     }
-    <b>if estimate(total) is none { "–" } else { {words.rate(dashboard.judged_by, total)} }</b>
+    <b>
+      if estimate(total) is none { "–" } else { {words.rate(dashboard.judged_by, total)} }
+    </b>
   </button>
 }
 
