@@ -126,6 +126,7 @@ These hold for every score sheet, and not just the invented ones. The claims are
 - The shots for the charts are those of one side's selected possessions, each once and with its own
   lineup. The zones have no gaps or overlaps inside the goal's frame, or in the pool short of 9.7 m
   out and 7.5 m to either side.
+- The drawing order has all of those shots, with the goals last. That the charts use it is only tested.
 
 **A pair's verdict** (rules 6 to 8)
 

@@ -84,6 +84,9 @@ fn check_charts(tab: BrowserTab, play: [Possession], side: Side) {
       == if outcome == :blocked { 0 } else { count }
   }
 
+  // What's drawn later covers what was drawn before it.
+  expect tab.count(css("#shots svg .mark.goal ~ .mark:not(.goal)")) == 0
+
   tab.click("Zones")
   expect zone_totals(tab, "pool") == (goals(play, side), taken.size)
   expect zone_totals(tab, "goal-mouth")

@@ -32,6 +32,11 @@ pub fn taken_by(side: Side, sample: Sample) -> List<Attempt> {
 // Goals come last, so that they're drawn over the rest.
 pub fn in_drawing_order(attempts: [Attempt]) -> List<Attempt> {
   claim is_permutation(result, attempts)
+  claim every later in 0..result.size {
+    every earlier in 0..later {
+      if result[earlier].shot.outcome == :goal { result[later].shot.outcome == :goal }
+    }
+  }
 
   attempts.sorted_by(each => each.shot.is_goal())
 }

@@ -27,6 +27,14 @@ test "the charts follow the marks, the side and the situation" {
   expect tab.is_visible("220 shots faced") and drawn(tab, "pool") == [103, 74, 20, 23]
 }
 
+test "the goals are drawn last, so that no other shot covers one" {
+  (chart, shots) = each(("pool", 535), ("goal-mouth", 450))
+  tab = open_tab("/")
+  expect tab.count(css("#{chart} .mark")) == shots
+  expect tab.count(css("#{chart} .mark.goal")) == 194
+  expect tab.count(css("#{chart} .mark.goal:nth-last-child(-n+194)")) == 194
+}
+
 test "a side that's out of substitutes attacks a player short, and those shots can be seen" {
   tab = open_tab("/?season=39&match=19&play=6.7")
   expect tab.is_visible("12 goals in 24 possessions") and drawn(tab, "pool")[0] == 12
