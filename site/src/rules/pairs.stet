@@ -183,7 +183,10 @@ pub proof fn no_row_contradicts_a_clear_verdict(
     }
   }
 
+  // If a player did no worse alone, rounding can't open a gap in the pair's favor.
   if rule.is_no_worse(one, both) { measure.merit_keeps_exact_order(rule, one, both, minimum) }
+
+  // The same goes for a clash, the other way around.
   if rule.is_no_worse(both, one) { measure.merit_keeps_exact_order(rule, both, one, minimum) }
 }
 

@@ -71,10 +71,4 @@ proof fn same_part(pair: Pair, wanted: Part, swapped: Pair, mirrored: Part, samp
   require swapped.first == pair.second and swapped.second == pair.first
   require mirrored.has_first == wanted.has_second and mirrored.has_second == wanted.has_first
   claim pair.tally(sample, wanted) == swapped.tally(sample, mirrored)
-
-  filter_same(
-    sample.possessions,
-    each => pair.is_in(wanted, each.water.lineup),
-    each => swapped.is_in(mirrored, each.water.lineup),
-  )
 }
