@@ -66,12 +66,12 @@ The brief left these open, and they have been decided since.
   each end. An unranked lineup, or a four-way row with too few, has its time and counts, and a dash
   for each rate.
 - Marks hide lineups without changing their ranks. A pair's figures ignore marks on those two.
-- A pair's verdict gives two gaps, in the pair's order: Together against each Alone row. A gap is the
-  difference between the figures shown, and has its own margin for luck, from those two rows. Both
-  resting plays no part.
+- A pair's verdict gives two gaps, in the pair's order: Together against each Alone row. A gap is
+  the difference between the figures shown, and has its own margin for luck, from those two rows.
+  Both resting plays no part.
 - A verdict is green or red only if both gaps go the same way, and each is larger than its rounded
-  margin. If they go the same way otherwise, it says that luck could explain one. If they go opposite
-  ways, or either is 0, it shows neither a partnership nor a clash.
+  margin. If they go the same way otherwise, it says that luck could explain one. If they go
+  opposite ways, or either is 0, it shows neither a partnership nor a clash.
 - The grid's key gives the team's rate. Where there's none, it just reads "Worse than the team".
 - "Luck" is an approximate 95% interval. It doesn't allow for teammates or opponents.
 - The invented matches have no penalty shots, timeouts or shoot-outs.
@@ -126,7 +126,8 @@ These hold for every score sheet, and not just the invented ones. The claims are
 - The shots for the charts are those of one side's selected possessions, each once and with its own
   lineup. The zones have no gaps or overlaps inside the goal's frame, or in the pool short of 9.7 m
   out and 7.5 m to either side.
-- The drawing order has all of those shots, with the goals last. That the charts use it is only tested.
+- The drawing order has all of those shots, with the goals last. That the charts use it is only
+  tested.
 
 **A pair's verdict** (rules 6 to 8)
 
@@ -136,8 +137,8 @@ These hold for every score sheet, and not just the invented ones. The claims are
   clash just when both are for the worse and larger. It's neither just when they go opposite ways or
   one is 0.
 - A row's margin for luck depends only on the ends that are measured. Its size is only tested.
-- Whatever the margins, a pair is never called a partnership if the team did as well with either
-  player alone, or a clash if it did as badly, even before rounding.
+- A pair is never called a partnership if the team did as well with either player alone, or a clash
+  if it did as badly, even before rounding.
 - Swapping the two players swaps the gaps and their margins, and never changes the conclusion.
 
 **Where the proofs stop.** They cover calls that return, and so not sums too large for an Int. They
@@ -147,16 +148,16 @@ inventing a season, or about what the page passes to these rules and draws from 
 
 ## What's checked as it runs
 
-That the seven places have seven different players, that a pair has two, and that a gap's margin is a
-number. It wouldn't be if a row had many more goals than possessions.
+That the seven places have seven different players, that a pair has two, and that a gap's margin is
+a number. It wouldn't be if a row had many more goals than possessions.
 
 ## What's only tested
 
 - That invented matches make sense: only the side with the ball shoots, a shooter is in the water,
   and nobody is sent in while he isn't allowed to play.
-- The sizes of the margins for luck. Gaps and margins are compared with reckoning.tests for generated
-  seasons and pairs, in all three kinds of play. So are the bands and the words on the page, for a
-  drawn pair with each kind of verdict in each kind of play.
+- The sizes of the margins for luck. Gaps and margins are compared with reckoning.tests for
+  generated seasons and pairs, in all three kinds of play. So are the bands and the words on the
+  page, for a drawn pair with each kind of verdict in each kind of play.
 - The zones' counts, the scorers and the saves.
 - That the address keeps the choices.
 - All that the page shows. site/src/panels.tests reads back the tabs, rates, squad, shot counts,
@@ -165,8 +166,8 @@ number. It wouldn't be if a row had many more goals than possessions.
   rules. The draws are the same each time, and raising `draws` tries more.
 - That the arrow keys go through a player's partners, and that only a shot that's picked or pointed
   at is described.
-- Where shots are drawn, and the scorers, only at fixed addresses. Those tests' figures
-  came from the owner or from a program that isn't kept, and change if site/src/invent does.
+- Where shots are drawn, and the scorers, only at fixed addresses. Those tests' figures came from
+  the owner or from a program that isn't kept, and change if site/src/invent does.
 
 As a check on the claims themselves, rules/timekeeper.tests follows a match with a countdown for each
 exclusion. Its possessions are compared with the page's, for invented matches and for drawn sheets
