@@ -149,3 +149,10 @@ test "the scorers and the goalkeepers are credited with the selected shots" {
   expect tab.texts(css(".credits small")) == ["Bodnár", "Somogyi"]
   expect tab.texts(css(".credits b")).join(" ") == "88/137 23/48"
 }
+
+test "the step buttons don't cover the sentence that says there are no shots" {
+  set_time_limit(120s)
+  tab = open_tab("/?match=3&play=7.5")
+  tab.resize(1300, 900)
+  expect not tab.bounding_box(css(".detail p")).overlaps(tab.bounding_box(css(".steps")))
+}
