@@ -156,3 +156,16 @@ test "the step buttons don't cover the sentence that says there are no shots" {
   tab.resize(1300, 900)
   expect not tab.bounding_box(css(".detail p")).overlaps(tab.bounding_box(css(".steps")))
 }
+
+test "whatever is said beside the charts leaves room for the step buttons, at any width" {
+  set_time_limit(120s)
+  tab = open_tab("/?match=3&play={each("7.7", "6.7", "7.5")}")
+  for is_picked in [false, true] {
+    if is_picked and tab.is_enabled("Next shot") { tab.click("Next shot") }
+    for width in [360, 768, 1300] {
+      tab.resize(width, 900)
+      steps = tab.bounding_box(css(".steps"))
+      expect not tab.bounding_boxes(css(".detail p")).any(line => line.overlaps(steps))
+    }
+  }
+}
