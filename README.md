@@ -165,7 +165,7 @@ a number. It wouldn't be if a row had many more goals than possessions.
   It compares them with reckoning.tests, which works from the score sheets with none of the page's
   rules. The draws are the same each time, and raising `draws` tries more.
 - That the arrow keys go through a player's partners, and that only a shot that's picked or pointed
-  at is described.
+  at is described. That the buttons which step through the shots cover no text.
 - Where shots are drawn, and the scorers, only at fixed addresses. Those tests' figures came from
   the owner or from a program that isn't kept, and change if site/src/invent does.
 

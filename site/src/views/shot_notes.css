@@ -2,9 +2,7 @@
 .legend li { display: flex; gap: 0.3rem; align-items: center; margin: 0 }
 .legend svg { width: 1.25rem; border-radius: 5px; background: #0d679f; pointer-events: none }
 
-/* The buttons that step through the shots are to the right of the first line. */
 p { margin: 0 }
-p:first-child { min-height: 1.6rem; margin-right: 5.8rem }
 
 .credits { --cap-size: 1.75rem; display: flex; margin: 0.6rem 0 0; padding: 0; list-style: none }
 .credits li { display: flex; flex: 0 1 3.6rem; flex-direction: column; align-items: center; margin: 0; line-height: 1.25 }

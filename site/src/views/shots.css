@@ -6,6 +6,9 @@ figcaption { margin: 0 0 0.35rem; color: var(--muted-foreground); font-size: 0.8
 
 .detail { position: relative; flex: 1; min-height: 8rem; padding: 0.8rem; border-radius: 10px; background: var(--page) }
 .detail :global(.lineup) { margin-top: 0.7rem }
+
+/* The buttons that step through the shots are to the right of the first line. */
+.detail :global(p:first-child) { min-height: 1.6rem; margin-right: 5.8rem }
 .steps { position: absolute; top: 0.6rem; right: 0.6rem; display: flex; gap: 0.25rem }
 
 @media (min-width: 800px) {
