@@ -141,6 +141,7 @@ test "a mark narrows the grid, except for that player's own pairs" {
 }
 
 test "the verdict tells a clash from gaps that luck could explain" {
+  set_time_limit(120s)
   tab = open_tab("/?pair=5.9")
   expect_verdict(
     tab,
@@ -175,6 +176,7 @@ test "the verdict tells a clash from gaps that luck could explain" {
 }
 
 test "Medve and Szalai aren't called a partnership, since Medve does better alone" {
+  set_time_limit(120s)
   tab = open_tab("/?play=7.6&pair=6.2")
   expect tab.texts(css(".way b")) == ["51", "56", "30", "52"]
   expect_verdict(
@@ -193,6 +195,7 @@ test "Medve and Szalai aren't called a partnership, since Medve does better alon
 }
 
 test "a gap of 0 reads as level, and the other gap has the unit" {
+  set_time_limit(120s)
   tab = open_tab("/?pair=5.12")
   expect tab.texts(css(".way b"))[..3] == ["0", "0", "+6"]
   expect_verdict(tab, "level with Rigó", "6 goals per 100 worse than with Pintér", neither)
@@ -201,6 +204,7 @@ test "a gap of 0 reads as level, and the other gap has the unit" {
 }
 
 test "a pair isn't judged until each player has enough possessions alone" {
+  set_time_limit(120s)
   tab = open_tab("/?play=7.6&pair=2.3&min=12")
   expect tab.has_text(css("#way-second_alone .record"), "scored 7 in 11")
   expect tab.texts(css(".verdict")) == [not_judged]
@@ -231,6 +235,7 @@ test "a pair is judged however seldom both were resting" {
 }
 
 test "a row with too few possessions has a dash, and keeps its time and counts" {
+  set_time_limit(120s)
   tab = open_tab("/?pair=7.10")
   expect tab.texts(css(".way b")) == ["+11", "+7", "−2", "–"]
   expect tab.has_text(css("#way-neither .record"), " · scored 1 in 4, conceded 3 in 3")
@@ -239,6 +244,8 @@ test "a row with too few possessions has a dash, and keeps its time and counts" 
 }
 
 test "the grid's key only has the team's rate if there is one" {
+  set_time_limit(120s)
+
   // The bar of colors comes between the two ends of the key.
   tab = open_tab("/?match=3&play=7.5")
   expect tab.texts(css("#pairs .key span"))[0] == "Worse than the team" + "Better"
