@@ -34,6 +34,11 @@ site/src/invent/talent.stet.
    same situation.
 7. A pair is judged just when Together and both Alone rows have enough possessions.
 8. Swapping the two players swaps the gaps, and never changes the conclusion.
+9. A unit's time, goals and possessions are exactly those that the rates show once its players are
+   marked in.
+10. A unit of two never disagrees with that pair's gaps or verdict, under any marks.
+11. A unit is ranked only against units of its size in the same situation, and never with too few
+    possessions.
 
 The brief left these open, and they have been decided since.
 
@@ -73,6 +78,20 @@ The brief left these open, and they have been decided since.
   margin. If they go the same way otherwise, it says that luck could explain one. If they go
   opposite ways, or either is 0, it shows neither a partnership nor a clash.
 - The grid's key gives the team's rate. Where there's none, it just reads "Worse than the team".
+- A unit is two to six field players. It has every possession in which all of them were in the
+  water, whoever else was and whoever kept goal. Each one that played has a row, and is ranked as a
+  lineup is. The order is by rank, then more time, then lower caps.
+- Marking a field player in hides the units without him, and changes no figure or rank. Any other
+  mark narrows the play that the units' figures and ranks come from.
+- A click on a unit marks its players in, or unmarks them if they all are, and keeps the other
+  marks. Either way, a unit of two becomes the chosen pair, lower cap first.
+- A player's gap compares his unit with the play that had all its other players and not him. It's
+  worked out as a pair's is, and is a dash if either has too few possessions. So in a unit of two,
+  his gap is the pair's against his partner alone.
+- A unit's verdict is a dash if any gap is. Otherwise it follows a pair's rule, over all its gaps:
+  "Partnership", "Clash", "Could be luck" or "Neither".
+- "Only partnerships and clashes" hides units without changing their ranks, and the counts are of
+  the rows that are left. Whole lineups ignore it, and it's as it was left on going back to units.
 - "Luck" is an approximate 95% interval. It doesn't allow for teammates or opponents.
 - The invented matches have no penalty shots, timeouts or shoot-outs.
 - The page reads only invented sheets, and the rules trust them. A goal counts for whoever had the
