@@ -125,7 +125,7 @@ pub fn Pair.verdict(self, sample: Sample, minimum: Minimum) -> Verdict? {
   }
 }
 
-fn gap(judged_by: Measure, together: Tally, alone: Tally, minimum: Minimum) -> Gap? {
+pub fn gap(judged_by: Measure, together: Tally, alone: Tally, minimum: Minimum) -> Gap? {
   claim result?.gain == judged_by.gain(together, alone, minimum)
 
   gain = try judged_by.gain(together, alone, minimum)
@@ -139,10 +139,21 @@ pub fn Verdict.conclusion(self) -> Conclusion {
   claim (result == :clash) == every each in gaps { -each.gain > max(each.margin, 0) }
   claim (result == :neither) == (@first.gain * @second.gain <= 0)
 
-  are_better = @first.gain > 0 and @second.gain > 0
-  are_worse = @first.gain < 0 and @second.gain < 0
+  conclude([@first, @second])
+}
+
+// What any number of gaps show, taken together.
+pub fn conclude(gaps: [Gap]) -> Conclusion {
+  require not gaps.is_empty()
+  claim (result == :partnership) == every each in gaps { each.gain > max(each.margin, 0) }
+  claim (result == :clash) == every each in gaps { -each.gain > max(each.margin, 0) }
+  claim (result == :neither)
+    == (gaps.any(each => each.gain <= 0) and gaps.any(each => each.gain >= 0))
+
+  are_better = gaps.all(each => each.gain > 0)
+  are_worse = gaps.all(each => each.gain < 0)
   if not are_better and not are_worse { return :neither }
-  if not @first.is_beyond_luck() or not @second.is_beyond_luck() { return :maybe_luck }
+  if not gaps.all(each => each.is_beyond_luck()) { return :maybe_luck }
   if are_better { :partnership } else { :clash }
 }
 

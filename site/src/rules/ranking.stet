@@ -48,10 +48,46 @@ pub fn standings(sample: Sample, minimum: Minimum) -> List<Standing> {
     }
   }
 
-  judged_by = measure.for_situation(sample.situation)
   lineups = lineups_in(sample)
   totals = lineups.map(lineup => tally_of(lineup, sample))
-  merits = totals.map(total => judged_by.merit(total, minimum))
+  rows = ranked(lineups, totals, measure.for_situation(sample.situation), minimum)
+
+  prove every lineup in lineups { rows.count(row => row.lineup == lineup) == 1 } by {
+    counts_agree(rows, row => row.lineup == lineup, lineups, other => other == lineup)
+  }
+
+  rows
+}
+
+// Ranks each of the lineups, or parts of lineups, by the total that's in the same position.
+pub fn ranked(
+  lineups: [List<Player>],
+  totals: [Tally],
+  rule: Measure,
+  minimum: Minimum,
+) -> List<Standing> {
+  proved require lineups.size == totals.size
+  claim result.size == lineups.size
+  claim every index, row in result { row.lineup == lineups[index] and row.tally == totals[index] }
+  claim every row in result { (row.rank is none) == (rule.evidence(row.tally) < minimum) }
+  claim every a in result {
+    every b in result {
+      if a.rank is some(rank_a)
+          and b.rank is some(rank_b)
+          and rule.merit(a.tally, minimum) is some(merit_a)
+          and rule.merit(b.tally, minimum) is some(merit_b) {
+        (rank_a < rank_b) == (merit_a > merit_b)
+      }
+    }
+  }
+
+  claim every row in result {
+    if row.rank is some(rank) and rule.merit(row.tally, minimum) is some(merit) {
+      rank == 1 + count_better(result, rule, minimum, merit)
+    }
+  }
+
+  merits = totals.map(total => rule.merit(total, minimum))
   rows = List.filled_by(lineups.size, index => {
     Standing {
       lineup: lineups[index],
@@ -59,10 +95,6 @@ pub fn standings(sample: Sample, minimum: Minimum) -> List<Standing> {
       rank: rank_among(merits, merits[index]),
     }
   })
-
-  prove every lineup in lineups { rows.count(row => row.lineup == lineup) == 1 } by {
-    counts_agree(rows, row => row.lineup == lineup, lineups, other => other == lineup)
-  }
 
   prove every index in 0..rows.size { rule.merit(rows[index].tally, minimum) == merits[index] }
   prove every row in rows {
