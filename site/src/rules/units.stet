@@ -1,0 +1,45 @@
+// Ranks units of a few field players, whoever else was in the water with them.
+import ./ledger { Ledger }
+import ./measure { Minimum }
+import ./ranking { Standing }
+import ./sample { Marks, Sample }
+import ./squad { Player }
+
+pub type UnitSize = Int where 2 <= it <= 6
+
+// The units that the marks leave. Those that tie in both rank and time are in cap order.
+pub fn shown(whole: Sample, marks: Marks, size: UnitSize, minimum: Minimum) -> List<Standing> {
+  play = Ledger(whole.narrow(narrowing_marks(marks)))
+  standings(play, size, minimum).filter(row => is_shown(row.lineup, marks))
+}
+
+// A field player who's marked in only hides rows. Every other mark narrows the play.
+fn narrowing_marks(take marks: Marks) -> Marks {
+  marks.retain((player, mark) => mark == :absent or player.role == :keeper)
+  marks
+}
+
+fn is_shown(players: [Player], marks: Marks) -> Bool {
+  marks.all((player, mark) => mark == :absent or player.role == :keeper or players.has(player))
+}
+
+fn standings(play: Ledger, size: UnitSize, minimum: Minimum) -> List<Standing> {
+  played = possible_units(size).filter(players => play.total(players).seconds > 0)
+  totals = played.map(players => play.total(players))
+  ranking.ranked(played, totals, measure.for_situation(play.sample.situation), minimum)
+}
+
+// Every way to choose that many field players, with lower caps first.
+fn possible_units(size: Size) -> List<List<Player>> {
+  if size == 0 { return [[]] }
+  var found = List<List<Player>>()
+  for smaller in possible_units(size - 1) {
+    for player in Player.all {
+      if player.role != :keeper and smaller.all(other => other.cap < player.cap) {
+        found.push(smaller + [player])
+      }
+    }
+  }
+
+  found
+}

@@ -1,0 +1,47 @@
+import ./fixtures { attacks }
+import ./sample { Mark }
+import ./sheet { Situation }
+
+// With an extra player, in three lineups. Caps 2 and 3 are in all of them, and 13 keeps goal in
+// one.
+fn extra_player() -> Sample {
+  played = attacks([1, 2, 3, 4, 5, 6, 7], :us, 6, 10, opponents: 6)
+    + attacks([2, 3, 4, 5, 6, 7, 13], :us, 0, 10, opponents: 6)
+    + attacks([1, 2, 3, 5, 6, 7, 8], :us, 4, 10, opponents: 6)
+    + attacks([1, 2, 3, 4, 5, 6, 9], :us, 10, 10)
+  Sample(played, Situation { ours: 7, theirs: 6 })
+}
+
+// Each unit's caps, goals, possessions and rank.
+fn rows(marks: [(Player, Mark)], size: UnitSize, minimum: Minimum = 10) -> List<Text> {
+  shown(extra_player(), Map.of(marks, each => each), size, minimum).map(row => {
+    caps = row.lineup.map(player => "{player.cap}").join(".")
+    "{caps}: {row.tally.ours.goals} in {row.tally.ours.possessions}, {row.rank else 0}"
+  })
+}
+
+expect [2, 3, 4, 5, 6].map(size => possible_units(size).size) == [55, 165, 330, 462, 462]
+
+test "a unit has its play with either goalkeeper, and none from another situation" {
+  expect rows([], 6) == ["2.3.4.5.6.7: 6 in 20, 2", "2.3.5.6.7.8: 4 in 10, 1"]
+}
+
+test "a unit that's one possession short is unranked, and pushes nobody down" {
+  expect rows([], 6, minimum: 11) == ["2.3.4.5.6.7: 6 in 20, 1", "2.3.5.6.7.8: 4 in 10, 0"]
+}
+
+test "marking field players in hides units, and changes no figure or rank" {
+  expect rows([(:halasz, :present)], 6) == ["2.3.4.5.6.7: 6 in 20, 2"]
+
+  // Five pairs with Török and ten without either him or Halász are ahead.
+  expect rows([(:halasz, :present), (:szalai, :present)], 2) == ["2.4: 6 in 20, 16"]
+  expect rows([(:halasz, :present), (:szalai, :present), (:rigo, :present)], 2) == []
+}
+
+test "a goalkeeper in, or anyone out, narrows the play that the ranks come from" {
+  mark: (Player, Mark) = each((:bodnar, :present), (:somogyi, :absent))
+  expect rows([mark], 6) == ["2.3.4.5.6.7: 6 in 10, 1", "2.3.5.6.7.8: 4 in 10, 2"]
+  expect rows([(:torok, :absent)], 6) == ["2.3.4.5.6.7: 6 in 20, 1"]
+}
+
+expect shown(Sample([], sheet.even_play), Map(), 2, 1) == []
