@@ -1,16 +1,35 @@
 // Ranks units of a few field players, whoever else was in the water with them.
 import ./ledger { Ledger }
 import ./measure { Minimum }
+import ./pairs { Conclusion, Gap }
 import ./ranking { Standing }
 import ./sample { Marks, Sample }
 import ./squad { Player }
 
 pub type UnitSize = Int where 2 <= it <= 6
 
+// Each player has a gap, to the play that had all the others and not him. It's none if either side
+// of that comparison has too few possessions.
+pub data Unit { standing: Standing, gaps: List<Gap?> }
+
+pub fn Unit.conclusion(self) -> Conclusion? {
+  if @gaps.any(gap => gap is none) { return none }
+  pairs.conclude(@gaps.filter_map(gap => gap))
+}
+
 // The units that the marks leave. Those that tie in both rank and time are in cap order.
-pub fn shown(whole: Sample, marks: Marks, size: UnitSize, minimum: Minimum) -> List<Standing> {
+pub fn shown(whole: Sample, marks: Marks, size: UnitSize, minimum: Minimum) -> List<Unit> {
   play = Ledger(whole.narrow(narrowing_marks(marks)))
-  standings(play, size, minimum).filter(row => is_shown(row.lineup, marks))
+  standings(play, size, minimum)
+    .filter(row => is_shown(row.lineup, marks))
+    .map(row => Unit { standing: row, gaps: gaps_of(row, play, minimum) })
+}
+
+fn gaps_of(row: Standing, play: Ledger, minimum: Minimum) -> List<Gap?> {
+  judged_by = measure.for_situation(play.sample.situation)
+  row.lineup.map(player => {
+    pairs.gap(judged_by, row.tally, play.total(row.lineup, missing: player), minimum)
+  })
 }
 
 // A field player who's marked in only hides rows. Every other mark narrows the play.

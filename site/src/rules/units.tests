@@ -14,7 +14,8 @@ fn extra_player() -> Sample {
 
 // Each unit's caps, goals, possessions and rank.
 fn rows(marks: [(Player, Mark)], size: UnitSize, minimum: Minimum = 10) -> List<Text> {
-  shown(extra_player(), Map.of(marks, each => each), size, minimum).map(row => {
+  shown(extra_player(), Map.of(marks, each => each), size, minimum).map(unit => {
+    row = unit.standing
     caps = row.lineup.map(player => "{player.cap}").join(".")
     "{caps}: {row.tally.ours.goals} in {row.tally.ours.possessions}, {row.rank else 0}"
   })
@@ -42,6 +43,29 @@ test "a goalkeeper in, or anyone out, narrows the play that the ranks come from"
   mark: (Player, Mark) = each((:bodnar, :present), (:somogyi, :absent))
   expect rows([mark], 6) == ["2.3.4.5.6.7: 6 in 10, 1", "2.3.5.6.7.8: 4 in 10, 2"]
   expect rows([(:torok, :absent)], 6) == ["2.3.4.5.6.7: 6 in 20, 1"]
+}
+
+// A player down, they score 10 of 100 against caps 2, 3 and 4, and more without any one of them.
+fn defenders(minimum: Minimum) -> Unit {
+  played = attacks([1, 2, 3, 4, 5, 6], :them, 10, 100)
+    + attacks([1, 3, 4, 5, 6, 7], :them, 30, 60)
+    + attacks([1, 2, 4, 5, 6, 7], :them, 20, 40)
+    + attacks([1, 2, 3, 5, 6, 7], :them, 20, 50)
+    + attacks([1, 2, 5, 6, 7, 8], :them, 0, 90)
+  shown(Sample(played, Situation { ours: 6, theirs: 7 }), Map(), 3, minimum)[0]
+}
+
+test "a player's gap is to the play that lacked only him, and conceding less is a gain" {
+  unit = defenders(40)
+  expect unit.standing.lineup == [:szalai, :kertesz, :halasz]
+  expect unit.gaps
+    == [Gap { gain: 40, margin: 14 }, Gap { gain: 40, margin: 16 }, Gap { gain: 30, margin: 14 }]
+  expect unit.conclusion() == :partnership
+}
+
+test "one comparison with too few possessions leaves the other gaps, and no conclusion" {
+  expect defenders(41).gaps.map(gap => gap?.gain) == [40, none, 30]
+  expect defenders(41).conclusion() is none
 }
 
 expect shown(Sample([], sheet.even_play), Map(), 2, 1) == []
