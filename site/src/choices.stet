@@ -6,13 +6,14 @@ import ./rules/rota { team_size }
 import ./rules/sample { Mark, Marks }
 import ./rules/sheet { Situation }
 import ./rules/squad { Player }
+import ./rules/units { UnitSize }
 
 pub const lowest_minimum = 5
 pub const highest_minimum = 60
 
 pub type ChosenMinimum = Int where lowest_minimum <= it <= highest_minimum
 
-// With no `round`, the whole season is shown.
+// With no `round`, the whole season is shown. With no `unit_size`, whole lineups are.
 pub data Choices {
   season: u16 = 1,
   round: Round? = none,
@@ -20,6 +21,7 @@ pub data Choices {
   marks: Marks = Map(),
   pair: Pair = Pair { first: :halasz, second: :medve },
   minimum: ChosenMinimum = 15,
+  unit_size: UnitSize? = none,
 }
 
 // Each click on a player moves him on from unmarked to present, to absent and back to unmarked.
@@ -31,6 +33,21 @@ pub fn Choices.click(edit self, player: Player) {
   }
 }
 
+// A click on a unit marks its players in, or unmarks them if they all are.
+pub fn Choices.click_unit(edit self, players: [Player]) {
+  if @are_marked_in(players) {
+    @marks.retain((player, _) => not players.has(player))
+  } else {
+    for player in players { @marks[player] = :present }
+  }
+
+  if players is [first, second] { @pair = Pair { first, second } }
+}
+
+pub fn Choices.are_marked_in(self, players: [Player]) -> Bool {
+  players.all(player => @marks.get(player) == :present)
+}
+
 pub fn Choices.marked(self, mark: Mark) -> List<Player> {
   Player.all.filter(player => @marks.get(player) == mark)
 }
@@ -40,7 +57,8 @@ pub fn Choices.address(self) -> Href {
   play = "{@situation.ours}.{@situation.theirs}"
   (present, absent) = (write_caps(@marked(:present)), write_caps(@marked(:absent)))
   pair = write_caps([@pair.first, @pair.second])
-  "?season={@season}&match={round}&play={play}&in={present}&out={absent}&pair={pair}&min={@minimum}"
+  size = if @unit_size is some(number) { "{number}" } else { "all" }
+  "?season={@season}&match={round}&play={play}&in={present}&out={absent}&pair={pair}&min={@minimum}&size={size}"
 }
 
 // Whatever is missing from the address, or makes no sense, keeps its default.
@@ -48,6 +66,7 @@ pub fn from_address(query: fn(Str) -> Text) -> Choices {
   var chosen = Choices {}
   if query("season").to_int() is some(number) { chosen.season = u16.of(number) else chosen.season }
   if query("match").to_int() is some(number) { chosen.round = Round.of(number) }
+  if query("size").to_int() is some(number) { chosen.unit_size = UnitSize.of(number) }
   if query("min").to_int() is some(number) {
     chosen.minimum = ChosenMinimum.of(number) else chosen.minimum
   }

@@ -20,6 +20,7 @@ test "any choices are read back from their address" (
 test "nonsense in an address is ignored" {
   expect read_address("?season=-1&match=23&play=7&in=0.14.x&pair=4.4&min=0") == Choices {}
   expect read_address(each("?play=8.7", "?play=7.0")) == Choices {}
+  expect read_address(each("?size=1", "?size=7", "?size=x")) == Choices {}
 }
 
 test "three clicks take a player in, out and back to unmarked" {
@@ -30,4 +31,19 @@ test "three clicks take a player in, out and back to unmarked" {
   expect chosen.marked(:present) == [] and chosen.marked(:absent) == [:rigo]
   chosen.click(:rigo)
   expect chosen == Choices {}
+}
+
+test "a click on a unit marks its players in, another unmarks them, and the other marks stay" {
+  var chosen = read_address("?in=4.13&out=9")
+  chosen.click_unit([:halasz, :medve, :torok])
+  expect chosen == read_address("?in=4.6.8.13&out=9")
+  chosen.click_unit([:halasz, :medve, :torok])
+  expect chosen == read_address("?in=13&out=9")
+}
+
+test "a click on a unit of two makes it the pair, whether it marks or unmarks them" {
+  (before, after) = each(("", "3.12"), ("3.12", ""))
+  var chosen = read_address("?in={before}")
+  chosen.click_unit([:kertesz, :pinter])
+  expect chosen == read_address("?in={after}&pair=3.12")
 }
