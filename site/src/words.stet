@@ -3,6 +3,7 @@ import ./choices { Choices }
 import ./invent/season { Match }
 import ./rules/events { quarter_seconds }
 import ./rules/measure { Measure }
+import ./rules/pairs { Gap }
 import ./rules/sheet { Situation }
 import ./rules/squad { Player }
 import ./rules/tally { Tally }
@@ -21,6 +22,10 @@ pub fn plain(figure: Int?) -> Text {
 pub fn signed(figure: Int?) -> Text {
   number = figure else return "–"
   if number > 0 { "+{number}" } else if number < 0 { "−{-number}" } else { "0" }
+}
+
+pub fn gap(found: Gap?) -> Text {
+  if found is some(known) { "{signed(known.gain)} ±{known.margin}" } else { "–" }
 }
 
 pub fn rate(judged_by: Measure, total: Tally) -> Text {

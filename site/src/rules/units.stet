@@ -6,7 +6,10 @@ import ./ranking { Standing }
 import ./sample { Marks, Sample }
 import ./squad { Player }
 
-pub type UnitSize = Int where 2 <= it <= 6
+pub const smallest = 2
+pub const largest = 6
+
+pub type UnitSize = Int where smallest <= it <= largest
 
 // Each player has a gap, to the play that had all the others and not him. It's none if either side
 // of that comparison has too few possessions.

@@ -5,5 +5,5 @@ text { fill: #07304f; stroke: none; font-size: 15px; font-weight: 800; text-anch
 .keeper text { fill: white }
 
 .lineup { --cap-size: 1.75rem; display: flex }
-.lineup > span { display: flex; flex: 0 1 3.1rem; flex-direction: column; align-items: center; width: 3.1rem; min-width: 0 }
+.lineup > span { display: flex; flex: 0 1 auto; flex-direction: column; align-items: center; width: var(--player-width, 3.1rem); min-width: 0 }
 .lineup small { color: var(--muted-foreground); font-size: 0.68rem; font-weight: 400; line-height: 1.2 }

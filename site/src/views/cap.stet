@@ -11,11 +11,12 @@ pub view Cap(player: Player) {
   </svg>
 }
 
-// A lineup as a row of caps, each with its player's name underneath.
-pub view Lineup(players: List<Player>) {
+// A lineup as a row of caps, each with its player's name underneath, and then `below` for his
+// position.
+pub view Lineup(players: List<Player>, below: view(Int) = view(_) {}) {
   <span class="lineup">
-    for player in players {
-      <span><Cap player={player}/><small>{player.surname}</small></span>
+    for index, player in players key player {
+      <span><Cap player={player}/><small>{player.surname}</small>below(index)</span>
     }
   </span>
 }

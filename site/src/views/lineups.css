@@ -5,10 +5,27 @@ small { color: var(--muted-foreground); font-weight: 400 }
 :is(.scored, .conceded) small { display: block; font-size: 0.72rem; line-height: 1.1 }
 b.rank, .difference { font-size: 1.15rem }
 
-button { max-width: 100%; padding: 0.1rem 0.2rem; border-radius: 8px; cursor: pointer }
-button:hover, button[aria-pressed=true] { outline: 1px solid var(--primary); background: var(--selected) }
+button.plain { max-width: 100%; padding: 0.1rem 0.2rem; border-radius: 8px; cursor: pointer }
+button.plain:is(:hover, [aria-pressed=true]) { outline: 1px solid var(--primary); background: var(--selected) }
+
+.segmented { margin-bottom: 0.8rem }
+.units { --player-width: 3.7rem }
+.gap { color: var(--muted-foreground); font-size: 0.72rem; font-weight: 400; line-height: 1.3; text-align: center; white-space: normal }
+.gap b { color: var(--foreground) }
+.better { color: var(--better); font-weight: 700 }
+.worse { color: var(--worse); font-weight: 700 }
+
+/* The verdict needs room, so the columns are closer, and a large unit may take two lines. */
+@media (min-width: 700px) {
+  .units :global(:is(th, td)) { padding-inline: 0.25rem }
+  .units :global(:is(th, td):last-child) { padding-inline-start: 1rem }
+}
+
+@media (600px < width < 1280px) {
+  .units :global(.lineup) { flex-wrap: wrap; row-gap: 0.4rem; width: max-content; max-width: calc(3 * var(--player-width)) }
+}
 
 @media (max-width: 600px) {
   :is(.scored, .conceded) small { display: inline; margin-left: 0.4rem }
-  button { max-width: calc(100vw - 3rem) }
+  button.plain { max-width: calc(100vw - 3rem) }
 }

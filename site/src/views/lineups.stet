@@ -1,14 +1,17 @@
-// The lineups of the chosen situation. Marks hide rows, but don't change anyone's rank.
+// The whole lineups of the chosen situation, or its units of one size. Marks hide lineups, but
+// don't change their ranks. rules/units.stet says what they do to units.
 import fields
 import extra/data_table
 import ./cap { Lineup }
 import ../choices { highest_minimum, lowest_minimum }
 import ../dashboard
 import ../rules/measure { Measure }
+import ../rules/pairs { Conclusion, Gap }
 import ../rules/ranking { Standing }
 import ../rules/sample { Mark, Marks }
 import ../rules/squad { Player }
 import ../rules/tally { Attack }
+import ../rules/units { Unit }
 import ../words
 
 // An unranked lineup has no rates, so that sorting by one can't rank it after all.
@@ -21,6 +24,8 @@ data Row {
   difference: Int?,
   our_record: Text,
   their_record: Text,
+  gaps: List<Gap?> = [],
+  conclusion: Conclusion? = none,
 }
 
 pub Row is fields.Fields
@@ -39,17 +44,29 @@ fn Row.new(standing: Standing) -> Row {
   }
 }
 
+fn unit_row(unit: Unit) -> Row {
+  Row { ..Row(unit.standing), gaps: unit.gaps, conclusion: unit.conclusion() }
+}
+
 fn record(attack: Attack) -> Text { "{attack.goals} in {attack.possessions}" }
 
-fn columns_for(judged_by: Measure) -> List<data_table.Column> {
+fn columns_for(judged_by: Measure, has_units: Bool) -> List<data_table.Column> {
   var columns: List<data_table.Column> = [
-    data_table.column("lineup", "Lineup", has_data: false),
+    if has_units {
+      data_table.column("unit", "Unit", has_data: false)
+    } else {
+      data_table.column("lineup", "Lineup", has_data: false)
+    },
     data_table.column("rank", "Rank"),
     data_table.column("seconds", "Time"),
   ]
   if judged_by != :conceding { columns.push(data_table.column("scored", "Scored")) }
   if judged_by != :scoring { columns.push(data_table.column("conceded", "Conceded")) }
   if judged_by == :net { columns.push(data_table.column("difference", "Difference")) }
+  if has_units {
+    columns.push(data_table.column("verdict", "Verdict", has_data: false))
+  }
+
   columns
 }
 
@@ -58,11 +75,17 @@ pub view Lineups() {
 
   live minimum = dashboard.chosen.minimum
   live standings = ranking.standings(dashboard.whole, @minimum)
-  live rows = @standings
-    .filter(each => sample.fits(each.lineup, dashboard.chosen.marks))
-    .map(each => Row(each))
+  live unit_size = dashboard.chosen.unit_size
+  live marks = dashboard.chosen.marks
+  live rows = match @unit_size {
+    some(size) => units.shown(dashboard.whole, @marks, size, @minimum).map(unit_row)
+    none => @standings.filter(each => sample.fits(each.lineup, @marks)).map(each => Row(each))
+  }
+
   live ranked = @rows.count(row => row.rank is not none)
-  live columns = columns_for(dashboard.judged_by)
+  live noun = if @unit_size is none { "lineup" } else { "unit" }
+  live title: Text = if @unit_size is some(size) { "Units of {size}" } else { "Lineups" }
+  live columns = columns_for(dashboard.judged_by, @unit_size is not none)
   live table = data_table.table(
     @rows,
     row => words.names(row.lineup),
@@ -79,13 +102,13 @@ pub view Lineups() {
     @query.page = 1
   }
 
-  <section class="panel" id="lineups">
+  <section class="panel" class.units={@unit_size is not none} id="lineups">
     <header>
       <hgroup>
-        <h2>"Lineups at {words.head_count(dashboard.chosen.situation)}"</h2>
+        <h2>"{@title} at {words.head_count(dashboard.chosen.situation)}"</h2>
         <p class="note">
           <span class="counts">"{@ranked} ranked, {@rows.size - @ranked} unranked"</span>
-          ". Rates are per 100 possessions. Click a lineup to filter the page by it."
+          ". Rates are per 100 possessions. Click a {@noun} to filter the page by it."
         </p>
       </hgroup>
       <label>
@@ -105,14 +128,34 @@ pub view Lineups() {
         />
       </label>
     </header>
+    <Sizes/>
     if @ranked == 0 and not @rows.is_empty() {
-      <p class="alert">"None of these lineups has enough possessions to be ranked."</p>
+      <p class="alert">"None of these {@noun}s has enough possessions to be ranked."</p>
     }
-    <data_table.Table table={@table} label="Lineups" empty="No lineup fits what you've chosen.">
+    <data_table.Table table={@table} label={@title} empty="No {@noun} fits what you've chosen.">
       view cell(row, field) { <Cell row={row} field={field}/> }
     </data_table.Table>
     <data_table.Footer table={@table} class="pages"/>
   </section>
+}
+
+view Sizes() {
+  live chosen = dashboard.chosen.unit_size
+
+  <div class="segmented" role="group" aria-label="What to rank">
+    <button aria-pressed={@chosen is none} on.click={dashboard.choose(it => it.unit_size = none)}>
+      "Whole lineups"
+    </button>
+    for size in units.smallest..=units.largest {
+      <button
+        aria-label="Units of {size}"
+        aria-pressed={@chosen == size}
+        on.click={dashboard.choose(it => it.unit_size = size)}
+      >
+        <span><span class="wide-only">"Units of "</span>"{size}"</span>
+      </button>
+    }
+  </div>
 }
 
 view Cell(row: Row, field: Str) {
@@ -120,6 +163,8 @@ view Cell(row: Row, field: Str) {
     "rank" if row.rank is none => <small class="rank">"Unranked"</small>
     "rank" => <b class="rank">{words.plain(row.rank)}</b>
     "lineup" => <LineupButton players={row.lineup}/>
+    "unit" => <UnitButton players={row.lineup} gaps={row.gaps}/>
+    "verdict" => <Verdict conclusion={row.conclusion}/>
     "seconds" => <span class="time">{words.duration(row.seconds)}</span>
     "scored" => <span class="scored">
       "{words.plain(row.scored)} "<small>{row.our_record}</small>
@@ -148,4 +193,44 @@ view LineupButton(players: List<Player>) {
   >
     <Lineup players={players}/>
   </button>
+}
+
+view UnitButton(players: List<Player>, gaps: List<Gap?>) {
+  <button
+    class="plain"
+    aria-label={words.names(players)}
+    aria-description={gaps.map(words.gap).join(", ")}
+    aria-pressed={dashboard.chosen.are_marked_in(players)}
+    on.click={dashboard.choose(it => it.click_unit(players))}
+  >
+    <Lineup players={players}>
+      view below(index) {
+        <span class="gap">
+          if gaps[index] is some(gap) {
+            <b>{words.signed(gap.gain)}</b>" ±{gap.margin}"
+          } else {
+            "–"
+          }
+        </span>
+      }
+    </Lineup>
+  </button>
+}
+
+view Verdict(conclusion: Conclusion?) {
+  <span
+    class="conclusion"
+    class.better={conclusion == :partnership}
+    class.worse={conclusion == :clash}
+  >
+    {label(conclusion)}
+  </span>
+}
+
+table label(conclusion: Conclusion?) -> Str {
+  some(:partnership) => "Partnership"
+  some(:clash)       => "Clash"
+  some(:maybe_luck)  => "Could be luck"
+  some(:neither)     => "Neither"
+  none               => "–"
 }

@@ -1,0 +1,105 @@
+// The figures here are the owner's, for season 1.
+import test_tabs { BrowserTab, css, open_tab }
+
+with test_tabs
+
+fn rows(tab: BrowserTab) -> List<Text> { tab.texts(css("#lineups tbody tr")) }
+fn ranks(tab: BrowserTab) -> Text { tab.texts(css(".rank")).join(" ") }
+
+test "a player down, units of three are ranked, and a tie goes to the one with more time" {
+  tab = open_tab("/?play=6.7&size=3")
+  expect tab.is_visible("Units of 3 at 5 on 6") and tab.is_visible("78 ranked, 77 unranked")
+  expect rows(tab)[0] == "5 Rigó +7 ±22 8 Török +26 ±23 10 Révész – 1 3:41 18 3 in 17 –"
+  expect tab.texts(css(".rank"))[3..6] == ["4", "4", "6"]
+  expect tab.texts(css(".time"))[3..5] == ["6:07", "5:30"]
+  expect tab.texts(css("#lineups .lineup small"))[9..15].join(" ")
+    == "Halász Lantos Révész Halász Révész Gulyás"
+}
+
+test "marking field players in hides units, which keep their ranks" {
+  tab = open_tab("/?size=3")
+  expect tab.is_visible("150 ranked, 11 unranked")
+  tab.visit("/?size=3&in=4.6")
+  expect ranks(tab) == "3 6 8 17 19 19 34 38 69"
+  expect rows(tab)[0]
+    == "4 Halász +37 ±12 6 Medve +33 ±16 8 Török +20 ±12 3 72:42 34 42 in 123 6 7 in 121 +28 Partnership"
+  expect rows(tab)[2].starts_with("4 Halász +31 ±11 6 Medve +18 ±17 9 Lantos +12 ±12 8 ")
+  expect rows(tab)[8].starts_with("4 Halász +13 ±11 5 Rigó −25 ±12 6 Medve −12 ±23 69 ")
+  verdicts = tab.texts(css(".conclusion"))
+  expect verdicts[2] == "Could be luck" and verdicts[8] == "Neither"
+}
+
+test "a click on a unit marks its players in, another unmarks them, and Lantos stays out" {
+  tab = open_tab("/?size=3&out=9")
+  row = "4 Halász – 6 Medve +50 ±31 8 Török +26 ±25 2 12:25 38 8 in 21 5 1 in 20 +33 –"
+  expect rows(tab)[1] == row
+  tab.click("Halász, Medve and Török")
+  expect tab.texts(css("#rates h2")) == ["With Halász, Medve and Török, without Lantos"]
+  expect tab.texts(css("#time b")) == ["12:25"]
+  expect tab.is_visible("8 goals in 21 possessions") and tab.is_visible("1 goal in 20 possessions")
+  expect rows(tab) == [row]
+  expect tab.attribute("Halász, Medve and Török", "aria-pressed") == "true"
+  tab.click("Halász, Medve and Török")
+  expect tab.texts(css("#rates h2")) == ["Without Lantos"]
+  expect tab.attribute("Halász, Medve and Török", "aria-pressed") == "false"
+}
+
+test "a goalkeeper who's marked in narrows the play" {
+  tab = open_tab("/?size=3&in=4.6.13")
+  expect tab.is_visible("6 ranked, 3 unranked")
+  expect tab.texts(css("#lineups .lineup small"))[..3] == ["Halász", "Medve", "Révész"]
+  expect [".rank", ".time", ".difference"].map(cell => tab.texts(css(cell))[0])
+    == ["2", "11:31", "+24"]
+  expect rows(tab).has("4 Halász – 6 Medve – 8 Török – Unranked 5:38 – 3 in 9 – 0 in 11 – –")
+}
+
+test "a unit of six has its play with both goalkeepers" {
+  set_time_limit(120s)
+  tab = open_tab("/?play=7.6")
+  expect tab.texts(css(".counts"))[0].starts_with("2 ranked")
+  tab.click("Units of 6")
+  expect tab.is_visible("6 ranked, 57 unranked")
+  expect tab.texts(css("#lineups .cap"))[..6].join(" ") == "4 6 7 8 9 10"
+  expect [".rank", ".time", ".scored"].map(cell => tab.texts(css(cell))[0])
+    == ["1", "3:11", "73 11 in 15"]
+  for (marks, scored) in [
+    ("in=1.4.6.7.8.9.10", "11 in 14"), ("in=4.6.7.8.9.10.13", "0 in 1"),
+    ("in=4.6.7.8.9.10&min=16", "11 in 15"),
+  ] {
+    tab.visit("/?play=7.6&size=6&{marks}")
+    expect ranks(tab) == "Unranked" and tab.texts(css(".scored")) == ["– {scored}"]
+  }
+
+  expect tab.is_visible("None of these units has enough possessions to be ranked.")
+}
+
+test "a gap needs the minimum on both sides, and a verdict needs every gap" {
+  tab = open_tab("/?play=7.6&size=2&in=2.3&min=12")
+  expect ranks(tab) == "27" and tab.texts(css(".scored"))[0].starts_with("43 ")
+  expect tab.texts(css(".gap")) == ["–", "+5 ±14"] and tab.texts(css(".conclusion")) == ["–"]
+  tab.type("Fewest possessions", "11")
+  expect tab.texts(css(".gap")) == ["−21 ±27", "+5 ±14"]
+  expect tab.texts(css(".conclusion")) == ["Neither"]
+  expect tab.attribute("Szalai and Kertész", "aria-description") == "−21 ±27, +5 ±14"
+}
+
+test "a size that makes no sense means whole lineups, and Back returns to them" {
+  tab = open_tab("/?size={each("1", "7", "x")}")
+  expect tab.is_visible("Lineups at 6 on 6") and tab.is_visible("16 ranked, 115 unranked")
+  tab.click("Units of 4")
+  expect tab.is_visible("Units of 4 at 6 on 6") and tab.is_visible("191 ranked, 101 unranked")
+  expect tab.address().contains("size=4")
+  tab.back()
+  expect tab.is_visible("Lineups at 6 on 6") and tab.is_visible("16 ranked, 115 unranked")
+}
+
+test "units fit a phone, a tablet and a laptop without scrolling sideways" {
+  set_time_limit(120s)
+  tab = open_tab("/?{each("size=3", "size=6&min=5", "size=6&min=5&in=2.4.6.7")}")
+  for width in [360, 768, 1024, 1280] {
+    tab.resize(width, 800)
+    expect not tab.overflows_horizontally(css("html"))
+    expect not tab.overflows_horizontally(css("#lineups :has(> table)"))
+    expect not tab.overflows_horizontally(css("#lineups .lineup > span"))
+  }
+}
