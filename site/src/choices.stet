@@ -22,6 +22,7 @@ pub data Choices {
   pair: Pair = Pair { first: :halasz, second: :medve },
   minimum: ChosenMinimum = 15,
   unit_size: UnitSize? = none,
+  only_clear_units: Bool = false,
 }
 
 // Each click on a player moves him on from unmarked to present, to absent and back to unmarked.
@@ -58,12 +59,13 @@ pub fn Choices.address(self) -> Href {
   (present, absent) = (write_caps(@marked(:present)), write_caps(@marked(:absent)))
   pair = write_caps([@pair.first, @pair.second])
   size = if @unit_size is some(number) { "{number}" } else { "all" }
-  "?season={@season}&match={round}&play={play}&in={present}&out={absent}&pair={pair}&min={@minimum}&size={size}"
+  clear = Int(@only_clear_units)
+  "?season={@season}&match={round}&play={play}&in={present}&out={absent}&pair={pair}&min={@minimum}&size={size}&clear={clear}"
 }
 
 // Whatever is missing from the address, or makes no sense, keeps its default.
 pub fn from_address(query: fn(Str) -> Text) -> Choices {
-  var chosen = Choices {}
+  var chosen = Choices { only_clear_units: query("clear") == "1" }
   if query("season").to_int() is some(number) { chosen.season = u16.of(number) else chosen.season }
   if query("match").to_int() is some(number) { chosen.round = Round.of(number) }
   if query("size").to_int() is some(number) { chosen.unit_size = UnitSize.of(number) }

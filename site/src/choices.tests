@@ -20,7 +20,7 @@ test "any choices are read back from their address" (
 test "nonsense in an address is ignored" {
   expect read_address("?season=-1&match=23&play=7&in=0.14.x&pair=4.4&min=0") == Choices {}
   expect read_address(each("?play=8.7", "?play=7.0")) == Choices {}
-  expect read_address(each("?size=1", "?size=7", "?size=x")) == Choices {}
+  expect read_address(each("?size=1", "?size=7", "?size=x", "?clear=x")) == Choices {}
 }
 
 test "three clicks take a player in, out and back to unmarked" {

@@ -20,6 +20,8 @@ pub fn Unit.conclusion(self) -> Conclusion? {
   pairs.conclude(@gaps.filter_map(gap => gap))
 }
 
+pub fn Unit.is_clear(self) -> Bool { @conclusion() is some(:partnership | :clash) }
+
 // The units that the marks leave. Those that tie in both rank and time are in cap order.
 pub fn shown(whole: Sample, marks: Marks, size: UnitSize, minimum: Minimum) -> List<Unit> {
   play = Ledger(whole.narrow(narrowing_marks(marks)))

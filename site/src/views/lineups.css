@@ -1,4 +1,4 @@
-label { width: 18rem; gap: 0; font-size: 0.85rem; font-weight: 400 }
+header label { width: 18rem; gap: 0; font-size: 0.85rem; font-weight: 400 }
 .pages { margin-top: 0.6rem }
 .alert { margin-bottom: 0.8rem }
 small { color: var(--muted-foreground); font-weight: 400 }
@@ -8,7 +8,9 @@ b.rank, .difference { font-size: 1.15rem }
 button.plain { max-width: 100%; padding: 0.1rem 0.2rem; border-radius: 8px; cursor: pointer }
 button.plain:is(:hover, [aria-pressed=true]) { outline: 1px solid var(--primary); background: var(--selected) }
 
-.segmented { margin-bottom: 0.8rem }
+.controls, .gaps { margin-bottom: 0.8rem }
+.controls { justify-content: space-between }
+.controls label { font-size: 0.85rem; font-weight: 400 }
 .units { --player-width: 3.7rem }
 .gap { color: var(--muted-foreground); font-size: 0.72rem; font-weight: 400; line-height: 1.3; text-align: center; white-space: normal }
 .gap b { color: var(--foreground) }

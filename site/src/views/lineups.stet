@@ -77,14 +77,24 @@ pub view Lineups() {
   live standings = ranking.standings(dashboard.whole, @minimum)
   live unit_size = dashboard.chosen.unit_size
   live marks = dashboard.chosen.marks
-  live rows = match @unit_size {
-    some(size) => units.shown(dashboard.whole, @marks, size, @minimum).map(unit_row)
-    none => @standings.filter(each => sample.fits(each.lineup, @marks)).map(each => Row(each))
+  live only_clear = dashboard.chosen.only_clear_units
+  live fitting_units =
+    @unit_size.map(size => units.shown(dashboard.whole, @marks, size, @minimum)) else []
+  live rows = if @unit_size is none {
+    @standings.filter(each => sample.fits(each.lineup, @marks)).map(each => Row(each))
+  } else {
+    @fitting_units.filter(unit => not @only_clear or unit.is_clear()).map(unit_row)
   }
 
   live ranked = @rows.count(row => row.rank is not none)
   live noun = if @unit_size is none { "lineup" } else { "unit" }
   live title: Text = if @unit_size is some(size) { "Units of {size}" } else { "Lineups" }
+  live empty: Text = if @fitting_units.is_empty() {
+    "No {@noun} fits what you've chosen."
+  } else {
+    "No unit is beyond luck here."
+  }
+
   live columns = columns_for(dashboard.judged_by, @unit_size is not none)
   live table = data_table.table(
     @rows,
@@ -128,11 +138,31 @@ pub view Lineups() {
         />
       </label>
     </header>
-    <Sizes/>
+    <div class="row controls">
+      <Sizes/>
+      if @unit_size is not none {
+        <label>
+          <input
+            type="checkbox"
+            role="switch"
+            checked={@only_clear}
+            on.change={dashboard.choose(it => it.only_clear_units = checked)}
+          />
+          "Only partnerships and clashes"
+        </label>
+      }
+    </div>
+    if @unit_size is not none {
+      <p class="note gaps">
+        "Under each player is how many goals per 100 better the unit did than the rest of it did without him, "
+        "± what luck could explain. Gaps don't allow for the other teammates in the water, and among "
+        "so many units some will stand out by luck alone."
+      </p>
+    }
     if @ranked == 0 and not @rows.is_empty() {
       <p class="alert">"None of these {@noun}s has enough possessions to be ranked."</p>
     }
-    <data_table.Table table={@table} label={@title} empty="No {@noun} fits what you've chosen.">
+    <data_table.Table table={@table} label={@title} empty={@empty}>
       view cell(row, field) { <Cell row={row} field={field}/> }
     </data_table.Table>
     <data_table.Footer table={@table} class="pages"/>

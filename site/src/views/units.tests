@@ -93,6 +93,55 @@ test "a size that makes no sense means whole lineups, and Back returns to them" 
   expect tab.is_visible("Lineups at 6 on 6") and tab.is_visible("16 ranked, 115 unranked")
 }
 
+const only_clear = "Only partnerships and clashes"
+
+test "the switch leaves the partnerships and clashes, with their ranks" {
+  tab = open_tab("/?size=2")
+  expect tab.is_visible("54 ranked, 1 unranked") and not tab.is_checked(only_clear)
+  tab.click(only_clear)
+  expect tab.address().contains("clear=1")
+  expect tab.is_visible("5 ranked, 0 unranked") and ranks(tab) == "1 3 3 50 54"
+  expect tab.texts(css("#lineups .lineup small")).join(" ")
+    == "Halász Török Halász Medve Kertész Pintér Szalai Lantos Rigó Lantos"
+  expect tab.texts(css(".conclusion.better")) == ["Partnership", "Partnership", "Partnership"]
+  expect tab.texts(css(".conclusion.worse")) == ["Clash", "Clash"]
+  expect tab.texts(css(".gap"))[2..4] == ["+24 ±9", "+13 ±10"]
+  tab.back()
+  expect tab.is_visible("54 ranked, 1 unranked") and not tab.is_checked(only_clear)
+}
+
+test "a click on a unit of two makes it the pair, whose verdict agrees" {
+  tab = open_tab("/?size=2&clear=1")
+  tab.click("Kertész and Pintér")
+  expect tab.texts(css("#rates h2")) == ["With Kertész and Pintér"]
+  expect tab.has_text(
+    css(".verdict.better"),
+    "14 goals per 100 better than with Kertész alone, and 17 better than with Pintér alone",
+  )
+  expect tab.texts(css(".gap b")) == ["+17", "+14"]
+}
+
+test "an empty table says whether it was the switch that emptied it" {
+  tab = open_tab("/?play=6.7&size=3&clear=1")
+  expect tab.is_visible("No unit is beyond luck here.") and tab.is_visible("0 ranked, 0 unranked")
+  tab.click("Units of 6")
+  expect tab.is_visible("No unit fits what you've chosen.") and tab.is_checked(only_clear)
+  tab.click(only_clear)
+  expect tab.is_visible("No unit fits what you've chosen.")
+}
+
+test "whole lineups have no switch or note, and ignore the switch in the address" {
+  tab = open_tab("/?clear=1")
+  expect tab.is_visible("16 ranked, 115 unranked")
+  expect not tab.is_visible(only_clear) and tab.count(css(".gaps")) == 0
+  tab.click("Units of 4")
+  expect tab.has_text(css(".gaps"), "teammates") and tab.has_text(css(".gaps"), "by luck")
+  tab.click(only_clear)
+  expect tab.is_visible("191 ranked, 101 unranked")
+  tab.click("Whole lineups")
+  expect tab.is_visible("16 ranked, 115 unranked")
+}
+
 test "units fit a phone, a tablet and a laptop without scrolling sideways" {
   set_time_limit(120s)
   tab = open_tab("/?{each("size=3", "size=6&min=5", "size=6&min=5&in=2.4.6.7")}")
