@@ -111,5 +111,5 @@ test "an address that was edited by hand does no harm" {
 
 test "random clicks never break the page" {
   set_time_limit(180s)
-  open_tab("/?match=2").run_random_steps(40)
+  open_tab(each("/?match=2", "/?match=2&size=3&min=5")).run_random_steps(40)
 }

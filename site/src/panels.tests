@@ -164,7 +164,19 @@ fn check_grid(tab: BrowserTab, whole: [Possession], chosen: Choices) {
   expect tab.texts(css("#pairs .key span"))[0] == "Worse than {usual}" + "Better"
 }
 
-// Every page of the table is read. Lineups that tie in both rank and time may be in either order.
+// Reads every page of a table that should have that many rows.
+fn read_table(tab: BrowserTab, row_count: Int) -> List<Text> {
+  var shown = List<Text>()
+  for page in 0..row_count.ceil_div(10) {
+    if page > 0 { tab.click("Next page") }
+    shown.append(tab.texts(css("#lineups tbody tr")))
+  }
+
+  if row_count > 10 { tab.click("Page 1") }
+  shown
+}
+
+// Lineups that tie in both rank and time may be in either order.
 fn check_lineups(tab: BrowserTab, whole: [Possession], chosen: Choices) {
   groups = whole.group_by(each => each.water.lineup)
   worths = groups.values().filter_map(play => worth(play, chosen))
@@ -178,15 +190,29 @@ fn check_lineups(tab: BrowserTab, whole: [Possession], chosen: Choices) {
   }
 
   expect tab.texts(css("#lineups .counts")) == ["{ranked} ranked, {order.size - ranked} unranked"]
-  var shown = List<Text>()
-  for page in 0..order.size.ceil_div(10) {
-    if page > 0 { tab.click("Next page") }
-    shown.append(tab.texts(css("#lineups tbody tr")))
-  }
-
-  if order.size > 10 { tab.click("Page 1") }
+  shown = read_table(tab, order.size)
   expect shown.sorted() == order.keys().sorted()
   expect shown == shown.sorted_by(row => order[row])
+}
+
+fn check_units(tab: BrowserTab, size: Int, whole: [Possession], chosen: Choices) {
+  fitting = reckoning.units_of(size, whole, chosen)
+  left =
+    fitting.filter(unit => not chosen.only_clear_units or unit.verdict() is "Partnership" | "Clash")
+  ranked = left.count(unit => unit.rank is not none)
+  expect tab.texts(css("#lineups .counts")) == ["{ranked} ranked, {left.size - ranked} unranked"]
+  expect tab.is_visible("No unit fits what you've chosen.") == fitting.is_empty()
+  expect tab.is_visible("No unit is beyond luck here.")
+    == (left.is_empty() and not fitting.is_empty())
+  expect read_table(tab, left.size) == left.map(unit => {
+    var row = ""
+    for index, player in unit.players {
+      gap = unit.gaps[index].map(((gain, margin)) => "{with_sign(gain)} ±{margin}") else "–"
+      row.add("{caps([player])} {gap} ")
+    }
+
+    "{row}{lineup_figures(unit.play, unit.rank, chosen)} {unit.verdict()}"
+  })
 }
 
 fn lineup_figures(play: [Possession], rank: Int?, chosen: Choices) -> Text {
@@ -235,7 +261,12 @@ fn check_page(tab: BrowserTab, book: Book, chosen: Choices) {
   for side in Side.all { check_charts(tab, selected, side) }
   check_four_ways(tab, whole, chosen)
   check_grid(tab, whole, chosen)
-  check_lineups(tab, whole, chosen)
+  if chosen.unit_size is some(size) {
+    check_units(tab, size, whole, chosen)
+  } else {
+    check_lineups(tab, whole, chosen)
+  }
+
   check_replay(tab, book, selected, chosen.round else 1)
 }
 
@@ -283,6 +314,39 @@ test "the panels agree with the score sheets in matches that a draw would seldom
   chosen = Choices { season: u16(season), round, situation: Situation { ours, theirs: 7 }, minimum }
 
   check_page(open_tab("/{chosen.address()}"), Book(season), chosen)
+}
+
+test "units of each size agree with the score sheets, under drawn choices" {
+  set_time_limit(300s)
+  size = each(2..7)
+  var rng = random.new(size)
+  var chosen = Choices { season: u16(rng.below(65536)), unit_size: size }
+  book = Book(chosen.season)
+  tab = open_tab("/{chosen.address()}")
+  check_units(tab, size, book.in_situation(chosen), chosen)
+  for _ in 0..draws / 3 {
+    chosen = Choices { ..draw_choices(edit rng), season: chosen.season, unit_size: size }
+    tab.visit("/{chosen.address()}")
+    whole = book.in_situation(chosen)
+    check_units(tab, size, whole, chosen)
+    tab.click("Only partnerships and clashes")
+    check_units(tab, size, whole, Choices { ..chosen, only_clear_units: true })
+  }
+}
+
+test "every panel follows a click on a unit" {
+  set_time_limit(180s)
+  size = each(2, 5)
+  var chosen = Choices { season: 39, situation: Situation { ours: 6, theirs: 7 }, unit_size: size }
+  chosen.marks[:bodnar] = :present
+  chosen.marks[:lantos] = :absent
+  book = Book(chosen.season)
+  tab = open_tab("/{chosen.address()}")
+  players = reckoning.units_of(size, book.in_situation(chosen), chosen)[0].players
+  tab.click(css("#lineups tbody tr:first-child button"))
+  for player in players { chosen.marks[player] = :present }
+  if size == 2 { chosen.pair = Pair { first: players[0], second: players[1] } }
+  check_page(tab, book, chosen)
 }
 
 fn every_pair() -> List<Pair> {

@@ -143,6 +143,56 @@ pub fn verdict(parts: [List<Possession>], chosen: Choices) -> (Text, Text) {
   ("{said}. {ending}", color)
 }
 
+pub data UnitNotes {
+  players: List<Player>,
+  play: List<Possession>,
+  rank: Int?,
+  gaps: List<(Int, Int)?>,
+}
+
+// The units that fit the marks, in the table's order.
+pub fn units_of(size: Int, whole: [Possession], chosen: Choices) -> List<UnitNotes> {
+  field = Player.all.filter(player => player != :bodnar and player != :somogyi)
+  required = field.filter(player => chosen.marks.get(player) == :present)
+  narrowed = marked(whole, chosen, ignored: required)
+  var found = List<UnitNotes>()
+  for bits in 0..(1 << 13) {
+    players = Player.all.filter(player => ((bits >> Int(player)) & 1) == 1)
+    if players.size != size or not players.all(player => field.has(player)) { continue }
+    near = narrowed.filter(each => players.count(player => not each.water.lineup.has(player)) <= 1)
+    play = near.filter(each => players.all(player => each.water.lineup.has(player)))
+    if play.is_empty() { continue }
+    gaps = players.map(
+      player => gap(play, near.filter(each => not each.water.lineup.has(player)), chosen)
+    )
+    found.push(UnitNotes { players, play, rank: none, gaps })
+  }
+
+  worths = found.filter_map(unit => worth(unit.play, chosen))
+  for edit unit in found {
+    unit.rank = worth(unit.play, chosen).map(own => 1 + worths.count(other => other > own))
+  }
+
+  found
+    .filter(unit => required.all(player => unit.players.has(player)))
+    .sorted_by(
+      unit => (
+        unit.rank else worths.size + 1,
+        -seconds(unit.play),
+        unit.players.map(player => player.cap),
+      )
+    )
+}
+
+pub fn UnitNotes.verdict(self) -> Text {
+  known = @gaps.filter_map(each => each)
+  if known.size < @players.size { return "–" }
+  lean = known.sum(((gain, _)) => gain.clamp(-1, 1))
+  if lean.abs() < known.size { return "Neither" }
+  if known.any(((gain, margin)) => gain.abs() <= margin) { return "Could be luck" }
+  if lean > 0 { "Partnership" } else { "Clash" }
+}
+
 // The rate that the chosen situation is judged by.
 pub fn judged_rate(play: [Possession], chosen: Choices) -> Int? {
   if ends(chosen) is [side] { rate(play, side) } else { difference(play) }
