@@ -66,7 +66,7 @@ pub fn ranked(
   rule: Measure,
   minimum: Minimum,
 ) -> List<Standing> {
-  proved require lineups.size == totals.size
+  require lineups.size == totals.size
   claim result.size == lineups.size
   claim every index, row in result { row.lineup == lineups[index] and row.tally == totals[index] }
   claim every row in result { (row.rank is none) == (rule.evidence(row.tally) < minimum) }

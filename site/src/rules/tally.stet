@@ -2,6 +2,8 @@
 import ./events { Side }
 import ./possessions { Possession }
 
+part proofs/tally
+
 // What one side did with the ball.
 pub data Attack { possessions: Int, goals: Int, exclusions_earned: Int }
 pub data Tally { seconds: Int, ours: Attack, theirs: Attack }
@@ -20,6 +22,14 @@ pub fn Tally.new(possessions: [Possession]) -> Tally {
   }
 }
 
+// What Tally.new claims, for a total that's worked out some other way.
+pub spec fn Tally.is_total_of(self, all: [Possession]) -> Bool {
+  opaque
+  @seconds == all.sum(each => each.to - each.from)
+    and adds_up(@ours, all, :us)
+    and adds_up(@theirs, all, :them)
+}
+
 spec fn adds_up(attack: Attack, all: [Possession], side: Side) -> Bool {
   own = all.filter(each => each.side == side)
   attack.possessions == all.count(each => each.side == side)
@@ -34,6 +44,43 @@ fn Attack.new(possessions: [Possession], side: Side) -> Attack {
     goals: own.sum(each => each.goals()),
     exclusions_earned: own.sum(each => each.exclusions_earned),
   }
+}
+
+pub fn Tally.plus(self, other: Tally) -> Tally {
+  Tally {
+    seconds: @seconds + other.seconds,
+    ours: @ours.plus(other.ours),
+    theirs: @theirs.plus(other.theirs),
+  }
+}
+
+fn Attack.plus(self, other: Attack) -> Attack {
+  Attack {
+    possessions: @possessions + other.possessions,
+    goals: @goals + other.goals,
+    exclusions_earned: @exclusions_earned + other.exclusions_earned,
+  }
+}
+
+// The totals of two lots of play with nothing in common add up to the total of both.
+pub proof fn totals_add_up(
+  all: [Possession],
+  first: Tally,
+  in_first: fn(Possession) -> Bool,
+  second: Tally,
+  in_second: fn(Possession) -> Bool,
+  in_either: fn(Possession) -> Bool,
+) {
+  require every each in all {
+    Int(in_either(each)) == Int(in_first(each)) + Int(in_second(each))
+  }
+
+  require first.is_total_of(all.filter(in_first)) and second.is_total_of(all.filter(in_second))
+  claim if first.plus(second) returns sum { sum.is_total_of(all.filter(in_either)) }
+
+  sums_add_up(all, in_first, in_second, in_either, each => each.to - each.from)
+  attacks_add_up(all, in_first, in_second, in_either, :us)
+  attacks_add_up(all, in_first, in_second, in_either, :them)
 }
 
 pub fn Tally.attack(self, side: Side) -> Attack {
