@@ -13,6 +13,9 @@ pub type Ledger { pub readonly sample: Sample, entries: List<Entry> }
   claim @entries.all_distinct(entry => entry.lineup)
   claim every each in @sample.possessions { is_listed(each, @entries) }
   claim every entry in @entries {
+    @sample.possessions.any(each => each.water.lineup == entry.lineup)
+  }
+  claim every entry in @entries {
     entry.tally.is_total_of(@sample.possessions.filter(each => each.water.lineup == entry.lineup))
   }
 
@@ -54,6 +57,12 @@ pub fn Ledger.total(self, players: [Player], missing: Player? = none) -> Tally {
   )
 
   total
+}
+
+pub fn Ledger.has_any_with(self, players: [Player]) -> Bool {
+  claim result == any each in @sample.possessions { has_all_but(each.water.lineup, players, none) }
+
+  @entries.any(entry => has_all_but(entry.lineup, players, none))
 }
 
 pub fn has_all_but(lineup: [Player], players: [Player], missing: Player?) -> Bool {

@@ -136,7 +136,7 @@ pub proof fn no_lineup_is_behind_a_worse_one(
   measure.merit_keeps_exact_order(rule, row.tally, rival.tally, minimum)
 }
 
-spec fn count_better(rows: [Standing], rule: Measure, minimum: Minimum, merit: Int) -> Int {
+pub spec fn count_better(rows: [Standing], rule: Measure, minimum: Minimum, merit: Int) -> Int {
   opaque
   rows.count(row => (rule.merit(row.tally, minimum) else merit) > merit)
 }

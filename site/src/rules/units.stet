@@ -1,10 +1,14 @@
 // Ranks units of a few field players, whoever else was in the water with them.
-import ./ledger { Ledger }
+import ./ledger { Ledger, has_all_but, play_with }
 import ./measure { Minimum }
-import ./pairs { Conclusion, Gap }
-import ./ranking { Standing }
-import ./sample { Marks, Sample }
+import ./pairs { Conclusion, Gap, Pair }
+import ./possessions { Possession }
+import ./ranking { Standing, count_better }
+import ./sample { Marks, Sample, fits }
 import ./squad { Player }
+import ./tally { Tally }
+
+part proofs/units
 
 pub const smallest = 2
 pub const largest = 6
@@ -15,7 +19,28 @@ pub type UnitSize = Int where smallest <= it <= largest
 // of that comparison has too few possessions.
 pub data Unit { standing: Standing, gaps: List<Gap?> }
 
+// That many field players, in cap order.
+spec fn is_unit(players: [Player], size: Int) -> Bool {
+  players.size == size and every later, player in players {
+    player.role != :keeper and every earlier in 0..later { players[earlier].cap < player.cap }
+  }
+}
+
+spec fn has_played(players: [Player], play: Sample) -> Bool {
+  any each in play.possessions { has_all_but(each.water.lineup, players, none) }
+}
+
 pub fn Unit.conclusion(self) -> Conclusion? {
+  claim (result is none) == any gap in @gaps { gap is none }
+  claim (result == :partnership)
+    == every gap in @gaps { gap is some(found) and found.gain > max(found.margin, 0) }
+  claim (result == :clash)
+    == every gap in @gaps { gap is some(found) and -found.gain > max(found.margin, 0) }
+  claim if result is some(found) {
+    (found == :neither)
+      == (@gaps.any(gap => (gap?.gain else 0) <= 0) and @gaps.any(gap => (gap?.gain else 0) >= 0))
+  }
+
   if @gaps.any(gap => gap is none) { return none }
   pairs.conclude(@gaps.filter_map(gap => gap))
 }
@@ -24,46 +49,171 @@ pub fn Unit.is_clear(self) -> Bool { @conclusion() is some(:partnership | :clash
 
 // The units that the marks leave. Those that tie in both rank and time are in cap order.
 pub fn shown(whole: Sample, marks: Marks, size: UnitSize, minimum: Minimum) -> List<Unit> {
+  spec narrowed = whole.narrow(narrowing_marks(marks))
+
+  // The rows are hidden after they've been ranked, so that changes no figure or rank.
+  claim result.map(unit => unit.standing)
+    == standings(Ledger(narrowed), size, minimum).filter(row => is_shown(row.lineup, marks))
+  claim every unit in result {
+    is_unit(unit.standing.lineup, size)
+      and has_played(unit.standing.lineup, narrowed)
+      and is_shown(unit.standing.lineup, marks)
+      and unit.comes_from(narrowed, minimum)
+  }
+
   play = Ledger(whole.narrow(narrowing_marks(marks)))
   standings(play, size, minimum)
     .filter(row => is_shown(row.lineup, marks))
-    .map(row => Unit { standing: row, gaps: gaps_of(row, play, minimum) })
+    .map(row => with_gaps(row, play, minimum))
 }
 
-fn gaps_of(row: Standing, play: Ledger, minimum: Minimum) -> List<Gap?> {
+// Whether a unit's total and each of its gaps are worked out from this play.
+spec fn Unit.comes_from(self, play: Sample, minimum: Minimum) -> Bool {
+  opaque
+  (players, rule) = (@standing.lineup, measure.for_situation(play.situation))
+  @standing.tally.is_total_of(play_with(play.possessions, players, none))
+    and @gaps.size == players.size
+    and every index, player in players {
+      every without: Tally {
+        if without.is_total_of(play_with(play.possessions, players, player)) {
+          @gaps[index] == pairs.gap(rule, @standing.tally, without, minimum)
+        }
+      }
+    }
+}
+
+fn with_gaps(row: Standing, play: Ledger, minimum: Minimum) -> Unit {
+  claim result.standing == row
+  claim if row.tally.is_total_of(play_with(play.sample.possessions, row.lineup, none)) {
+    result.comes_from(play.sample, minimum)
+  }
+
   judged_by = measure.for_situation(play.sample.situation)
-  row.lineup.map(player => {
-    pairs.gap(judged_by, row.tally, play.total(row.lineup, missing: player), minimum)
-  })
+  without = row.lineup.map(player => play.total(row.lineup, missing: player))
+  Unit {
+    standing: row,
+    gaps: without.map(other => pairs.gap(judged_by, row.tally, other, minimum)),
+  }
 }
 
 // A field player who's marked in only hides rows. Every other mark narrows the play.
 fn narrowing_marks(take marks: Marks) -> Marks {
+  claim every player: Player {
+    mark = (old marks).get(player)
+    result.get(player) == if mark == :present and player.role != :keeper { none } else { mark }
+  }
+
   marks.retain((player, mark) => mark == :absent or player.role == :keeper)
   marks
 }
 
 fn is_shown(players: [Player], marks: Marks) -> Bool {
+  claim result == every player: Player {
+    if marks.get(player) == :present and player.role != :keeper { players.has(player) }
+  }
+
   marks.all((player, mark) => mark == :absent or player.role == :keeper or players.has(player))
 }
 
 fn standings(play: Ledger, size: UnitSize, minimum: Minimum) -> List<Standing> {
-  played = possible_units(size).filter(players => play.total(players).seconds > 0)
+  spec rule = measure.for_situation(play.sample.situation)
+
+  // Each unit of this size that played has one row, and there are no others.
+  claim every row in result {
+    is_unit(row.lineup, size) and has_played(row.lineup, play.sample)
+  }
+
+  claim result.all_distinct(row => row.lineup)
+  claim every players: List<Player> {
+    if is_unit(players, size) and has_played(players, play.sample) {
+      any row in result { row.lineup == players }
+    }
+  }
+
+  claim every row in result {
+    row.tally.is_total_of(play_with(play.sample.possessions, row.lineup, none))
+  }
+
+  // A unit is unranked just when it has too few possessions, and only better rows here push it
+  // down.
+  claim every row in result { (row.rank is none) == (rule.evidence(row.tally) < minimum) }
+  claim every row in result {
+    if row.rank is some(rank) and rule.merit(row.tally, minimum) is some(merit) {
+      rank == 1 + count_better(result, rule, minimum, merit)
+    }
+  }
+
+  played = possible_units(size).filter(players => play.has_any_with(players))
   totals = played.map(players => play.total(players))
   ranking.ranked(played, totals, measure.for_situation(play.sample.situation), minimum)
 }
 
 // Every way to choose that many field players, with lower caps first.
 fn possible_units(size: Size) -> List<List<Player>> {
+  claim every players in result { is_unit(players, size) }
+  claim every players: List<Player> {
+    if is_unit(players, size) { result.has(players) }
+  }
+
+  claim result.all_distinct(players => players)
+
   if size == 0 { return [[]] }
+  smaller_units = possible_units(size - 1)
   var found = List<List<Player>>()
-  for smaller in possible_units(size - 1) {
-    for player in Player.all {
-      if player.role != :keeper and smaller.all(other => other.cap < player.cap) {
-        found.push(smaller + [player])
+  for done, smaller in smaller_units {
+    invariant found.all_distinct(players => players)
+    invariant every players in found {
+      is_unit(players, size) and any at in 0..done { smaller_units[at] == players[..size - 1] }
+    }
+
+    invariant every players: List<Player> {
+      if is_unit(players, size) and any at in 0..done { smaller_units[at] == players[..size - 1] } {
+        found.has(players)
       }
     }
+
+    found.append(with_one_more(smaller))
+  }
+
+  prove every players: List<Player> {
+    if is_unit(players, size) { is_unit(players[..size - 1], size - 1) }
   }
 
   found
+}
+
+fn with_one_more(smaller: [Player]) -> List<List<Player>> {
+  proved require is_unit(smaller, smaller.size)
+  claim every players in result {
+    is_unit(players, smaller.size + 1) and players[..smaller.size] == smaller
+  }
+
+  claim every players: List<Player> {
+    if is_unit(players, smaller.size + 1) and players[..smaller.size] == smaller {
+      result.has(players)
+    }
+  }
+
+  claim result.all_distinct(players => players)
+
+  joiners = Player.all.filter(player => can_join(player, smaller))
+  larger = joiners.map(player => smaller + [player])
+  prove every players: List<Player> {
+    if is_unit(players, smaller.size + 1) and players[..smaller.size] == smaller {
+      joiners.has(players[smaller.size]) and players == smaller + [players[smaller.size]]
+    }
+  }
+
+  prove every player in joiners { larger.has(smaller + [player]) }
+  prove joiners.all_distinct(player => player) by {
+    filter_keeps_distinct(Player.all, player => can_join(player, smaller))
+  }
+
+  prove every index, players in larger { players[smaller.size] == joiners[index] }
+
+  larger
+}
+
+fn can_join(player: Player, smaller: [Player]) -> Bool {
+  player.role != :keeper and smaller.all(other => other.cap < player.cap)
 }
