@@ -39,7 +39,7 @@ pub fn Choices.click_unit(edit self, players: [Player]) {
   if @are_marked_in(players) {
     @marks.retain((player, _) => not players.has(player))
   } else {
-    for player in players { @marks[player] = :present }
+    @marks = units.marked_in(players, @marks)
   }
 
   if players is [first, second] { @pair = Pair { first, second } }

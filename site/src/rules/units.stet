@@ -1,10 +1,10 @@
 // Ranks units of a few field players, whoever else was in the water with them.
 import ./ledger { Ledger, has_all_but, play_with }
 import ./measure { Minimum }
-import ./pairs { Conclusion, Gap, Pair }
+import ./pairs { Conclusion, Gap, Pair, Part }
 import ./possessions { Possession }
 import ./ranking { Standing, count_better }
-import ./sample { Marks, Sample, fits }
+import ./sample { Mark, Marks, Sample, fits }
 import ./squad { Player }
 import ./tally { Tally }
 
@@ -216,4 +216,92 @@ fn with_one_more(smaller: [Player]) -> List<List<Player>> {
 
 fn can_join(player: Player, smaller: [Player]) -> Bool {
   player.role != :keeper and smaller.all(other => other.cap < player.cap)
+}
+
+// The marks that pick out a unit's play.
+pub fn marked_in(players: [Player], take marks: Marks) -> Marks {
+  claim every player: Player {
+    result.get(player)
+      == if players.has(player) { some(Mark.present) } else { (old marks).get(player) }
+  }
+
+  for player in players { marks[player] = :present }
+  marks
+}
+
+// A unit's row adds up the very play that the rates do, once its players are marked in.
+pub proof fn a_unit_has_its_players_rates(
+  whole: Sample,
+  marks: Marks,
+  size: UnitSize,
+  minimum: Minimum,
+  unit: Unit,
+) {
+  require shown(whole, marks, size, minimum).has(unit)
+  claim unit.standing.tally.is_total_of(
+    whole.narrow(marked_in(unit.standing.lineup, marks)).possessions
+  )
+
+  players = unit.standing.lineup
+  nobody_is_marked_out(players, whole, marks)
+  marked_play(players, marks, narrowing_marks(marks), marked_in(players, marks), whole.possessions)
+}
+
+// What the second player adds is the pair's gap to the first alone, and the other way around.
+pub proof fn a_unit_of_two_agrees_with_its_pair(
+  whole: Sample,
+  marks: Marks,
+  minimum: Minimum,
+  unit: Unit,
+  pair: Pair,
+) {
+  require shown(whole, marks, 2, minimum).has(unit)
+  require unit.standing.lineup == [pair.first, pair.second]
+  claim if pair.verdict(whole.narrow(pair.other_marks(marks)), minimum) returns verdict
+      and unit.conclusion() returns conclusion {
+    match verdict {
+      none => conclusion is none
+      some(found) => unit.gaps[0] == found.second
+        and unit.gaps[1] == found.first
+        and conclusion == found.conclusion()
+    }
+  }
+
+  nobody_is_marked_out(unit.standing.lineup, whole, marks)
+  same_narrowing(pair, marks, narrowing_marks(marks), pair.other_marks(marks), whole.possessions)
+  prove identical(whole.narrow(narrowing_marks(marks)), whole.narrow(pair.other_marks(marks)))
+  same_verdict(unit, pair, whole.narrow(pair.other_marks(marks)), minimum)
+}
+
+// A coach is never told to keep a unit together when the rest did as well without one of its
+// players, or to part it when they did as badly. The rates are compared exactly, before rounding.
+pub proof fn a_clear_unit_has_no_passenger(
+  whole: Sample,
+  marks: Marks,
+  size: UnitSize,
+  minimum: Minimum,
+  unit: Unit,
+  index: Int,
+  without: Tally,
+) {
+  spec (players, rule) = (unit.standing.lineup, measure.for_situation(whole.situation))
+
+  require shown(whole, marks, size, minimum).has(unit) and 0 <= index < players.size
+  require without.is_total_of(
+    play_with(whole.narrow(narrowing_marks(marks)).possessions, players, players[index])
+  )
+
+  claim if unit.conclusion() == :partnership { not rule.is_no_worse(without, unit.standing.tally) }
+  claim if unit.conclusion() == :clash { not rule.is_no_worse(unit.standing.tally, without) }
+
+  both = unit.standing.tally
+  prove unit.comes_from(whole.narrow(narrowing_marks(marks)), minimum)
+  one_gap(unit, whole.narrow(narrowing_marks(marks)), minimum, index, without)
+  if rule.is_no_worse(without, both) {
+    measure.merit_keeps_exact_order(rule, without, both, minimum)
+  }
+
+  if rule.is_no_worse(both, without) {
+    measure.merit_keeps_exact_order(rule, both, without, minimum)
+  }
 }

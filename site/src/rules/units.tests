@@ -1,5 +1,4 @@
 import ./fixtures { attacks }
-import ./sample { Mark }
 import ./sheet { Situation }
 
 // With an extra player, in three lineups. Caps 2 and 3 are in all of them, and 13 keeps goal in

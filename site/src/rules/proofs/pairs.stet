@@ -46,7 +46,7 @@ proof fn narrowed_play(pair: Pair, wanted: Part, marks: Marks, others: Marks, al
   )
 }
 
-proof fn filters_combine<T: Exact>(
+pub proof fn filters_combine<T: Exact>(
   xs: [T],
   f: fn(T) -> Bool,
   g: fn(T) -> Bool,

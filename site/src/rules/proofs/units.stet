@@ -7,3 +7,104 @@ proof fn filter_keeps_distinct<T: Exact>(xs: [T], f: fn(T) -> Bool) {
 
   if xs.size > 0 { filter_keeps_distinct(xs[..xs.size - 1], f) }
 }
+
+proof fn marked_play(
+  players: [Player],
+  marks: Marks,
+  narrowing: Marks,
+  marked: Marks,
+  all: [Possession],
+) {
+  require identical(narrowing, narrowing_marks(marks))
+    and identical(marked, marked_in(players, marks))
+  require is_shown(players, marks) and every player in players { marks.get(player) != :absent }
+  claim identical(
+    play_with(all.filter(each => fits(each.water.lineup, narrowing)), players, none),
+    all.filter(each => fits(each.water.lineup, marked)),
+  )
+
+  pairs.filters_combine(
+    all,
+    each => fits(each.water.lineup, narrowing),
+    each => has_all_but(each.water.lineup, players, none),
+    each => fits(each.water.lineup, marked),
+  )
+}
+
+proof fn same_narrowing(
+  pair: Pair,
+  marks: Marks,
+  narrowing: Marks,
+  others: Marks,
+  all: [Possession],
+) {
+  require identical(narrowing, narrowing_marks(marks))
+    and identical(others, pair.other_marks(marks))
+  require is_shown([pair.first, pair.second], marks)
+  require every player in [pair.first, pair.second] {
+    player.role != :keeper and marks.get(player) != :absent
+  }
+
+  claim identical(
+    all.filter(each => fits(each.water.lineup, narrowing)),
+    all.filter(each => fits(each.water.lineup, others)),
+  )
+
+  prove every player: Player { narrowing.get(player) == others.get(player) }
+
+  filter_same(
+    all,
+    each => fits(each.water.lineup, narrowing),
+    each => fits(each.water.lineup, others),
+  )
+}
+
+proof fn nobody_is_marked_out(players: [Player], whole: Sample, marks: Marks) {
+  require has_played(players, whole.narrow(narrowing_marks(marks)))
+  claim every player in players { marks.get(player) != :absent }
+}
+
+proof fn one_gap(unit: Unit, play: Sample, minimum: Minimum, index: Int, without: Tally) {
+  require unit.comes_from(play, minimum) and 0 <= index < unit.standing.lineup.size
+  require without.is_total_of(
+    play_with(play.possessions, unit.standing.lineup, unit.standing.lineup[index])
+  )
+  claim unit.gaps.size == unit.standing.lineup.size
+  claim unit.gaps[index]
+    == pairs.gap(measure.for_situation(play.situation), unit.standing.tally, without, minimum)
+}
+
+proof fn same_part(pair: Pair, wanted: Part, players: [Player], missing: Player?, play: Sample) {
+  require players == [pair.first, pair.second] and wanted != :neither
+  require wanted.has_first == (missing != pair.first)
+    and wanted.has_second == (missing != pair.second)
+  claim if pair.tally(play, wanted) returns total {
+    total.is_total_of(play_with(play.possessions, players, missing))
+  }
+
+  filter_same(
+    play.possessions,
+    each => has_all_but(each.water.lineup, players, missing),
+    each => pair.part_of(each) == wanted,
+  )
+}
+
+proof fn same_verdict(unit: Unit, pair: Pair, play: Sample, minimum: Minimum) {
+  require unit.comes_from(play, minimum) and unit.standing.lineup == [pair.first, pair.second]
+  claim if pair.verdict(play, minimum) returns verdict and unit.conclusion() returns conclusion {
+    match verdict {
+      none => conclusion is none
+      some(found) => unit.gaps[0] == found.second
+        and unit.gaps[1] == found.first
+        and conclusion == found.conclusion()
+    }
+  }
+
+  players = unit.standing.lineup
+  same_part(pair, :together, players, none, play)
+  same_part(pair, :first_alone, players, pair.second, play)
+  same_part(pair, :second_alone, players, pair.first, play)
+  if pair.tally(play, :together) returns both { prove both == unit.standing.tally }
+  if pair.tally(play, :first_alone) returns alone { one_gap(unit, play, minimum, 1, alone) }
+  if pair.tally(play, :second_alone) returns alone { one_gap(unit, play, minimum, 0, alone) }
+}
