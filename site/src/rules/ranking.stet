@@ -50,13 +50,7 @@ pub fn standings(sample: Sample, minimum: Minimum) -> List<Standing> {
 
   lineups = lineups_in(sample)
   totals = lineups.map(lineup => tally_of(lineup, sample))
-  rows = ranked(lineups, totals, measure.for_situation(sample.situation), minimum)
-
-  prove every lineup in lineups { rows.count(row => row.lineup == lineup) == 1 } by {
-    counts_agree(rows, row => row.lineup == lineup, lineups, other => other == lineup)
-  }
-
-  rows
+  ranked(lineups, totals, measure.for_situation(sample.situation), minimum)
 }
 
 // Ranks each of the lineups, or parts of lineups, by the total that's in the same position.

@@ -161,6 +161,7 @@ fn possible_units(size: Size) -> List<List<Player>> {
   smaller_units = possible_units(size - 1)
   var found = List<List<Player>>()
   for done, smaller in smaller_units {
+    // No unit is found twice, since each starts with just one of the smaller ones.
     invariant found.all_distinct(players => players)
     invariant every players in found {
       is_unit(players, size) and any at in 0..done { smaller_units[at] == players[..size - 1] }

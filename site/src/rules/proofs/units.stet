@@ -102,6 +102,8 @@ proof fn same_verdict(unit: Unit, pair: Pair, play: Sample, minimum: Minimum) {
 
   players = unit.standing.lineup
   same_part(pair, :together, players, none, play)
+
+  // The first player alone is the unit without the second, and the other way around.
   same_part(pair, :first_alone, players, pair.second, play)
   same_part(pair, :second_alone, players, pair.first, play)
   if pair.tally(play, :together) returns both { prove both == unit.standing.tally }
