@@ -17,9 +17,13 @@ experimental, and has been tried only in Chromium.
   goal-mouth chart follow. Pick a shot to see its lineup, or switch to zones.
 - **Pick a pair** from the grid or the two lists, to see them together, each alone and both resting.
 - **Rank the lineups,** and set how many possessions are enough.
+- **Rank units** of two to six field players in their place, to see what each player adds. A switch
+  leaves only the partnerships and clashes.
 - **Replay a match,** to see who was in the water at any second.
 
-The match, situation, marks and pair are in the address, so Back undoes them and a link shares them.
+The match, situation, marks, pair, size of units and that switch are in the address, so Back undoes
+them and a link shares them.
+
 Three pairs have a hidden effect on each other, in every season. Look for them before you read
 site/src/invent/talent.stet.
 
@@ -70,7 +74,7 @@ The brief left these open, and they have been decided since.
 - "Few" is under 15 possessions, which the coach can set from 5 to 60. Even play needs that many at
   each end. An unranked lineup, or a four-way row with too few, has its time and counts, and a dash
   for each rate.
-- Marks hide lineups without changing their ranks. A pair's figures ignore marks on those two.
+- Marks hide whole lineups without changing their ranks. A pair's figures ignore marks on those two.
 - A pair's verdict gives two gaps, in the pair's order: Together against each Alone row. A gap is
   the difference between the figures shown, and has its own margin for luck, from those two rows.
   Both resting plays no part.
@@ -160,6 +164,26 @@ These hold for every score sheet, and not just the invented ones. The claims are
   if it did as badly, even before rounding.
 - Swapping the two players swaps the gaps and their margins, and never changes the conclusion.
 
+**Units** (rules 9 to 11)
+
+- A unit is that many field players, in cap order. Each one that played has one row, and there are
+  no others. Marking a field player in hides the rows without him, after they've been ranked. Every
+  other mark narrows the play first.
+- A unit's time, goals and possessions are those of the play that's selected once its players are
+  marked in. That a click marks them is only tested.
+- A unit is unranked just when an end that it's judged by has too few possessions. Its rank is one
+  more than the number of ranked units of its size, in the same play, whose rounded figure is
+  better. The order of the rows is only tested.
+- A player's gap is worked out as a pair's is, between the unit's play and the play that lacked only
+  him. There's none just when either has too few possessions.
+- A unit has no verdict just when a gap is missing. Otherwise it's a partnership just when all gaps
+  are for the better and larger than their margins, a clash just when all are for the worse and
+  larger, and neither just when they go different ways or one is 0.
+- Under any marks, a unit of two has a verdict just when that pair does, and then has the same gaps,
+  margins and conclusion.
+- A unit is never called a partnership if the rest did as well without one of its players, or a
+  clash if they did as badly, even before rounding.
+
 **Where the proofs stop.** They cover calls that return, and so not sums too large for an Int. They
 take the sheet at its word: a goal counts for the side that had the ball, whoever is said to have
 shot, and nothing stops more opponents being excluded than there are. Nothing is proved about
@@ -183,6 +207,9 @@ a number. It wouldn't be if a row had many more goals than possessions.
   four ways, grid, lineups and replay, at ten drawn addresses, in four odd matches and after clicks.
   It compares them with reckoning.tests, which works from the score sheets with none of the page's
   rules. The draws are the same each time, and raising `draws` tries more.
+- The table of units, with its order, its switch and its words. Every row is compared with
+  reckoning.tests at each size, in a drawn season and under drawn choices. That it fits without
+  scrolling sideways is tested at 360, 768, 1024 and 1280 pixels.
 - That the arrow keys go through a player's partners, and that only a shot that's picked or pointed
   at is described. That the buttons which step through the shots cover no text.
 - Where shots are drawn, and the scorers, only at fixed addresses. Those tests' figures came from
