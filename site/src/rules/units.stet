@@ -134,8 +134,7 @@ fn standings(play: Ledger, size: UnitSize, minimum: Minimum) -> List<Standing> {
     row.tally.is_total_of(play_with(play.sample.possessions, row.lineup, none))
   }
 
-  // A unit is unranked just when it has too few possessions, and only better rows here push it
-  // down.
+  // A unit is unranked just when it has too few possessions, and only better ones push it down.
   claim every row in result { (row.rank is none) == (rule.evidence(row.tally) < minimum) }
   claim every row in result {
     if row.rank is some(rank) and rule.merit(row.tally, minimum) is some(merit) {

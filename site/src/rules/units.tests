@@ -1,8 +1,7 @@
 import ./fixtures { attacks }
 import ./sheet { Situation }
 
-// With an extra player, in three lineups. Caps 2 and 3 are in all of them, and 13 keeps goal in
-// one.
+// Three lineups with an extra player, two of which differ only in goal, and one in even play.
 fn extra_player() -> Sample {
   played = attacks([1, 2, 3, 4, 5, 6, 7], :us, 6, 10, opponents: 6)
     + attacks([2, 3, 4, 5, 6, 7, 13], :us, 0, 10, opponents: 6)

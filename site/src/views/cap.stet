@@ -11,8 +11,8 @@ pub view Cap(player: Player) {
   </svg>
 }
 
-// A lineup as a row of caps, each with its player's name underneath, and then `below` for his
-// position.
+// A lineup as a row of caps, each with its player's name underneath.
+// `below` draws anything more that goes under a name, given its index in `players`.
 pub view Lineup(players: List<Player>, below: view(Int) = view(_) {}) {
   <span class="lineup">
     for index, player in players key player {

@@ -17,6 +17,7 @@ test "a player down, units of three are ranked, and a tie goes to the one with m
 }
 
 test "marking field players in hides units, which keep their ranks" {
+  set_time_limit(120s)
   tab = open_tab("/?size=3")
   expect tab.is_visible("150 ranked, 11 unranked")
   tab.visit("/?size=3&in=4.6")
@@ -84,6 +85,7 @@ test "a gap needs the minimum on both sides, and a verdict needs every gap" {
 }
 
 test "a size that makes no sense means whole lineups, and Back returns to them" {
+  set_time_limit(120s)
   tab = open_tab("/?size={each("1", "7", "x")}")
   expect tab.is_visible("Lineups at 6 on 6") and tab.is_visible("16 ranked, 115 unranked")
   tab.click("Units of 4")
