@@ -13,6 +13,8 @@ experimental, and has been tried only in Chromium.
 ## Using it
 
 - **Choose a situation:** even play, an extra player or a player down, over the season or one match.
+- **Choose All play** for the whole of it: every shot, the scorers and each player's time. It mixes
+  the situations, so it ranks and compares nothing.
 - **Click a cap** once for in the water, and twice for out. The rates, the pool chart and the
   goal-mouth chart follow. Pick a shot to see its lineup, or switch to zones.
 - **Pick a pair** from the grid or the two lists, to see them together, each alone and both resting.
@@ -21,8 +23,8 @@ experimental, and has been tried only in Chromium.
   leaves only the partnerships and clashes.
 - **Replay a match,** to see who was in the water at any second.
 
-The match, situation, marks, pair, size of units and that switch are in the address, so Back undoes
-them and a link shares them.
+The match, tab, marks, pair, size of units and that switch are in the address, so Back undoes them
+and a link shares them. All play is `play=all`, and whatever makes no sense there means even play.
 
 Three pairs have a hidden effect on each other, in every season. Look for them before you read
 site/src/invent/talent.stet.
@@ -43,6 +45,23 @@ site/src/invent/talent.stet.
 10. A unit of two never disagrees with that pair's gaps or verdict, under any marks.
 11. A unit is ranked only against units of its size in the same situation, and never with too few
     possessions.
+12. Under any marks, All play's time, goals, possessions and shots are the sums of those on the other
+    tabs.
+13. With no marks, a match's goals on All play are its final score.
+
+**A question for the owner.** All play was asked to work as any other tab does, but rules 3, 6 and 11
+forbid comparing across situations: a lineup that often had the extra player would look better than
+it is. The rules were kept. Should All play ever rank or judge, and if so, how?
+
+- On All play, pairs, lineups and units have their time, goals and possessions, and a click on one
+  filters the page. They have no rate, rank, gap, color or verdict, and the page says why.
+- The grid there has each pair's whole minutes together. Lineups and units are in order of time, and
+  can't be sorted by goals. "Only partnerships and clashes" is hidden and ignored, and keeps its
+  setting.
+- The rates there are still per 100 possessions, with a warning if either side has too few. They're
+  never called better or worse than the team's.
+- A click there on a short-handed lineup also marks everyone else out. Otherwise it would select the
+  full lineups that have those players too.
 
 The brief left these open, and they have been decided since.
 
