@@ -37,7 +37,7 @@ pub fn record(judged_by: Measure, total: Tally) -> Text {
   scored = "scored {total.ours.goals} in {total.ours.possessions}"
   conceded = "conceded {total.theirs.goals} in {total.theirs.possessions}"
   match judged_by {
-    :net => "{scored}, {conceded}"
+    :net | :unjudged => "{scored}, {conceded}"
     :scoring => scored
     :conceding => conceded
   }

@@ -1,5 +1,6 @@
 // What a lineup or a pair is judged by. A side that's a player short gets him back as soon as it
 // wins the ball, unless it has run out of substitutes, so uneven play is measured at one end.
+// All play isn't judged, since whoever had the extra player most would look the best.
 import ./sheet { Situation }
 import ./tally { Attack, Tally, net_rate_keeps_order, rounding_keeps_order }
 
@@ -7,17 +8,20 @@ pub table Measure | label: Str {
   net             | "Goal difference"
   scoring         | "Goals scored"
   conceding       | "Goals conceded"
+  unjudged        | "Not judged"
 }
 
 // The fewest possessions that are enough to judge by.
 pub type Minimum = Int where it >= 1
 
-pub fn for_situation(situation: Situation) -> Measure {
-  claim (result == :net) == (situation.ours == situation.theirs)
-  claim (result == :scoring) == (situation.ours > situation.theirs)
+pub fn for_situation(situation: Situation?) -> Measure {
+  claim (result == :unjudged) == (situation is none)
+  claim if situation is some(count) { (result == :net) == (count.ours == count.theirs) }
+  claim if situation is some(count) { (result == :scoring) == (count.ours > count.theirs) }
 
-  if situation.ours > situation.theirs { return :scoring }
-  if situation.ours < situation.theirs { :conceding } else { :net }
+  count = situation else return :unjudged
+  if count.ours > count.theirs { return :scoring }
+  if count.ours < count.theirs { :conceding } else { :net }
 }
 
 // Goals per 100 possessions.
@@ -27,27 +31,35 @@ pub fn Measure.rate(self, tally: Tally) -> Int? {
   claim if self == :scoring { result == scored }
   claim if self == :conceding { result == conceded }
   claim if self == :net { result == tally.net_rate() }
+  claim if self == :unjudged { result is none }
 
   match self {
     :net => tally.net_rate()
     :scoring => tally.ours.goal_rate()
     :conceding => tally.theirs.goal_rate()
+    :unjudged => none
   }
 }
 
 // How many possessions a rate rests on. A goal difference is only as sound as its thinner end.
 pub fn Measure.evidence(self, tally: Tally) -> Int {
   // There are enough just when each end that's measured has enough.
-  claim every minimum: Int {
-    (result >= minimum)
-      == ((self == :conceding or tally.ours.possessions >= minimum)
-        and (self == :scoring or tally.theirs.possessions >= minimum))
+  claim if self != :unjudged {
+    every minimum: Int {
+      (result >= minimum)
+        == ((self == :conceding or tally.ours.possessions >= minimum)
+          and (self == :scoring or tally.theirs.possessions >= minimum))
+    }
   }
+
+  // No amount of mixed play is enough.
+  claim if self == :unjudged { result == 0 }
 
   match self {
     :net => min(tally.ours.possessions, tally.theirs.possessions)
     :scoring => tally.ours.possessions
     :conceding => tally.theirs.possessions
+    :unjudged => 0
   }
 }
 
@@ -61,6 +73,7 @@ pub fn Measure.merit(self, tally: Tally, minimum: Minimum) -> Int? {
       :net => tally.net_rate() == merit
       :scoring => tally.ours.goal_rate() == merit
       :conceding => tally.theirs.goal_rate() is some(conceded) and merit == -conceded
+      :unjudged => false
     }
   }
 
@@ -81,6 +94,7 @@ spec fn Measure.fraction(self, tally: Tally) -> (Int, Int) {
     :net => tally.exact_net()
     :scoring => (tally.ours.goals, tally.ours.possessions)
     :conceding => (-tally.theirs.goals, tally.theirs.possessions)
+    :unjudged => (0, 1)
   }
 }
 
@@ -134,6 +148,7 @@ pub fn Measure.margin(self, tally: Tally) -> F64 {
     :net => variance(tally.ours) + variance(tally.theirs)
     :scoring => variance(tally.ours)
     :conceding => variance(tally.theirs)
+    :unjudged => panic("only a rate has a margin")
   }
 
   1.96 * 100.0 * total.sqrt()

@@ -30,6 +30,13 @@ test "conceding less together is a gain, and each player needs enough possession
   expect wings.verdict(player_short(), 41) is none
 }
 
+test "a partnership in even play has no verdict on all play" {
+  play = season.invent(1).flat_map(played => played.possessions)
+  pair = Pair { first: :halasz, second: :medve }
+  expect pair.verdict(Sample(play, sheet.even_play), 15)?.conclusion() == :partnership
+  expect pair.verdict(Sample(play, none), 15) is none
+}
+
 test "the last of three gaps can change the conclusion" {
   (last, wanted) = each(
     (11, Conclusion.partnership),

@@ -1,4 +1,4 @@
-// Ranks the lineups of one situation.
+// Ranks the lineups of one situation. Those of all play are added up, and left unranked.
 import ./measure { Measure, Minimum }
 import ./sample { Sample }
 import ./squad { Player }

@@ -44,6 +44,15 @@ test "goals with an extra player don't lift a lineup in even play" {
   expect ranks(played, Situation { ours: 7, theirs: 6 }, 10) == [1, 2]
 }
 
+test "on all play, a lineup has its play from every situation, and no rank" {
+  played = both_ends(7, (1, 10), (1, 10))
+    + both_ends(8, (2, 10), (1, 10))
+    + attacks([1, 2, 3, 4, 5, 6, 7], :us, 10, 10, opponents: 6)
+  rows = standings(Sample(played, none), 1)
+  expect rows.map(row => (row.tally.ours.goals, row.tally.ours.possessions)) == [(11, 20), (2, 10)]
+  expect rows.map(row => row.rank) == [none, none]
+}
+
 test "a player short, the lineup that concedes least is first" {
   played = attacks([1, 2, 3, 4, 5, 6], :them, 6, 10) + attacks([1, 2, 3, 4, 5, 7], :them, 4, 10)
   expect ranks(played, Situation { ours: 6, theirs: 7 }, 10) == [2, 1]

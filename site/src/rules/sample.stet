@@ -9,14 +9,22 @@ pub type Mark = present | absent
 // A player who has no mark may be in the water or out of it.
 pub type Marks = Map<Player, Mark>
 
-pub type Sample { pub readonly situation: Situation, pub readonly possessions: List<Possession> }
-  claim every possession in @possessions { possession.situation() == @situation }
+// With no `situation`, it's all play. That can be added up, but has no measure to be judged by.
+pub type Sample { pub readonly situation: Situation?, pub readonly possessions: List<Possession> }
+  claim every possession in @possessions { is_in(possession, @situation) }
 
-pub fn Sample.new(all: [Possession], situation: Situation) -> Sample {
+pub fn Sample.new(all: [Possession], situation: Situation?) -> Sample {
   claim result.situation == situation
-  claim result.possessions == all.filter(each => each.situation() == situation)
+  claim result.possessions == all.filter(each => is_in(each, situation))
 
-  Sample { situation, possessions: all.filter(each => each.situation() == situation) }
+  Sample { situation, possessions: all.filter(each => is_in(each, situation)) }
+}
+
+pub fn is_in(possession: Possession, situation: Situation?) -> Bool {
+  claim result == (situation is none or situation == possession.situation())
+
+  wanted = situation else return true
+  possession.situation() == wanted
 }
 
 pub fn fits(lineup: [Player], marks: Marks) -> Bool {

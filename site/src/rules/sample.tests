@@ -1,7 +1,7 @@
 import ./fixtures { short_match_possessions }
 import ./sheet { even_play }
 
-fn starts(situation: Situation, marks: [(Player, Mark)]) -> List<Int> {
+fn starts(situation: Situation?, marks: [(Player, Mark)]) -> List<Int> {
   chosen = Sample(short_match_possessions(), situation).narrow(Map.of(marks, each => each))
   chosen.possessions.map(each => Int(each.from))
 }
@@ -9,6 +9,12 @@ fn starts(situation: Situation, marks: [(Player, Mark)]) -> List<Int> {
 test "even play leaves out the spells with an extra player" {
   expect starts(even_play, []) == [0, 41, 78, 90, 120]
   expect starts(Situation { ours: 7, theirs: 6 }, []) == [30]
+}
+
+test "all play has every situation, and marks narrow it" {
+  expect starts(none, []) == [0, 30, 41, 60, 78, 90, 120]
+  expect starts(none, [(:medve, :present)]) == [0, 30]
+  expect starts(none, [(:kertesz, :absent)]) == [60]
 }
 
 test "every mark has to fit" {

@@ -66,4 +66,16 @@ test "one comparison with too few possessions leaves the other gaps, and no conc
   expect defenders(41).conclusion() is none
 }
 
+test "on all play, a unit has its play from every situation, and no rank, gap or conclusion" {
+  played = [
+    [1, 2, 3, 4, 5, 6, 7],
+    [1, 2, 4, 5, 6, 7],
+    [1, 3, 4, 5, 6, 7],
+    [1, 2, 3, 5, 6, 7],
+  ].flat_map(caps => attacks(caps, :us, 3, 10) + attacks(caps, :them, 1, 10))
+  unit = shown(Sample(played, none), Map(), 2, 1)[0]
+  expect unit.standing.lineup == [:szalai, :kertesz] and unit.standing.tally.ours.goals == 6
+  expect unit.standing.rank is none and unit.gaps == [none, none] and unit.conclusion() is none
+}
+
 expect shown(Sample([], sheet.even_play), Map(), 2, 1) == []
