@@ -20,6 +20,7 @@ html, body { background: var(--page) }
 .play-net { --play: light-dark(#1c86c4, #4aaee8) }
 .play-scoring { --play: light-dark(#e0a100, #ffd23f) }
 .play-conceding { --play: light-dark(#8a4fc7, #b98cf0) }
+.play-unjudged { --play: light-dark(#7d8f9e, #a9b8c4) }
 
 .panel {
   min-width: 0;

@@ -6,6 +6,7 @@ with test_tabs
 
 test "the situations share out the season's 704 minutes" {
   expect open_tab("/").texts(css(".situation")) == [
+    "All play 704:00",
     "Even play 6 on 6 · 587:01",
     "Extra player 6 on 5 · 56:06",
     "Player down 5 on 6 · 60:01",

@@ -13,11 +13,12 @@ pub const highest_minimum = 60
 
 pub type ChosenMinimum = Int where lowest_minimum <= it <= highest_minimum
 
-// With no `round`, the whole season is shown. With no `unit_size`, whole lineups are.
+// With no `round`, the whole season is shown. With no `situation`, all play is, and with no
+// `unit_size`, whole lineups are.
 pub data Choices {
   season: u16 = 1,
   round: Round? = none,
-  situation: Situation = sheet.even_play,
+  situation: Situation? = sheet.even_play,
   marks: Marks = Map(),
   pair: Pair = Pair { first: :halasz, second: :medve },
   minimum: ChosenMinimum = 15,
@@ -55,7 +56,7 @@ pub fn Choices.marked(self, mark: Mark) -> List<Player> {
 
 pub fn Choices.address(self) -> Href {
   round = if @round is some(number) { "{number}" } else { "all" }
-  play = "{@situation.ours}.{@situation.theirs}"
+  play = if @situation is some(count) { "{count.ours}.{count.theirs}" } else { "all" }
   (present, absent) = (write_caps(@marked(:present)), write_caps(@marked(:absent)))
   pair = write_caps([@pair.first, @pair.second])
   size = if @unit_size is some(number) { "{number}" } else { "all" }
@@ -73,6 +74,7 @@ pub fn from_address(query: fn(Str) -> Text) -> Choices {
     chosen.minimum = ChosenMinimum.of(number) else chosen.minimum
   }
 
+  if query("play") == "all" { chosen.situation = none }
   if read_numbers(query("play")) is [ours, theirs]
       and is_head_count(ours)
       and is_head_count(theirs) {

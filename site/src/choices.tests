@@ -17,9 +17,16 @@ test "any choices are read back from their address" (
   expect read_address("{chosen.address()}") == chosen
 }
 
+test "all play is read back from its address, with any other choices" (any_choices: Choices) {
+  chosen = Choices { ..any_choices, situation: none }
+  expect "{chosen.address()}".contains("&play=all&")
+  expect read_address("{chosen.address()}") == chosen
+}
+
 test "nonsense in an address is ignored" {
   expect read_address("?season=-1&match=23&play=7&in=0.14.x&pair=4.4&min=0") == Choices {}
-  expect read_address(each("?play=8.7", "?play=7.0")) == Choices {}
+  expect read_address(each("?play=8.7", "?play=7.0", "?play=everything", "?play=all.7", "?play="))
+    == Choices {}
   expect read_address(each("?size=1", "?size=7", "?size=x", "?clear=x")) == Choices {}
 }
 

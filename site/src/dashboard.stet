@@ -21,7 +21,7 @@ pub live possessions = @matches
 
 pub live judged_by = measure.for_situation(@situation)
 
-// All play in the chosen situation, and the part of it that fits the marks.
+// The play of the chosen tab, and the part of it that fits the marks.
 pub live whole = Sample(@possessions, @situation)
 pub live selected = @whole.narrow(@chosen.marks)
 pub live whole_tally = Tally(@whole.possessions)

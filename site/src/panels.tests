@@ -27,7 +27,8 @@ fn check_tabs(tab: BrowserTab, play: [Possession]) {
   }
 
   shown = tab.texts(css(".situation small")).filter(label => not label.ends_with(" 0:00"))
-  expect shown.sorted() == times.map((label, time) => "{label} · {minutes(time)}").sorted()
+  expect shown[0] == minutes(seconds(play))
+  expect shown[1..].sorted() == times.map((label, time) => "{label} · {minutes(time)}").sorted()
 }
 
 fn check_rates(tab: BrowserTab, play: [Possession], chosen: Choices) {
@@ -400,10 +401,9 @@ fn use_control(tab: BrowserTab, control: Control, edit chosen: Choices, edit rng
       chosen.click(player)
     }
     :situation => {
-      chosen.situation = draw_situation(edit rng)
-      tab.click(
-        css(".situation", showing: "{chosen.situation.ours - 1} on {chosen.situation.theirs - 1}")
-      )
+      situation = draw_situation(edit rng)
+      tab.click(css(".situation", showing: "{situation.ours - 1} on {situation.theirs - 1}"))
+      chosen.situation = situation
     }
     :round => {
       round = 1 + rng.below(22)

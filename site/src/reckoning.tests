@@ -23,9 +23,9 @@ pub fn Book.in_matches(self, chosen: Choices) -> List<Possession> {
 }
 
 pub fn Book.in_situation(self, chosen: Choices) -> List<Possession> {
+  wanted = chosen.situation else return @in_matches(chosen)
   @in_matches(chosen).filter(each => {
-    each.water.lineup.size == chosen.situation.ours
-      and each.water.opponents == chosen.situation.theirs
+    each.water.lineup.size == wanted.ours and each.water.opponents == wanted.theirs
   })
 }
 
@@ -68,9 +68,10 @@ pub fn difference(play: [Possession]) -> Int? {
   (F64(100 * lead) / F64(ours * theirs)).round().to_int()
 }
 
-// The sides whose attacks the chosen situation is judged by.
+// The sides whose attacks the chosen situation is judged by. All play shows both.
 pub fn ends(chosen: Choices) -> List<Side> {
-  lead = chosen.situation.ours - chosen.situation.theirs
+  situation = chosen.situation else return [:us, :them]
+  lead = situation.ours - situation.theirs
   if lead > 0 { [:us] } else if lead < 0 { [:them] } else { [:us, :them] }
 }
 

@@ -46,6 +46,11 @@ pub fn record(judged_by: Measure, total: Tally) -> Text {
 // Water polo leaves the goalkeepers out of the count.
 pub fn head_count(situation: Situation) -> Text { "{situation.ours - 1} on {situation.theirs - 1}" }
 
+// This follows a heading or a warning, as in "Lineups at 6 on 6".
+pub fn during(situation: Situation?) -> Text {
+  if situation is some(count) { "at {head_count(count)}" } else { "in all play" }
+}
+
 pub fn situation_name(situation: Situation) -> Text {
   match situation.ours - situation.theirs {
     0 => "Even play"

@@ -115,7 +115,7 @@ pub view Lineups() {
   <section class="panel" class.units={@unit_size is not none} id="lineups">
     <header>
       <hgroup>
-        <h2>"{@title} at {words.head_count(dashboard.chosen.situation)}"</h2>
+        <h2>"{@title} {words.during(dashboard.chosen.situation)}"</h2>
         <p class="note">
           <span class="counts">"{@ranked} ranked, {@rows.size - @ranked} unranked"</span>
           ". Rates are per 100 possessions. Click a {@noun} to filter the page by it."

@@ -15,7 +15,7 @@ pub view PairPanel() {
       <hgroup>
         <h2>"Who works well together?"</h2>
         <p class="note">
-          "{dashboard.judged_by.label} per 100 possessions at {words.head_count(dashboard.chosen.situation)}. "
+          "{dashboard.judged_by.label} per 100 possessions {words.during(dashboard.chosen.situation)}. "
           if dashboard.judged_by == :conceding { "Lower is better." } else { "Higher is better." }
           if @has_marks {
             " Each pair is filtered by the other players that you've marked."

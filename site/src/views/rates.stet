@@ -1,4 +1,5 @@
-// The scoring rates of the selected play, beside the whole team's in the same situation.
+// The scoring rates of the selected play, beside the whole team's in the same situation. All play
+// mixes situations, so there they stand alone.
 import ../dashboard
 import ../rules/events { Side }
 import ../rules/measure { Measure }
@@ -7,14 +8,17 @@ import ../words
 
 pub view Rates() {
   live total = dashboard.selected_tally
-  live play = words.head_count(dashboard.chosen.situation)
-  live evidence = dashboard.judged_by.evidence(@total)
+  live play = dashboard.chosen.situation.map(words.head_count)
+  live ends: Measure = if dashboard.judged_by == :unjudged { :net } else { dashboard.judged_by }
+  live evidence = @ends.evidence(@total)
 
   <section class="panel" id="rates">
     <header>
       <h2 aria-live="polite">{words.selection(dashboard.chosen)}</h2>
       if @total.seconds == 0 {
-        <span class="badge warning">"This never happened at {@play}"</span>
+        <span class="badge warning">
+          if @play is some(count) { "This never happened at {count}" } else { "This never happened" }
+        </span>
       } else if @evidence < dashboard.chosen.minimum {
         <span class="badge warning">"Too few possessions to judge by"</span>
       } else if 0 < Measure.net.evidence(@total) < dashboard.chosen.minimum {
@@ -27,7 +31,10 @@ pub view Rates() {
         <dt>"Time played"</dt>
         <dd><b>{words.duration(@total.seconds)}</b>" minutes"</dd>
         if per_hundred(@total.seconds, dashboard.whole_tally.seconds) is some(share) {
-          <dd>"{share}% of all {@play}"</dd>
+          <dd>"{share}% of all {@play else "play"}"</dd>
+        }
+        if dashboard.judged_by == :unjudged and not dashboard.chosen.marks.is_empty() {
+          <dd>"Pick a situation to compare with the team"</dd>
         }
       </div>
       <GoalRate side={:us}/>
@@ -73,7 +80,7 @@ view GoalRate(side: Side) {
 }
 
 view AgainstTeam(rate: Int?, usual: Int?, is_more_better: Bool = true) {
-  if not dashboard.chosen.marks.is_empty() and rate is some(own) and usual is some(team) {
+  if dashboard.judged_by != :unjudged and not dashboard.chosen.marks.is_empty() and rate is some(own) and usual is some(team) {
     if own == team {
       <dd>"Level with the team"</dd>
     } else {

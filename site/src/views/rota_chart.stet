@@ -56,7 +56,7 @@ pub view RotaChart(played: Match, second: Second, on.seek: Second) {
 }
 
 view Stretch(possession: Possession) {
-  live is_selected = possession.situation() == dashboard.chosen.situation
+  live is_selected = sample.is_in(possession, dashboard.chosen.situation)
     and sample.fits(possession.water.lineup, dashboard.chosen.marks)
 
   <g

@@ -6,9 +6,10 @@ import ../rules/sheet { Situation }
 import ../rules/tally { Tally }
 import ../words
 
-// The chosen situation keeps its tab even in a match where it never came up.
-fn offered() -> List<Situation> {
-  found = sample.situations_in(dashboard.possessions)
+// All play is first. The chosen situation keeps its tab even in a match where it never came up.
+fn offered() -> List<Situation?> {
+  var found: List<Situation?> = [none]
+  for situation in sample.situations_in(dashboard.possessions) { found.push(situation) }
   if found.has(dashboard.chosen.situation) { found } else { found + [dashboard.chosen.situation] }
 }
 
@@ -24,9 +25,12 @@ pub view SituationTabs(children: view()) {
     view label(situation) {
       seconds = Tally(Sample(dashboard.possessions, situation).possessions).seconds
       <span class="situation play-{measure.for_situation(situation).name}">
-        <strong>{words.situation_name(situation)}</strong>
+        <strong>{situation.map(words.situation_name) else "All play"}</strong>
         " "
-        <small>"{words.head_count(situation)} · {words.duration(seconds)}"</small>
+        <small>
+          if situation is some(count) { "{words.head_count(count)} · " }
+          {words.duration(seconds)}
+        </small>
       </span>
     }
   </tabs.Tabs>
