@@ -20,6 +20,7 @@ pub live possessions = @matches
   .flat_map(played => played.possessions)
 
 pub live judged_by = measure.for_situation(@situation)
+pub live is_all_play = @situation is none
 
 // The play of the chosen tab, and the part of it that fits the marks.
 pub live whole = Sample(@possessions, @situation)

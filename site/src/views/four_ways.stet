@@ -48,7 +48,9 @@ pub view FourWays(pair: Pair, sample: Sample) {
   </div>
   <Summary pair={pair} verdict={pair.verdict(sample, dashboard.chosen.minimum)}/>
   <p class="note">
-    "Each band shows how far luck could move that figure, and the dashed line is the whole team. "
+    if not dashboard.is_all_play {
+      "Each band shows how far luck could move that figure, and the dashed line is the whole team. "
+    }
     "An excluded player counts as resting. Click a row to filter the page by it."
   </p>
 }
@@ -84,14 +86,16 @@ view Way(pair: Pair, shown: Part, total: Tally, scale: Scale) {
         <span class="band" style.left="{low}%" style.width="{high - low}%"></span>
         <span class="ball" style.left="{scale.percent(found.rate)}%"></span>
       </span>
-    } else {
-      <small class="reason">
-        if total.seconds == 0 { "Never happened" } else { "Too few possessions" }
-      </small>
+    } else if total.seconds == 0 {
+      <small class="reason">"Never happened"</small>
+    } else if not dashboard.is_all_play {
+      <small class="reason">"Too few possessions"</small>
     }
-    <b>
-      if estimate(total) is none { "–" } else { {words.rate(dashboard.judged_by, total)} }
-    </b>
+    if not dashboard.is_all_play {
+      <b>
+        if estimate(total) is none { "–" } else { {words.rate(dashboard.judged_by, total)} }
+      </b>
+    }
   </button>
 }
 
@@ -110,6 +114,8 @@ view Summary(pair: Pair, verdict: Verdict?) {
       ", and "
       <Against player={pair.second} gain={found.second.gain} has_unit={found.first.gain == 0}/>
       ". {ending(found.conclusion())}"
+    } else if dashboard.is_all_play {
+      "All play mixes situations, so pairs aren't judged here. Pick a situation to compare them."
     } else {
       "These two have too few possessions together, or too few apart, to be judged."
     }

@@ -1,4 +1,5 @@
-// Every pair's rate together, colored by how it compares with the whole team's.
+// Every pair's rate together, colored by how it compares with the whole team's. Pairs aren't
+// compared on all play, so there the grid has their minutes together.
 import ./cap { Cap }
 import ../dashboard
 import ../rules/pairs { Pair }
@@ -29,16 +30,21 @@ pub view PairGrid() {
       }
     </div>
     <p class="note key">
-      <span>
-        if dashboard.judged_by.rate(dashboard.whole_tally) is none {
-          "Worse than the team"
-        } else {
-          "Worse than the team's {words.rate(dashboard.judged_by, dashboard.whole_tally)}"
-        }
-        <i></i>
-        "Better"
-      </span>
-      <span>"A dot is too few possessions"</span>
+      if dashboard.is_all_play {
+        <span>"Whole minutes together"</span>
+        <span>"A dot is never together"</span>
+      } else {
+        <span>
+          if dashboard.judged_by.rate(dashboard.whole_tally) is none {
+            "Worse than the team"
+          } else {
+            "Worse than the team's {words.rate(dashboard.judged_by, dashboard.whole_tally)}"
+          }
+          <i></i>
+          "Better"
+        </span>
+        <span>"A dot is too few possessions"</span>
+      }
     </p>
   </div>
 }
@@ -48,6 +54,13 @@ view Cell(pair: Pair, total: Tally) {
   live gap = dashboard.judged_by.gain(total, dashboard.whole_tally, dashboard.chosen.minimum)
   live rate = words.rate(dashboard.judged_by, total)
   live names = words.names([pair.first, pair.second])
+  live spoken: Text = if dashboard.is_all_play {
+    "{words.duration(total.seconds)} together"
+  } else if @gap is none {
+    "too few possessions"
+  } else {
+    @rate
+  }
 
   <button
     class="plain cell"
@@ -55,11 +68,17 @@ view Cell(pair: Pair, total: Tally) {
     id="pair-{pair.first.cap}-{pair.second.cap}"
     tabindex="-1"
     style.--depth="{100 * min((@gap else 0).abs(), widest_gap) / widest_gap}%"
-    aria-label="{@names}: {if @gap is none { "too few possessions" } else { @rate }}"
+    aria-label="{@names}: {@spoken}"
     aria-pressed={pair == dashboard.chosen.pair}
     data-tip="{@names}: {words.record(dashboard.judged_by, total)}"
     on.click={dashboard.choose(it => it.pair = pair)}
   >
-    if @gap is none { "·" } else { {@rate} }
+    if dashboard.is_all_play and total.seconds > 0 {
+      "{total.seconds / 60}"
+    } else if @gap is none {
+      "·"
+    } else {
+      {@rate}
+    }
   </button>
 }

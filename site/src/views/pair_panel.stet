@@ -15,8 +15,12 @@ pub view PairPanel() {
       <hgroup>
         <h2>"Who works well together?"</h2>
         <p class="note">
-          "{dashboard.judged_by.label} per 100 possessions {words.during(dashboard.chosen.situation)}. "
-          if dashboard.judged_by == :conceding { "Lower is better." } else { "Higher is better." }
+          if dashboard.chosen.situation is some(situation) {
+            "{dashboard.judged_by.label} per 100 possessions at {words.head_count(situation)}. "
+            if dashboard.judged_by == :conceding { "Lower is better." } else { "Higher is better." }
+          } else {
+            "Time, goals and possessions in all play."
+          }
           if @has_marks {
             " Each pair is filtered by the other players that you've marked."
           }

@@ -252,3 +252,28 @@ test "the grid's key only has the team's rate if there is one" {
   tab.visit("/")
   expect tab.texts(css("#pairs .key span"))[0] == "Worse than the team's +5" + "Better"
 }
+
+test "on All play, a pair has its time and counts, and isn't judged" {
+  set_time_limit(120s)
+  tab = open_tab("/")
+  judgments = css("#pairs :is(.way b, .plot, .better, .worse)")
+  expect tab.count(judgments) > 0
+  tab.click(css(".situation", showing: "All play"))
+  expect tab.count(judgments) == 0 and tab.count(css(".reason")) == 0
+  expect tab.count(css(".cell[style*='--depth: 0%']")) == 156
+  expect tab.texts(css(".verdict"))
+    == ["All play mixes situations, so pairs aren't judged here. Pick a situation to compare them."]
+  expect tab.has_text(css("#way-together .record"), "238:33 · scored ")
+  expect tab.texts(css("#pair-4-6")) == ["238"] and tab.texts(css("#pair-1-13")) == ["·"]
+  expect tab.attribute(css("#pair-4-6"), "aria-label") == "Halász and Medve: 238:33 together"
+}
+
+test "on All play, a pair can be picked, and a click on its row filters the page" {
+  set_time_limit(120s)
+  tab = open_tab("/?play=all&pair=1.13")
+  expect tab.texts(css("#way-together .reason")) == ["Never happened"]
+  tab.click(css("#pair-4-6"))
+  tab.click(css("#way-together"))
+  expect tab.texts(css("#rates h2")) == ["With Halász and Medve"]
+  expect tab.texts(css("#time b")) == ["238:33"] and tab.is_visible("273 shots taken")
+}

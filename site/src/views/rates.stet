@@ -9,7 +9,7 @@ import ../words
 pub view Rates() {
   live total = dashboard.selected_tally
   live play = dashboard.chosen.situation.map(words.head_count)
-  live ends: Measure = if dashboard.judged_by == :unjudged { :net } else { dashboard.judged_by }
+  live ends: Measure = if dashboard.is_all_play { :net } else { dashboard.judged_by }
   live evidence = @ends.evidence(@total)
 
   <section class="panel" id="rates">
@@ -33,7 +33,7 @@ pub view Rates() {
         if per_hundred(@total.seconds, dashboard.whole_tally.seconds) is some(share) {
           <dd>"{share}% of all {@play else "play"}"</dd>
         }
-        if dashboard.judged_by == :unjudged and not dashboard.chosen.marks.is_empty() {
+        if dashboard.is_all_play and not dashboard.chosen.marks.is_empty() {
           <dd>"Pick a situation to compare with the team"</dd>
         }
       </div>
@@ -80,7 +80,7 @@ view GoalRate(side: Side) {
 }
 
 view AgainstTeam(rate: Int?, usual: Int?, is_more_better: Bool = true) {
-  if dashboard.judged_by != :unjudged and not dashboard.chosen.marks.is_empty() and rate is some(own) and usual is some(team) {
+  if not dashboard.is_all_play and not dashboard.chosen.marks.is_empty() and rate is some(own) and usual is some(team) {
     if own == team {
       <dd>"Level with the team"</dd>
     } else {
