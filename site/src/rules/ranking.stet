@@ -1,6 +1,8 @@
 // Ranks the lineups of one situation. Those of all play are added up, and left unranked.
 import ./measure { Measure, Minimum }
-import ./sample { Sample }
+import ./rota { team_size }
+import ./sample { Mark, Marks, Sample }
+import ./sheet { Situation }
 import ./squad { Player }
 import ./tally { Tally }
 
@@ -128,6 +130,19 @@ pub proof fn no_lineup_is_behind_a_worse_one(
   claim if row.rank is some(rank) and rival.rank is some(rival_rank) { rank <= rival_rank }
 
   measure.merit_keeps_exact_order(rule, row.tally, rival.tally, minimum)
+}
+
+// The marks that pick out one lineup. In all play, a short-handed lineup's players are also part of
+// larger ones, so everyone else is marked out.
+pub fn marks_for(lineup: [Player], situation: Situation?) -> Marks {
+  var marks: Marks = Map.of(lineup, player => (player, Mark.present))
+  if situation is none and lineup.size < team_size {
+    for player in Player.all {
+      if not lineup.has(player) { marks[player] = :absent }
+    }
+  }
+
+  marks
 }
 
 pub spec fn count_better(rows: [Standing], rule: Measure, minimum: Minimum, merit: Int) -> Int {

@@ -53,6 +53,15 @@ test "on all play, a lineup has its play from every situation, and no rank" {
   expect rows.map(row => row.rank) == [none, none]
 }
 
+test "on all play, a lineup's marks leave out the larger lineups that have its players" {
+  played = attacks([1, 2, 3, 4, 5], :them, 1, 2)
+    + attacks([1, 2, 3, 4, 5, 6], :them, 1, 3)
+    + attacks([1, 2, 3, 4, 5, 6, 7], :them, 1, 4)
+  all = Sample(played, none)
+  expect standings(all, 1).map(row => all.narrow(marks_for(row.lineup, none)).possessions.size)
+    == [2, 3, 4]
+}
+
 test "a player short, the lineup that concedes least is first" {
   played = attacks([1, 2, 3, 4, 5, 6], :them, 6, 10) + attacks([1, 2, 3, 4, 5, 7], :them, 4, 10)
   expect ranks(played, Situation { ours: 6, theirs: 7 }, 10) == [2, 1]

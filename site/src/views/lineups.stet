@@ -1,5 +1,6 @@
 // The whole lineups of the chosen situation, or its units of one size. Marks hide lineups, but
-// don't change their ranks. rules/units.stet says what they do to units.
+// don't change their ranks. rules/units.stet says what they do to units. On all play they're
+// listed with their time and counts alone.
 import fields
 import extra/data_table
 import ./cap { Lineup }
@@ -8,7 +9,7 @@ import ../dashboard
 import ../rules/measure { Measure }
 import ../rules/pairs { Conclusion, Gap }
 import ../rules/ranking { Standing }
-import ../rules/sample { Mark, Marks }
+import ../rules/sample { Marks }
 import ../rules/squad { Player }
 import ../rules/tally { Attack }
 import ../rules/units { Unit }
@@ -51,15 +52,23 @@ fn unit_row(unit: Unit) -> Row {
 fn record(attack: Attack) -> Text { "{attack.goals} in {attack.possessions}" }
 
 fn columns_for(judged_by: Measure, has_units: Bool) -> List<data_table.Column> {
-  var columns: List<data_table.Column> = [
-    if has_units {
-      data_table.column("unit", "Unit", has_data: false)
-    } else {
-      data_table.column("lineup", "Lineup", has_data: false)
-    },
-    data_table.column("rank", "Rank"),
-    data_table.column("seconds", "Time"),
-  ]
+  players = if has_units {
+    data_table.column("unit", "Unit", has_data: false)
+  } else {
+    data_table.column("lineup", "Lineup", has_data: false)
+  }
+
+  time = data_table.column("seconds", "Time")
+  if judged_by == :unjudged {
+    return [
+      players,
+      time,
+      data_table.column("our_record", "Scored", sortable: false, numeric: true),
+      data_table.column("their_record", "Conceded", sortable: false, numeric: true),
+    ]
+  }
+
+  var columns: List<data_table.Column> = [players, data_table.column("rank", "Rank"), time]
   if judged_by != :conceding { columns.push(data_table.column("scored", "Scored")) }
   if judged_by != :scoring { columns.push(data_table.column("conceded", "Conceded")) }
   if judged_by == :net { columns.push(data_table.column("difference", "Difference")) }
@@ -77,7 +86,8 @@ pub view Lineups() {
   live standings = ranking.standings(dashboard.whole, @minimum)
   live unit_size = dashboard.chosen.unit_size
   live marks = dashboard.chosen.marks
-  live only_clear = dashboard.chosen.only_clear_units
+  live has_verdicts = @unit_size is not none and not dashboard.is_all_play
+  live only_clear = @has_verdicts and dashboard.chosen.only_clear_units
   live fitting_units =
     @unit_size.map(size => units.shown(dashboard.whole, @marks, size, @minimum)) else []
   live rows = if @unit_size is none {
@@ -101,7 +111,7 @@ pub view Lineups() {
     row => words.names(row.lineup),
     @columns,
     @query,
-    default_sort: "rank,-seconds",
+    default_sort: if dashboard.is_all_play { "-seconds" } else { "rank,-seconds" },
     on.query: @query = value,
   )
 
@@ -112,13 +122,19 @@ pub view Lineups() {
     @query.page = 1
   }
 
-  <section class="panel" class.units={@unit_size is not none} id="lineups">
+  <section class="panel" class.units={@has_verdicts} id="lineups">
     <header>
       <hgroup>
         <h2>"{@title} {words.during(dashboard.chosen.situation)}"</h2>
         <p class="note">
-          <span class="counts">"{@ranked} ranked, {@rows.size - @ranked} unranked"</span>
-          ". Rates are per 100 possessions. Click a {@noun} to filter the page by it."
+          if dashboard.is_all_play {
+            <span class="counts">{@rows.size.with_noun(@noun, "{@noun}s")}</span>
+            ", with their goals in possessions. All play mixes situations, so pick one to rank them."
+          } else {
+            <span class="counts">"{@ranked} ranked, {@rows.size - @ranked} unranked"</span>
+            ". Rates are per 100 possessions."
+          }
+          " Click a {@noun} to filter the page by it."
         </p>
       </hgroup>
       <label>
@@ -126,7 +142,7 @@ pub view Lineups() {
           "Judge by at least "
           <b>"{@minimum}"</b>
           " possessions"
-          if dashboard.judged_by == :net { " each way" }
+          if dashboard.judged_by is :net | :unjudged { " each way" }
         </span>
         <input
           type="range"
@@ -140,7 +156,7 @@ pub view Lineups() {
     </header>
     <div class="row controls">
       <Sizes/>
-      if @unit_size is not none {
+      if @has_verdicts {
         <label>
           <input
             type="checkbox"
@@ -152,14 +168,14 @@ pub view Lineups() {
         </label>
       }
     </div>
-    if @unit_size is not none {
+    if @has_verdicts {
       <p class="note gaps">
         "Under each player is how many goals per 100 better the unit did than the rest of it did without him, "
         "± what luck could explain. Gaps don't allow for the other teammates in the water, and among "
         "so many units some will stand out by luck alone."
       </p>
     }
-    if @ranked == 0 and not @rows.is_empty() {
+    if @ranked == 0 and not @rows.is_empty() and not dashboard.is_all_play {
       <p class="alert">"None of these {@noun}s has enough possessions to be ranked."</p>
     }
     <data_table.Table table={@table} label={@title} empty={@empty}>
@@ -202,12 +218,14 @@ view Cell(row: Row, field: Str) {
     "conceded" => <span class="conceded">
       "{words.plain(row.conceded)} "<small>{row.their_record}</small>
     </span>
+    "our_record" => <span class="scored">{row.our_record}</span>
+    "their_record" => <span class="conceded">{row.their_record}</span>
     else => <b class="difference">{words.signed(row.difference)}</b>
   }
 }
 
 view LineupButton(players: List<Player>) {
-  live marks: Marks = Map.of(players, player => (player, Mark.present))
+  live marks = ranking.marks_for(players, dashboard.chosen.situation)
   live is_marked = dashboard.chosen.marks == @marks
 
   fn toggle() {
@@ -229,19 +247,21 @@ view UnitButton(players: List<Player>, gaps: List<Gap?>) {
   <button
     class="plain"
     aria-label={words.names(players)}
-    aria-description={gaps.map(words.gap).join(", ")}
+    aria-description={if dashboard.is_all_play { none } else { gaps.map(words.gap).join(", ") }}
     aria-pressed={dashboard.chosen.are_marked_in(players)}
     on.click={dashboard.choose(it => it.click_unit(players))}
   >
     <Lineup players={players}>
       view below(index) {
-        <span class="gap">
-          if gaps[index] is some(gap) {
-            <b>{words.signed(gap.gain)}</b>" ±{gap.margin}"
-          } else {
-            "–"
-          }
-        </span>
+        if not dashboard.is_all_play {
+          <span class="gap">
+            if gaps[index] is some(gap) {
+              <b>{words.signed(gap.gain)}</b>" ±{gap.margin}"
+            } else {
+              "–"
+            }
+          </span>
+        }
       }
     </Lineup>
   </button>

@@ -52,3 +52,38 @@ test "a click on a lineup filters the page by it, and another undoes that" {
   tab.click(best)
   expect tab.is_visible("Whoever was in the water")
 }
+
+test "on All play, lineups are in order of time, however they were sorted before" {
+  set_time_limit(120s)
+  tab = open_tab("/?match=1&min=5")
+  tab.click("Scored")
+  expect tab.count(css(".rank")) > 0 and tab.count(css(".difference")) > 0
+  tab.click(css(".situation", showing: "All play"))
+  expect tab.is_visible("Lineups in all play")
+  expect tab.texts(css("#lineups th")) == ["Lineup", "Time", "Scored", "Conceded"]
+  expect tab.count(css("#lineups :is(.rank, .difference, .alert)")) == 0
+  times = tab.texts(css(".time"))
+  expect times.size == 10 and times == times.sorted().reversed()
+}
+
+test "on All play, a click on a short-handed lineup selects just its play, and another undoes that" {
+  set_time_limit(120s)
+  tab = open_tab("/?play=all&in=1.2.4.5.6.7")
+  six = "Bodnár, Szalai, Halász, Rigó, Medve and Fodor"
+  expect tab.count(css("#lineups tbody tr")) > 1
+  tab.click(six)
+  expect tab.address().contains("in=1.2.4.5.6.7&out=3.8.9.10.11.12.13")
+  expect tab.texts(css("#lineups tbody tr"))
+    == ["1 Bodnár 2 Szalai 4 Halász 5 Rigó 6 Medve 7 Fodor 1:52 0 in 0 4 in 8"]
+  expect tab.texts(css("#time b")) == ["1:52"] and tab.is_visible("4 goals in 8 possessions")
+  tab.click(six)
+  expect tab.is_visible("Whoever was in the water")
+}
+
+test "a click on any other lineup marks only its own players" {
+  set_time_limit(120s)
+  (play, caps) = each(("6.7", "1.2.4.5.6.7"), ("all", "1.4.6.7.8.9.10"))
+  tab = open_tab("/?play={play}&in={caps}&out=13")
+  tab.click(css("#lineups tbody button"))
+  expect tab.address().contains("in={caps}&out=&")
+}

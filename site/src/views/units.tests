@@ -144,9 +144,28 @@ test "whole lineups have no switch or note, and ignore the switch in the address
   expect tab.is_visible("16 ranked, 115 unranked")
 }
 
+test "on All play, units have no rank, gap or verdict, and the switch waits for a situation" {
+  set_time_limit(120s)
+  tab = open_tab("/?size=2&clear=1&play=all")
+  judgments = css("#lineups :is(.rank, .difference, .gap, .gaps, .conclusion, [aria-description])")
+  expect tab.is_visible("Units of 2 in all play") and tab.is_visible("55 units")
+  expect tab.count(judgments) == 0 and not tab.is_visible(only_clear)
+  tab.click(css(".situation", showing: "Even play"))
+  expect tab.count(judgments) > 0 and tab.is_checked(only_clear)
+  expect tab.is_visible("5 ranked, 0 unranked")
+}
+
+test "on All play, a click on a unit selects the play that its row adds up" {
+  set_time_limit(120s)
+  tab = open_tab("/?size=2&play=all&in=4&pair=1.2")
+  tab.click("Halász and Medve")
+  expect tab.texts(css(".time")) == ["238:33"] and tab.texts(css("#time b")) == ["238:33"]
+  expect tab.address().contains("in=4.6&out=&pair=4.6")
+}
+
 test "units fit a phone, a tablet and a laptop without scrolling sideways" {
   set_time_limit(120s)
-  tab = open_tab("/?{each("size=3", "size=6&min=5", "size=6&min=5&in=2.4.6.7")}")
+  tab = open_tab("/?{each("size=3", "size=6&min=5", "size=6&min=5&in=2.4.6.7", "size=6&play=all")}")
   for width in [360, 768, 1024, 1280] {
     tab.resize(width, 800)
     expect not tab.overflows_horizontally(css("html"))
