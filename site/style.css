@@ -43,6 +43,11 @@ html, body { background: var(--page) }
 .panel h2 { margin: 0; font-size: 1.2rem }
 .note { margin: 0; color: var(--muted-foreground); font-size: 0.85rem }
 
+/* The tabs, which stay at the top, take two lines here. */
+@media (max-width: 760px) {
+  html { scroll-padding-top: 8.5rem }
+}
+
 @media (max-width: 600px) {
   .panel { padding: 0.8rem }
 }

@@ -129,7 +129,7 @@ pub view Lineups() {
         <p class="note">
           if dashboard.is_all_play {
             <span class="counts">{@rows.size.with_noun(@noun, "{@noun}s")}</span>
-            ", with their goals in possessions. All play mixes situations, so pick one to rank them."
+            ", with their goals in possessions. All play mixes situations, so none is ranked."
           } else {
             <span class="counts">"{@ranked} ranked, {@rows.size - @ranked} unranked"</span>
             ". Rates are per 100 possessions."

@@ -4,10 +4,10 @@
   top: 0;
   z-index: 5;
   display: flex;
+  flex-wrap: wrap;
   gap: 0.5rem;
   margin: -0.6rem 0;
   padding: 0.6rem 0;
-  overflow-x: auto;
   border: 0;
   background: var(--page);
   box-shadow: none;
@@ -37,10 +37,15 @@
 .situation small { color: inherit; font-weight: 400; opacity: 0.8 }
 .panels { display: grid; grid-template-columns: minmax(0, 1fr); gap: 1rem; margin: 0; padding: 0 }
 
-@media (max-width: 600px) {
+/* Six tabs fit on one line of a small laptop, and on two of a phone. */
+@media (max-width: 1200px) {
   .situations { gap: 0.3rem }
-  .situations :global([role=tab]) { padding: 0.45rem }
+  .situations :global([role=tab]) { padding-inline: 0.45rem }
   .situation { padding-left: 0.35rem }
+}
+
+@media (max-width: 600px) {
+  .situations :global([role=tab]) { flex-basis: 30%; padding-block: 0.45rem }
   .situation strong { font-size: 0.85rem }
   .situation small { font-size: 0.72rem }
 }
