@@ -112,5 +112,12 @@ test "an address that was edited by hand does no harm" {
 
 test "random clicks never break the page" {
   set_time_limit(180s)
-  open_tab(each("/?match=2", "/?match=2&size=3&min=5")).run_random_steps(40)
+  tab = open_tab(each("/?match=2", "/?match=2&size=3&min=5", "/?match=2&play=all"))
+  for _ in 0..40 {
+    tab.run_random_steps(1)
+
+    // After a reload onto a shorter page, Stet goes on restoring the scroll until it hears a wheel
+    // or a key. A person scrolls with one of those, and a test's click doesn't.
+    tab.press("shift")
+  }
 }

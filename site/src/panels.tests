@@ -10,9 +10,12 @@ import ./reckoning {
 import ./rules/events { Outcome, Side }
 import ./rules/pairs { Pair, Part }
 import ./rules/possessions { Possession }
+import ./rules/sample { Mark }
 import ./rules/sheet { Situation }
 import ./rules/squad { Player }
 import ./rules/timekeeper { keep_time }
+import ./rules/units { UnitSize }
+import ./words
 
 with test_tabs
 
@@ -42,6 +45,7 @@ fn check_rates(tab: BrowserTab, play: [Possession], chosen: Choices) {
   // No rate is shown from too few possessions without a warning.
   has_thin_rate = Side.all.any(side => 0 < chances(play, side) < chosen.minimum)
   expect (tab.count(css("#rates .badge")) == 0) == (is_enough(play, chosen) and not has_thin_rate)
+  if chosen.situation is none { expect not tab.has_text(css("#rates"), "than the team") }
   margin = "Give or take {luck([play], Side.all).round()} for luck"
   expect tab.texts(css("#difference dd"))[1]
     == if difference(play) is none { "Needs play at both ends" } else { margin }
@@ -53,7 +57,9 @@ fn check_rates(tab: BrowserTab, play: [Possession], chosen: Choices) {
   }
 }
 
-fn numbers_in(text: Str) -> List<Int> { text.split(' ').list().filter_map(word => word.to_int()) }
+fn numbers_in(text: Str) -> List<Int> {
+  text.replace(",", "").split(' ').list().filter_map(word => word.to_int())
+}
 
 fn check_roster(tab: BrowserTab, play: [Possession], chosen: Choices) {
   expect tab.texts(css(".state")) == Player.all.map(player => {
@@ -104,12 +110,16 @@ fn zone_totals(tab: BrowserTab, chart: Str) -> (Int, Int) {
 
 fn check_four_ways(tab: BrowserTab, whole: [Possession], chosen: Choices) {
   parts = four_ways(whole, chosen)
-  expect tab.texts(css(".way b"))
-    == parts.map(own => if is_enough(own, chosen) { headline(own, chosen) } else { "–" })
   expect tab.texts(css(".way .record"))
     == parts.map(own => "{minutes(seconds(own))} · {record(own, chosen)}")
-  expect tab.count(css(".way .ball")) == parts.count(own => is_enough(own, chosen))
-  check_bands(tab, parts, whole, chosen)
+  if chosen.situation is none {
+    expect tab.count(css(".way :is(b, .band, .ball)")) == 0
+  } else {
+    expect tab.texts(css(".way b"))
+      == parts.map(own => if is_enough(own, chosen) { headline(own, chosen) } else { "–" })
+    expect tab.count(css(".way .ball")) == parts.count(own => is_enough(own, chosen))
+    check_bands(tab, parts, whole, chosen)
+  }
 
   (said, color) = verdict(parts, chosen)
   expect tab.texts(css(".verdict")) == [said]
@@ -151,7 +161,12 @@ fn check_grid(tab: BrowserTab, whole: [Possession], chosen: Choices) {
       if first == second { continue }
       with_both = with_first.filter(each => each.water.lineup.has(second))
       play = marked(with_both, chosen, ignored: [first, second])
-      cell = if is_enough(play, chosen) { headline(play, chosen) } else { "·" }
+      cell: Text = match chosen.situation {
+        none if not play.is_empty() => "{seconds(play) / 60}"
+        some(_) if is_enough(play, chosen) => headline(play, chosen)
+        else => "·"
+      }
+
       cells.push(cell)
       if worth(play, chosen) is some(own) and own < (team else own) { worse.push(cell) }
     }
@@ -162,7 +177,12 @@ fn check_grid(tab: BrowserTab, whole: [Possession], chosen: Choices) {
 
   has_rate = ends(chosen).all(side => chances(whole, side) > 0)
   usual = if has_rate { "the team's {headline(whole, chosen)}" } else { "the team" }
-  expect tab.texts(css("#pairs .key span"))[0] == "Worse than {usual}" + "Better"
+  expect tab.texts(css("#pairs .key span"))[0]
+    == if chosen.situation is none {
+      "Whole minutes together"
+    } else {
+      "Worse than {usual}" + "Better"
+    }
 }
 
 // Reads every page of a table that should have that many rows.
@@ -175,6 +195,16 @@ fn read_table(tab: BrowserTab, row_count: Int) -> List<Text> {
 
   if row_count > 10 { tab.click("Page 1") }
   shown
+}
+
+fn check_counts(tab: BrowserTab, rows: Int, ranked: Int, chosen: Choices) {
+  shown = tab.texts(css("#lineups .counts"))
+  if chosen.situation is none {
+    noun = if chosen.unit_size is none { "lineup" } else { "unit" }
+    expect shown == ["{rows} {noun}{if rows == 1 { "" } else { "s" }}"]
+  } else {
+    expect shown == ["{ranked} ranked, {rows - ranked} unranked"]
+  }
 }
 
 // Lineups that tie in both rank and time may be in either order.
@@ -190,7 +220,7 @@ fn check_lineups(tab: BrowserTab, whole: [Possession], chosen: Choices) {
       (rank else groups.size + 1, -seconds(play))
   }
 
-  expect tab.texts(css("#lineups .counts")) == ["{ranked} ranked, {order.size - ranked} unranked"]
+  check_counts(tab, order.size, ranked, chosen)
   shown = read_table(tab, order.size)
   expect shown.sorted() == order.keys().sorted()
   expect shown == shown.sorted_by(row => order[row])
@@ -198,14 +228,18 @@ fn check_lineups(tab: BrowserTab, whole: [Possession], chosen: Choices) {
 
 fn check_units(tab: BrowserTab, size: Int, whole: [Possession], chosen: Choices) {
   fitting = reckoning.units_of(size, whole, chosen)
-  left =
-    fitting.filter(unit => not chosen.only_clear_units or unit.verdict() is "Partnership" | "Clash")
+  only_clear = chosen.only_clear_units and chosen.situation is not none
+  left = fitting.filter(unit => not only_clear or unit.verdict() is "Partnership" | "Clash")
   ranked = left.count(unit => unit.rank is not none)
-  expect tab.texts(css("#lineups .counts")) == ["{ranked} ranked, {left.size - ranked} unranked"]
+  check_counts(tab, left.size, ranked, chosen)
   expect tab.is_visible("No unit fits what you've chosen.") == fitting.is_empty()
   expect tab.is_visible("No unit is beyond luck here.")
     == (left.is_empty() and not fitting.is_empty())
   expect read_table(tab, left.size) == left.map(unit => {
+    if chosen.situation is none {
+      return "{caps(unit.players)} {lineup_figures(unit.play, none, chosen)}"
+    }
+
     var row = ""
     for index, player in unit.players {
       gap = unit.gaps[index].map(((gain, margin)) => "{with_sign(gain)} ±{margin}") else "–"
@@ -217,6 +251,11 @@ fn check_units(tab: BrowserTab, size: Int, whole: [Possession], chosen: Choices)
 }
 
 fn lineup_figures(play: [Possession], rank: Int?, chosen: Choices) -> Text {
+  if chosen.situation is none {
+    records = Side.all.map(side => "{goals(play, side)} in {chances(play, side)}")
+    return "{minutes(seconds(play))} {records.join(" ")}"
+  }
+
   var row = "{if rank is none { "Unranked" } else { figure(rank) }} {minutes(seconds(play))}"
   for side in ends(chosen) {
     row.add(" {figure(if rank is none { none } else { rate(play, side) })}")
@@ -348,6 +387,76 @@ test "every panel follows a click on a unit" {
   for player in players { chosen.marks[player] = :present }
   if size == 2 { chosen.pair = Pair { first: players[0], second: players[1] } }
   check_page(tab, book, chosen)
+}
+
+test "on All play, the panels agree with the score sheets under drawn choices" {
+  set_time_limit(300s)
+  size: UnitSize? = each(none, 2, 4, 6)
+  var rng = random.new(100 + (size else 0))
+  var chosen = Choices { ..draw_choices(edit rng), situation: none, unit_size: size }
+  chosen.only_clear_units = rng.chance(0.5)
+  check_page(open_tab("/{chosen.address()}"), Book(chosen.season), chosen)
+}
+
+// In this match, we have five, six and seven in the water.
+test "on All play, every panel follows a click on a lineup of any size" {
+  set_time_limit(180s)
+  var chosen = Choices { season: 16369, round: 1, situation: none }
+  book = Book(chosen.season)
+  tab = open_tab("/{chosen.address()}")
+  check_page(tab, book, chosen)
+  tab.type("Rows per page", "100")
+  play = book.in_situation(chosen)
+  for size in 5..=7 {
+    lineup = play.filter(each => each.water.lineup.size == size)[0].water.lineup
+    tab.click(words.names(lineup))
+    own = play.filter(each => each.water.lineup == lineup)
+    chosen.marks = Map.of(lineup, player => (player, Mark.present))
+    check_rates(tab, own, chosen)
+    for side in Side.all { check_charts(tab, own, side) }
+    check_replay(tab, book, own, 1)
+    tab.click("Clear")
+  }
+}
+
+// The time, each side's goals and possessions, and each side's shots, as the page has them.
+fn read_totals(tab: BrowserTab) -> List<Int> {
+  clock = numbers_in(tab.texts(css("#time b"))[0].replace(":", " "))
+  var totals: List<Int> = [60 * clock[0] + clock[1]]
+  for (side, button, verb) in [("us", "Attack", "taken"), ("them", "Defense", "faced")] {
+    counts = numbers_in(tab.texts(css("#goals-{side} dd"))[1])
+    if counts.is_empty() { totals.extend([0, 0]) } else { totals.extend(counts) }
+    if tab.is_visible(button) { tab.click(button) }
+    heading = tab.texts(css("#shots h2"))[0]
+    totals.push(if heading.ends_with(verb) { numbers_in(heading)[0] } else { 0 })
+  }
+
+  totals
+}
+
+test "All play shows the sums of what the other tabs show" {
+  set_time_limit(180s)
+  tab = open_tab(
+    "/?play=all&{each("in=4&out=9", "season=39&match=19", "season=16369&match=1&out=3")}"
+  )
+  all = read_totals(tab)
+  var sums = List.filled(all.size, 0)
+  for label in tab.texts(css(".situation small"))[1..] {
+    tab.click(css(".situation", showing: label))
+    for index, total in read_totals(tab) { sums[index] += total }
+  }
+
+  expect all == sums and all.all(total => total > 0)
+}
+
+test "with no marks, each match's goals on All play are the score in its title" {
+  set_time_limit(180s)
+  tab = open_tab("/?season=39&play=all&match=1")
+  for index, title in tab.texts(css("[aria-label=Match] option"))[1..] {
+    tab.type("Match", "{index + 1}")
+    scored = Side.all.map(side => numbers_in(tab.texts(css("#goals-{side.name} dd"))[1])[0])
+    expect title.ends_with(", {scored[0]}–{scored[1]}")
+  }
 }
 
 fn every_pair() -> List<Pair> {

@@ -79,9 +79,9 @@ pub fn is_enough(play: [Possession], chosen: Choices) -> Bool {
   ends(chosen).all(side => chances(play, side) >= chosen.minimum)
 }
 
-// Higher is better, and it's none if there are too few possessions to judge by.
+// Higher is better. It's none on all play, or if there are too few possessions to judge by.
 pub fn worth(play: [Possession], chosen: Choices) -> Int? {
-  if not is_enough(play, chosen) { return none }
+  if chosen.situation is none or not is_enough(play, chosen) { return none }
   [side] = ends(chosen) else return difference(play)
   (try rate(play, side)) * if side == :us { 1 } else { -1 }
 }
@@ -117,6 +117,13 @@ pub fn gap(both: [Possession], one: [Possession], chosen: Choices) -> (Int, Int)
 
 // What's said under the four ways, and the class that colors it, if any.
 pub fn verdict(parts: [List<Possession>], chosen: Choices) -> (Text, Text) {
+  if chosen.situation is none {
+    return (
+      "All play mixes situations, so pairs aren't judged here. Pick a situation to compare them.",
+      "",
+    )
+  }
+
   [(first, first_luck), (second, second_luck)] = parts[1..=2].filter_map(
     one => gap(parts[0], one, chosen)
   ) else return ("These two have too few possessions together, or too few apart, to be judged.", "")

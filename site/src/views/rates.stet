@@ -17,7 +17,11 @@ pub view Rates() {
       <h2 aria-live="polite">{words.selection(dashboard.chosen)}</h2>
       if @total.seconds == 0 {
         <span class="badge warning">
-          if @play is some(count) { "This never happened at {count}" } else { "This never happened" }
+          if @play is some(count) {
+            "This never happened at {count}"
+          } else {
+            "This never happened"
+          }
         </span>
       } else if @evidence < dashboard.chosen.minimum {
         <span class="badge warning">"Too few possessions to judge by"</span>
@@ -80,7 +84,10 @@ view GoalRate(side: Side) {
 }
 
 view AgainstTeam(rate: Int?, usual: Int?, is_more_better: Bool = true) {
-  if not dashboard.is_all_play and not dashboard.chosen.marks.is_empty() and rate is some(own) and usual is some(team) {
+  if not dashboard.is_all_play
+      and not dashboard.chosen.marks.is_empty()
+      and rate is some(own)
+      and usual is some(team) {
     if own == team {
       <dd>"Level with the team"</dd>
     } else {
