@@ -1,7 +1,7 @@
 // Compares two players together, each without the other, and both resting.
 import ./measure { Measure, Minimum }
 import ./possessions { Possession }
-import ./sample { Mark, Marks, Sample, fits }
+import ./sample { Mark, Marks, Sample, fits, is_one_situation }
 import ./squad { Player }
 import ./tally { Tally }
 
@@ -104,7 +104,7 @@ pub proof fn marks_pick_out_part(pair: Pair, wanted: Part, sample: Sample, marks
   narrowed_play(pair, wanted, marks, pair.other_marks(marks), sample.possessions)
 }
 
-// It's none if the two have played too little together, or either has played too little alone.
+// It's none on all play, or if the two have played too little together, or either too little alone.
 pub fn Pair.verdict(self, sample: Sample, minimum: Minimum) -> Verdict? {
   spec rule = measure.for_situation(sample.situation)
   spec both = @tally(sample, :together)
@@ -116,6 +116,9 @@ pub fn Pair.verdict(self, sample: Sample, minimum: Minimum) -> Verdict? {
     gap(rule, both, @tally(sample, :first_alone), minimum) == found.first
       and gap(rule, both, @tally(sample, :second_alone), minimum) == found.second
   }
+
+  // No pair is judged on play that mixes situations.
+  claim result is none or (sample.situation is not none and is_one_situation(sample.possessions))
 
   judged_by = measure.for_situation(sample.situation)
   together = @tally(sample, :together)

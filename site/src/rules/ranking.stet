@@ -1,7 +1,7 @@
 // Ranks the lineups of one situation. Those of all play are added up, and left unranked.
 import ./measure { Measure, Minimum }
 import ./rota { team_size }
-import ./sample { Mark, Marks, Sample }
+import ./sample { Mark, Marks, Sample, fits, is_one_situation }
 import ./sheet { Situation }
 import ./squad { Player }
 import ./tally { Tally }
@@ -12,7 +12,7 @@ pub data Standing { lineup: List<Player>, tally: Tally, rank: Int? }
 pub fn standings(sample: Sample, minimum: Minimum) -> List<Standing> {
   spec rule = measure.for_situation(sample.situation)
 
-  // Each lineup that played has one row, which adds up its possessions in this situation alone.
+  // Each lineup that played has one row, which adds up its possessions in this sample alone.
   claim every each in sample.possessions {
     result.count(row => row.lineup == each.water.lineup) == 1
   }
@@ -25,7 +25,11 @@ pub fn standings(sample: Sample, minimum: Minimum) -> List<Standing> {
     row.tally == Tally(sample.possessions.filter(each => each.water.lineup == row.lineup))
   }
 
-  // A lineup is unranked just when it has too few possessions.
+  // No lineup owes its rank to having had the extra player more often than another.
+  claim every row in result { row.rank is none or is_one_situation(sample.possessions) }
+  claim every row in result { row.rank is none or sample.situation is not none }
+
+  // Within a situation, a lineup is unranked just when it has too few possessions.
   claim every row in result { (row.rank is none) == (rule.evidence(row.tally) < minimum) }
   claim every row in result {
     row.rank is none or row.tally.ours.possessions + row.tally.theirs.possessions >= minimum
@@ -135,6 +139,18 @@ pub proof fn no_lineup_is_behind_a_worse_one(
 // The marks that pick out one lineup. In all play, a short-handed lineup's players are also part of
 // larger ones, so everyone else is marked out.
 pub fn marks_for(lineup: [Player], situation: Situation?) -> Marks {
+  spec is_short = situation is none and lineup.size < 7
+  claim every player: Player {
+    result.get(player)
+      == if lineup.has(player) {
+        some(Mark.present)
+      } else if is_short {
+        some(Mark.absent)
+      } else {
+        none
+      }
+  }
+
   var marks: Marks = Map.of(lineup, player => (player, Mark.present))
   if situation is none and lineup.size < team_size {
     for player in Player.all {
@@ -143,6 +159,17 @@ pub fn marks_for(lineup: [Player], situation: Situation?) -> Marks {
   }
 
   marks
+}
+
+// On all play, a click on a lineup selects no play with anyone else in the water, and loses none of
+// its own.
+pub proof fn marks_pick_out_lineup(lineup: [Player], other: [Player]) {
+  require lineup.all_distinct(player => player) and other.size <= 7
+  claim fits(other, marks_for(lineup, none))
+    == every player: Player { other.has(player) == lineup.has(player) }
+
+  // A full lineup leaves no room in the water for anyone else.
+  if lineup.all(player => other.has(player)) { pigeonhole(lineup, player => player, other) }
 }
 
 pub spec fn count_better(rows: [Standing], rule: Measure, minimum: Minimum, merit: Int) -> Int {

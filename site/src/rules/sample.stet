@@ -27,6 +27,16 @@ pub fn is_in(possession: Possession, situation: Situation?) -> Bool {
   possession.situation() == wanted
 }
 
+// Whether all of this play had the same head count.
+pub spec fn is_one_situation(play: [Possession]) -> Bool {
+  every one in play {
+    every other in play {
+      one.water.lineup.size == other.water.lineup.size
+        and one.water.opponents == other.water.opponents
+    }
+  }
+}
+
 pub fn fits(lineup: [Player], marks: Marks) -> Bool {
   claim result == every player, mark in marks {
     match mark {

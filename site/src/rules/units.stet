@@ -4,7 +4,7 @@ import ./measure { Minimum }
 import ./pairs { Conclusion, Gap, Pair, Part }
 import ./possessions { Possession }
 import ./ranking { Standing, count_better }
-import ./sample { Mark, Marks, Sample, fits }
+import ./sample { Mark, Marks, Sample, fits, is_one_situation }
 import ./squad { Player }
 import ./tally { Tally }
 
@@ -59,6 +59,12 @@ pub fn shown(whole: Sample, marks: Marks, size: UnitSize, minimum: Minimum) -> L
       and has_played(unit.standing.lineup, narrowed)
       and is_shown(unit.standing.lineup, marks)
       and unit.comes_from(narrowed, minimum)
+  }
+
+  // No unit has a rank or a gap from play that mixes situations.
+  claim every unit in result {
+    (unit.standing.rank is none and every gap in unit.gaps { gap is none })
+      or (whole.situation is not none and is_one_situation(whole.possessions))
   }
 
   play = Ledger(whole.narrow(narrowing_marks(marks)))
