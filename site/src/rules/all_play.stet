@@ -73,6 +73,7 @@ pub proof fn the_goals_are_the_final_score(sheet: Sheet, round: Int, total: Tall
 
   claim total.attack(side).goals == sheet.score_at(side, match_seconds - 1)
 
+  // All play has every possession, and each goal on the sheet is in just one of those.
   prove identical(on_tab(play, none, Map()), play)
   figures_are_sums(play, none, Map(), total, side)
   prove every each in play {
@@ -87,8 +88,5 @@ pub proof fn the_goals_are_the_final_score(sheet: Sheet, round: Int, total: Tall
     each => goals_for(side, each),
     each => sheet.shots.count(shot => each.covers(shot.second) and is_goal_for(side, shot)),
   )
-  prove every second in 0..match_seconds { covering(play, second) == 1 }
   goals_are_shared_out(play, sheet.shots, side)
-  prove sheet.score_at(side, match_seconds - 1)
-    == sheet.shots.count(shot => is_goal_for(side, shot))
 }

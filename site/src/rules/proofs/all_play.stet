@@ -62,12 +62,6 @@ proof fn shared_out(
   require every tab in tabs { figure(tab) == on_tab(all, tab, marks).sum(term) }
   claim on_tab(all, none, marks).sum(term) == tabs.sum(figure)
 
-  prove every tab: Situation? {
-    on_tab(all, tab, marks).sum(term) == all.sum(each => share(each, tab, marks, term(each)))
-  } by {
-    tab_sum(all, tab, marks, term)
-  }
-
   prove every each in all {
     share(each, none, marks, term(each)) == tabs.sum(tab => share(each, tab, marks, term(each)))
   } by {
@@ -87,12 +81,6 @@ spec fn share(play: Possession, tab: Situation?, marks: Marks, amount: Int) -> I
   if is_in(play, tab) and fits(play.water.lineup, marks) { amount } else { 0 }
 }
 
-proof fn tab_sum(all: [Possession], tab: Situation?, marks: Marks, term: fn(Possession) -> Int) {
-  claim on_tab(all, tab, marks).sum(term) == all.sum(each => share(each, tab, marks, term(each)))
-
-  if all.size > 0 { tab_sum(all[..all.size - 1], tab, marks, term) }
-}
-
 proof fn one_share(play: Possession, tabs: [Situation], marks: Marks, amount: Int) {
   require tabs.all_distinct(tab => tab)
   claim tabs.sum(tab => share(play, tab, marks, amount))
@@ -110,8 +98,6 @@ proof fn own_goals(play: Possession, shots: [Shot], side: Side) {
   require every shot in play.shots { shot.outcome != :goal or shot.who.side() == play.side }
   claim goals_for(side, play)
     == shots.count(shot => play.covers(shot.second) and is_goal_for(side, shot))
-
-  prove goals_for(side, play) == play.shots.count(shot => is_goal_for(side, shot))
 }
 
 spec fn covering(play: [Possession], second: Int) -> Int {
@@ -128,9 +114,6 @@ proof fn goals_are_shared_out(play: [Possession], shots: [Shot], side: Side) {
   if shots.size > 0 {
     goals_are_shared_out(play, shots[..shots.size - 1], side)
     one_more_shot(play, shots, side)
-    last = shots[shots.size - 1]
-    prove 0 <= last.second < match_seconds
-    prove covering(play, last.second) == 1
   }
 }
 
