@@ -38,7 +38,7 @@ site/src/invent/talent.stet.
 5. Every exclusion of a defender is counted exactly once, as earned by the possession that it ends.
 6. A pair is called better or worse beyond luck just when it's so against each player alone, in the
    same situation.
-7. A pair is judged just when Together and both Alone rows have enough possessions.
+7. In a situation, a pair is judged just when Together and both Alone rows have enough possessions.
 8. Swapping the two players swaps the gaps, and never changes the conclusion.
 9. A unit's time, goals and possessions are exactly those that the rates show once its players are
    marked in.
@@ -57,7 +57,7 @@ it is. The rules were kept. Should All play ever rank or judge, and if so, how?
   filters the page. They have no rate, rank, gap, color or verdict, and the page says why.
 - The grid there has each pair's whole minutes together. Lineups and units are in order of time, and
   can't be sorted by goals. "Only partnerships and clashes" is hidden and ignored, and keeps its
-  setting.
+  setting. The least number of possessions only affects the rates' warning.
 - The rates there are still per 100 possessions, with a warning if either side has too few. They're
   never called better or worse than the team's.
 - A click there on a short-handed lineup also marks everyone else out. Otherwise it would select the
@@ -115,6 +115,7 @@ The brief left these open, and they have been decided since.
   "Partnership", "Clash", "Could be luck" or "Neither".
 - "Only partnerships and clashes" hides units without changing their ranks, and the counts are of
   the rows that are left. Whole lineups ignore it, and it's as it was left on going back to units.
+- Tabs that don't fit on one line, as on a phone, go on to another.
 - "Luck" is an approximate 95% interval. It doesn't allow for teammates or opponents.
 - The invented matches have no penalty shots, timeouts or shoot-outs.
 - The page reads only invented sheets, and the rules trust them. A goal counts for whoever had the
@@ -152,7 +153,7 @@ These hold for every score sheet, and not just the invented ones. The claims are
 **Figures and rankings** (rules 3 and 4)
 
 - Each situation that came up is listed once. A selection has exactly the possessions of its
-  situation that fit the marks.
+  situation that fit the marks, or on All play those of any situation.
 - A total has its possessions' time, and each side's own possessions, goals and exclusions earned. A
   rate is goals per 100 of those possessions, rounded to the nearest whole number. A goal difference
   is the nearest whole number to the exact one.
@@ -173,8 +174,8 @@ These hold for every score sheet, and not just the invented ones. The claims are
 
 **A pair's verdict** (rules 6 to 8)
 
-- A pair is judged just when Together and both Alone rows have enough possessions. Its two gaps are
-  then the differences between those rows' figures, in one situation.
+- In a situation, a pair is judged just when Together and both Alone rows have enough possessions.
+  Its two gaps are then the differences between those rows' figures.
 - It's a partnership just when both gaps are for the better and larger than their margins, and a
   clash just when both are for the worse and larger. It's neither just when they go opposite ways or
   one is 0.
@@ -190,11 +191,11 @@ These hold for every score sheet, and not just the invented ones. The claims are
   other mark narrows the play first.
 - A unit's time, goals and possessions are those of the play that's selected once its players are
   marked in. That a click marks them is only tested.
-- A unit is unranked just when an end that it's judged by has too few possessions. Its rank is one
-  more than the number of ranked units of its size, in the same play, whose rounded figure is
-  better. The order of the rows is only tested.
+- In a situation, a unit is unranked just when an end that it's judged by has too few possessions.
+  Its rank is one more than the number of ranked units of its size, in the same play, whose rounded
+  figure is better. The order of the rows is only tested.
 - A player's gap is worked out as a pair's is, between the unit's play and the play that lacked only
-  him. There's none just when either has too few possessions.
+  him. In a situation, there's none just when either has too few possessions.
 - A unit has no verdict just when a gap is missing. Otherwise it's a partnership just when all gaps
   are for the better and larger than their margins, a clash just when all are for the worse and
   larger, and neither just when they go different ways or one is 0.
@@ -202,6 +203,18 @@ These hold for every score sheet, and not just the invented ones. The claims are
   margins and conclusion.
 - A unit is never called a partnership if the rest did as well without one of its players, or a
   clash if they did as badly, even before rounding.
+
+**All play** (rules 3, 12 and 13)
+
+- Under any marks, its time and each side's goals, possessions and shots are the sums of those in
+  the situations that came up. That each of those has a tab is only tested.
+- With no marks, a match's goals are its final score, if each was scored by the side that had the
+  ball. That invented matches are like that is only tested.
+- No lineup or unit has a rank, no unit has a gap and no pair has a verdict on All play, or from any
+  play that mixes head counts. That the grid has no colors there, and that the rates aren't compared
+  with the team's, is only tested.
+- Each lineup that played has one row, made from all its possessions. Its marks fit just the lineups
+  that have the very same players, even if it's short-handed. That a click sets them is only tested.
 
 **Where the proofs stop.** They cover calls that return, and so not sums too large for an Int. They
 take the sheet at its word: a goal counts for the side that had the ball, whoever is said to have
@@ -211,7 +224,8 @@ inventing a season, or about what the page passes to these rules and draws from 
 ## What's checked as it runs
 
 That the seven places have seven different players, that a pair has two, and that a gap's margin is
-a number. It wouldn't be if a row had many more goals than possessions.
+a number. It wouldn't be if a row had many more goals than possessions. Also that no gap or band is
+given a margin on All play.
 
 ## What's only tested
 
@@ -226,6 +240,9 @@ a number. It wouldn't be if a row had many more goals than possessions.
   four ways, grid, lineups and replay, at ten drawn addresses, in four odd matches and after clicks.
   It compares them with reckoning.tests, which works from the score sheets with none of the page's
   rules. The draws are the same each time, and raising `draws` tries more.
+- All play, in the same way, under four drawn choices and after clicks on lineups of five, six and
+  seven. Its figures are compared with the sums of the other tabs' at three addresses, and with the
+  22 scores of one season. That every tab is in view is tested at 360, 768, 1024 and 1280 pixels.
 - The table of units, with its order, its switch and its words. Every row is compared with
   reckoning.tests at each size, in a drawn season and under drawn choices. That it fits without
   scrolling sideways is tested at 360, 768, 1024 and 1280 pixels.
