@@ -36,7 +36,7 @@ These follow README.md, so they aren't counted as bugs, but each could mislead t
    than the team" from one possession, under the warning that there are too few.
 4. **Should a player be charged with the goals that follow his own exclusion?** At
    `?play=6.7&pair=3.8`, the goals conceded while Kertész is excluded go against "Török alone" or
-   "Both resting". So fouling never harms a player's own figures.
+   "Both resting". So a player who is often excluded can make his partner look worse.
 
 ### What was tried
 
