@@ -126,6 +126,13 @@ The brief left these open, and they have been decided since.
 ## What's proved
 
 These hold for every score sheet, and not just the invented ones. The claims are in site/src/rules.
+Two things that many of them depend on are only tested:
+
+- **The margins for luck.** A verdict is proved to follow from its gaps and their margins. That a
+  gap's margin is the right size, or comes from the right two rows, isn't proved. So it's only
+  tested that a partnership or a clash is really beyond luck, for pairs and for units.
+- **The page itself.** The proofs are about the rules' answers. They don't cover what a click marks,
+  which play the page hands to the rules, or how it draws, orders and shortens what comes back.
 
 **Who is in the water** (rule 2)
 
@@ -133,12 +140,12 @@ These hold for every score sheet, and not just the invented ones. The claims are
   order, the one leaving isn't playing, or the one entering already is.
 - An exclusion runs from its call until 18 seconds are up, a goal is scored or the player's side
   wins the ball, whichever is first.
-- Our lineup is exactly those who hold a place, less anyone who is excluded, has fouled out, or has
-  the place of an excluded player. The same players always make the same lineup.
+- Our lineup is exactly the seven who aren't on the bench, less anyone who is excluded, has fouled
+  out, or is waiting to replace an excluded player. The same players always make the same lineup.
 - The opponents are one short for each of their exclusions that's running.
 - We have seven in when none of our exclusions is running, and six when one is. That supposes that
-  those who fouled out were replaced, and that the excluded player has played and wasn't given a
-  second place.
+  those who fouled out were replaced, and that the excluded player has played and wasn't sent back
+  in for someone else while he was out.
 
 **Possessions** (rules 1 and 5)
 
@@ -158,68 +165,71 @@ These hold for every score sheet, and not just the invented ones. The claims are
   rate is goals per 100 of those possessions, rounded to the nearest whole number. A goal difference
   is the nearest whole number to the exact one.
 - Each lineup that played in a situation has one row, made from its own possessions there, and there
-  are no other rows. It's unranked just when an end that it's judged by has too few possessions.
+  are no other rows.
 - Even play is judged by goal difference, an extra player by more goals scored, and a player down by
-  fewer conceded. A rank is one more than the number of ranked lineups whose rounded figure is
-  better. Scoring at least as often, while conceding no more often, is never judged to be worse.
+  fewer conceded.
+- A lineup is unranked just when it has too few possessions. Ours count with an extra player, and
+  theirs with a player down. Even play needs enough of each.
+- A rank is one more than the number of ranked lineups whose rounded figure is better. Scoring at
+  least as often, while conceding no more often, is never judged to be worse.
 - Rounding can make two lineups tie, but never ranks one behind another that did no better.
-- A pair's four parts put each possession in the right part, and their times add up to the whole. A
-  part's marks select just the play that its row adds up.
+- Each possession is in the right one of a pair's four rows, and their times add up to the whole.
+  The marks for a row select just the play that it adds up.
 - The grid's figures for every pair, in both orders, are those of its Together row, under any marks.
 - The shots for the charts are those of one side's selected possessions, each once and with its own
   lineup. The zones have no gaps or overlaps inside the goal's frame, or in the pool short of 9.7 m
   out and 7.5 m to either side.
-- The drawing order has all of those shots, with the goals last. That the charts use it is only
-  tested.
+- The order for drawing them has all of those shots, with the goals on top.
 
 **A pair's verdict** (rules 6 to 8)
 
 - In a situation, a pair is judged just when Together and both Alone rows have enough possessions.
   Its two gaps are then the differences between those rows' figures.
 - It's a partnership just when both gaps are for the better and larger than their margins, and a
-  clash just when both are for the worse and larger. It's neither just when they go opposite ways or
-  one is 0.
-- A row's margin for luck depends only on the ends that are measured. Its size is only tested.
+  clash just when both are for the worse and larger. It's "neither" just when they go opposite ways
+  or one is 0.
+- A row's own margin for luck ignores their attacks when we have an extra player, and ours when
+  we're a player down.
 - A pair is never called a partnership if the team did as well with either player alone, or a clash
   if it did as badly, even before rounding.
 - Swapping the two players swaps the gaps and their margins, and never changes the conclusion.
 
 **Units** (rules 9 to 11)
 
-- A unit is that many field players, in cap order. Each one that played has one row, and there are
-  no others. Marking a field player in hides the rows without him, after they've been ranked. Every
+- Each set of field players of the chosen size that played together has one row, and there are no
+  others. Marking a field player in hides the rows without him, after they've been ranked. Every
   other mark narrows the play first.
 - A unit's time, goals and possessions are those of the play that's selected once its players are
-  marked in. That a click marks them is only tested.
-- In a situation, a unit is unranked just when an end that it's judged by has too few possessions.
+  marked in.
+- In a situation, a unit is unranked just when it has too few possessions, counted as for a lineup.
   Its rank is one more than the number of ranked units of its size, in the same play, whose rounded
-  figure is better. The order of the rows is only tested.
+  figure is better.
 - A player's gap is worked out as a pair's is, between the unit's play and the play that lacked only
   him. In a situation, there's none just when either has too few possessions.
 - A unit has no verdict just when a gap is missing. Otherwise it's a partnership just when all gaps
   are for the better and larger than their margins, a clash just when all are for the worse and
-  larger, and neither just when they go different ways or one is 0.
-- Under any marks, a unit of two has a verdict just when that pair does, and then has the same gaps,
-  margins and conclusion.
+  larger, and "neither" just when they go different ways or one is 0.
+- Under any marks, a unit of two that has a row has a verdict just when that pair does. It then has
+  the same gaps, margins and conclusion.
 - A unit is never called a partnership if the rest did as well without one of its players, or a
   clash if they did as badly, even before rounding.
 
 **All play** (rules 3, 12 and 13)
 
 - Under any marks, its time and each side's goals, possessions and shots are the sums of those in
-  the situations that came up. That each of those has a tab is only tested.
+  the situations that came up.
 - With no marks, a match's goals are its final score, if each was scored by the side that had the
   ball. That invented matches are like that is only tested.
 - No lineup or unit has a rank, no unit has a gap and no pair has a verdict on All play, or from any
   play that mixes head counts. That the grid has no colors there, and that the rates aren't compared
   with the team's, is only tested.
-- Each lineup that played has one row, made from all its possessions. Its marks fit just the lineups
-  that have the very same players, even if it's short-handed. That a click sets them is only tested.
+- Each lineup that played has one row, made from all its possessions. The marks for that row select
+  just the play with those very players, even if they were short-handed.
 
-**Where the proofs stop.** They cover calls that return, and so not sums too large for an Int. They
-take the sheet at its word: a goal counts for the side that had the ball, whoever is said to have
-shot, and nothing stops more opponents being excluded than there are. Nothing is proved about
-inventing a season, or about what the page passes to these rules and draws from their answers.
+**Where the proofs stop.** They say nothing of a calculation that stops with an error, as a sum too
+large for an Int would. They take the sheet at its word: a goal counts for the side that had the
+ball, whoever is said to have shot, and nothing stops more opponents being excluded than there are.
+Nothing is proved about inventing a season, or about who is credited with a goal or a save.
 
 ## What's checked as it runs
 
