@@ -4,8 +4,9 @@ import random { Rng }
 import test_tabs { BrowserTab, css, open_tab }
 import ./choices { Choices }
 import ./reckoning {
-  Book, caps, chances, difference, ends, figure, four_ways, goals, headline, is_enough, judged_rate,
-  luck, marked, minutes, percent, rate, record, score, seconds, shots, verdict, with_sign, worth,
+  Book, caps, chances, difference, ends, figure, four_ways, goal_lead, goals, headline, in_goals,
+  is_enough, judged_rate, luck, marked, minutes, percent, rate, record, score, seconds, shots,
+  verdict, with_sign, worth,
 }
 import ./rules/events { Outcome, Side }
 import ./rules/pairs { Pair, Part }
@@ -39,16 +40,21 @@ fn check_rates(tab: BrowserTab, play: [Possession], chosen: Choices) {
     minutes(seconds(play)),
     figure(rate(play, :us)),
     figure(rate(play, :them)),
-    with_sign(difference(play)),
+    with_sign(if chosen.situation is none { goal_lead(play) } else { difference(play) }),
   ]
 
   // No rate is shown from too few possessions without a warning.
   has_thin_rate = Side.all.any(side => 0 < chances(play, side) < chosen.minimum)
   expect (tab.count(css("#rates .badge")) == 0) == (is_enough(play, chosen) and not has_thin_rate)
   if chosen.situation is none { expect not tab.has_text(css("#rates"), "than the team") }
-  margin = "Give or take {luck([play], Side.all).round()} for luck"
-  expect tab.texts(css("#difference dd"))[1]
-    == if difference(play) is none { "Needs play at both ends" } else { margin }
+  if chosen.situation is none {
+    expect tab.texts(css("#difference dd")) == [in_goals(goal_lead(play))]
+  } else {
+    margin = "Give or take {luck([play], Side.all).round()} for luck"
+    expect tab.texts(css("#difference dd"))[1]
+      == if difference(play) is none { "Needs play at both ends" } else { margin }
+  }
+
   for side in Side.all {
     if chances(play, side) == 0 { continue }
     earned = play.filter(each => each.side == side).sum(each => each.exclusions_earned)
@@ -449,13 +455,14 @@ test "All play shows the sums of what the other tabs show" {
   expect all == sums and all.all(total => total > 0)
 }
 
-test "with no marks, each match's goals on All play are the score in its title" {
+test "with no marks, each match's goals and difference on All play are those of its title's score" {
   set_time_limit(180s)
-  tab = open_tab("/?season=39&play=all&match=1")
+  tab = open_tab("/?season={each(39, 1)}&play=all&match=1")
   for index, title in tab.texts(css("[aria-label=Match] option"))[1..] {
     tab.type("Match", "{index + 1}")
     scored = Side.all.map(side => numbers_in(tab.texts(css("#goals-{side.name} dd"))[1])[0])
     expect title.ends_with(", {scored[0]}–{scored[1]}")
+    expect tab.texts(css("#difference dd")) == [in_goals(scored[0] - scored[1])]
   }
 }
 

@@ -68,6 +68,11 @@ pub fn difference(play: [Possession]) -> Int? {
   (F64(100 * lead) / F64(ours * theirs)).round().to_int()
 }
 
+// The goals scored less the goals conceded, if there was any play.
+pub fn goal_lead(play: [Possession]) -> Int? {
+  if play.is_empty() { none } else { goals(play, :us) - goals(play, :them) }
+}
+
 // The sides whose attacks the chosen situation is judged by. All play shows both.
 pub fn ends(chosen: Choices) -> List<Side> {
   situation = chosen.situation else return [:us, :them]
@@ -233,4 +238,12 @@ pub fn figure(number: Int?) -> Text { number.map(known => "{known}") else "–" 
 
 pub fn with_sign(number: Int?) -> Text {
   if (number else 0) > 0 { "+" + figure(number) } else { figure(number).replace("-", "−") }
+}
+
+pub fn in_goals(number: Int?) -> Text {
+  match number {
+    none => "–"
+    some(1) | some(-1) => "{with_sign(number)} goal"
+    else => "{with_sign(number)} goals"
+  }
 }
