@@ -48,6 +48,7 @@ site/src/invent/talent.stet.
 12. Under any marks, All play's time, goals, possessions and shots are the sums of those on the other
     tabs.
 13. With no marks, a match's goals on All play are its final score.
+14. Under any marks, All play's goal difference agrees with the goals that the rates count.
 
 **A question for the owner.** All play was asked to work as any other tab does, but rules 3, 6 and 11
 forbid comparing across situations: a lineup that often had the extra player would look better than
@@ -60,6 +61,8 @@ it is. The rules were kept. Should All play ever rank or judge, and if so, how?
   setting. The least number of possessions only affects the rates' warning.
 - The rates there are still per 100 possessions, with a warning if either side has too few. They're
   never called better or worse than the team's.
+- The goal difference there is the goals scored less the goals conceded, with no margin for luck.
+  It's a dash only when no play fits the marks. On the other tabs it's per 100 possessions.
 - A click there on a short-handed lineup also marks everyone else out. Otherwise it would select the
   full lineups that have those players too.
 
@@ -88,8 +91,8 @@ The brief left these open, and they have been decided since.
   against his partner alone or Both resting, and never against him.
 - Even play is ranked by goal difference, an extra player by goals scored, and a player down by
   goals conceded. All are whole goals per 100 possessions, and lineups that tie share a rank.
-- A goal difference is rounded once, and a half away from zero. So it can be one away from the
-  difference of the two rates beside it: 29.5 less 16.2 is shown as 30, 16 and +13.
+- A goal difference per 100 is rounded once, and a half away from zero. So it can be one away from
+  the difference of the two rates beside it: 29.5 less 16.2 is shown as 30, 16 and +13.
 - "Few" is under 15 possessions, which the coach can set from 5 to 60. Even play needs that many at
   each end. An unranked lineup, or a four-way row with too few, has its time and counts, and a dash
   for each rate.

@@ -92,6 +92,12 @@ pub fn Tally.attack(self, side: Side) -> Attack {
   if side == :us { @ours } else { @theirs }
 }
 
+// The goals scored less the goals conceded. There's none only if there was no play.
+pub fn Tally.goal_difference(self) -> Int? {
+  if @ours.possessions == 0 and @theirs.possessions == 0 { return none }
+  @ours.goals - @theirs.goals
+}
+
 // Rounds to the nearest whole number, and a half up. With nothing to divide by, there's no rate.
 pub fn per_hundred(part: Int, whole: Int) -> Int? {
   claim (result is none) == (whole <= 0)

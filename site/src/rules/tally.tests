@@ -15,6 +15,13 @@ test "a goal difference is rounded once, and alike for both sides" {
     == net
 }
 
-expect Tally([]).net_rate() is none
+test "more goals make a positive goal difference, even from a lower rate" {
+  caps = [1, 2, 3, 4, 5, 6, 7]
+  total = Tally(attacks(caps, :us, 3, 10) + attacks(caps, :them, 2, 4))
+  expect total.goal_difference() == 1 and total.net_rate() == -20
+  expect Tally(attacks(caps, :them, 2, 4)).goal_difference() == -2
+}
+
+expect Tally([]).net_rate() is none and Tally([]).goal_difference() is none
 expect per_hundred(1, 8) == 13
 expect per_hundred(1, 3) == 33

@@ -22,8 +22,8 @@ pub view Method() {
       <h2>"Reading the figures"</h2>
       <p class="note">
         "A pair shares the credit with five teammates, and among 78 pairs a few will stand out by luck "
-        "alone. A goal difference is worked out before rounding, so it can be one away from what its two "
-        "rates suggest. The clubs, the players and the matches are all invented."
+        "alone. A goal difference per 100 is worked out before rounding, so it can be one away from what "
+        "its two rates suggest. The clubs, the players and the matches are all invented."
       </p>
     </section>
   </footer>

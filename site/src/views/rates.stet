@@ -45,13 +45,17 @@ pub view Rates() {
       <GoalRate side={:them}/>
       <div id="difference">
         <dt>"Goal difference"</dt>
-        <dd><b>{words.signed(@total.net_rate())}</b>" per 100 each way"</dd>
-        if @total.net_rate() is none {
-          <dd>"Needs play at both ends"</dd>
+        if dashboard.is_all_play {
+          <DifferenceInGoals difference={@total.goal_difference()}/>
         } else {
-          <dd>"Give or take {Measure.net.margin(@total).to_fixed(0)} for luck"</dd>
+          <dd><b>{words.signed(@total.net_rate())}</b>" per 100 each way"</dd>
+          if @total.net_rate() is none {
+            <dd>"Needs play at both ends"</dd>
+          } else {
+            <dd>"Give or take {Measure.net.margin(@total).to_fixed(0)} for luck"</dd>
+          }
+          <AgainstTeam rate={@total.net_rate()} usual={dashboard.whole_tally.net_rate()}/>
         }
-        <AgainstTeam rate={@total.net_rate()} usual={dashboard.whole_tally.net_rate()}/>
       </div>
     </dl>
   </section>
@@ -81,6 +85,17 @@ view GoalRate(side: Side) {
       is_more_better={side == :us}
     />
   </div>
+}
+
+// An exclusion splits an attack into two possessions, so over all play a difference per 100 could
+// point the opposite way from the score.
+view DifferenceInGoals(difference: Int?) {
+  <dd>
+    <b>{words.signed(difference)}</b>
+    if difference is some(goals) {
+      if goals.abs() == 1 { " goal" } else { " goals" }
+    }
+  </dd>
 }
 
 view AgainstTeam(rate: Int?, usual: Int?, is_more_better: Bool = true) {
