@@ -150,6 +150,27 @@ test "the scorers and the goalkeepers are credited with the selected shots" {
   expect tab.texts(css(".credits b")).join(" ") == "88/137 23/48"
 }
 
+fn credited(tab: BrowserTab) -> List<Text> {
+  tab.texts(css(".credits :is(small, b)")).chunks(2).map(credit => credit.join(" "))
+}
+
+test "everyone who shot in a match is listed, by most goals, then fewest shots, then lower cap" {
+  tab = open_tab("/?play=all&match=1")
+  expect credited(tab) == [
+    "Fodor 3/4", "Révész 2/3", "Halász 2/4", "Kertész 2/5", "Pintér 1/1", "Gulyás 1/2",
+    "Lantos 1/4", "Török 1/5", "Rigó 0/2", "Szalai 0/6",
+  ]
+  expect tab.is_visible("Scorers")
+  tab.type("Match", "11")
+  last_four = credited(tab)[credited(tab).size - 4..]
+  expect last_four == ["Halász 1/2", "Rigó 1/2", "Pintér 1/2", "Lantos 1/4"]
+}
+
+test "all eleven field players shot in the season's even play" {
+  tab = open_tab("/")
+  expect credited(tab)[7..] == ["Lantos 13/57", "Pintér 12/29", "Török 11/40", "Rigó 10/52"]
+}
+
 test "the step buttons don't cover the sentence that says there are no shots" {
   set_time_limit(120s)
   tab = open_tab("/?match=3&play=7.5")
