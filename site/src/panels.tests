@@ -97,6 +97,8 @@ fn check_charts(tab: BrowserTab, play: [Possession], side: Side) {
       == if outcome == :blocked { 0 } else { count }
   }
 
+  check_credits(tab, play, side)
+
   // What's drawn later covers what was drawn before it.
   expect tab.count(css("#shots svg .mark.goal ~ .mark:not(.goal)")) == 0
 
@@ -105,6 +107,19 @@ fn check_charts(tab: BrowserTab, play: [Possession], side: Side) {
   expect zone_totals(tab, "goal-mouth")
     == (goals(play, side), taken.count(shot => shot.outcome is :goal | :saved))
   tab.click("Each shot")
+}
+
+// The scorers have all the goals that the rates count, and the goalkeepers all the saves.
+fn check_credits(tab: BrowserTab, play: [Possession], side: Side) {
+  shown = tab.texts(css(".credits :is(.cap, small, b)")).chunks(3).map(credit => credit.join(" "))
+  expect shown == reckoning.credits(play, side)
+
+  made = tab.texts(css(".credits b")).sum(figures => numbers_in(figures.replace("/", " "))[0])
+  if side == :them {
+    expect made == shots(play, side).count(shot => shot.outcome == :saved)
+  } else if chances(play, side) > 0 {
+    expect made == numbers_in(tab.texts(css("#goals-us dd"))[1])[0]
+  }
 }
 
 fn zone_totals(tab: BrowserTab, chart: Str) -> (Int, Int) {

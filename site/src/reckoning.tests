@@ -52,6 +52,31 @@ pub fn goals(play: [Possession], side: Side) -> Int {
   shots(play, side).count(shot => shot.outcome == :goal)
 }
 
+// Those who shot, with their goals and shots, or who kept goal against `:them`, with their saves
+// and shots on target. They're in the page's order.
+pub fn credits(play: [Possession], side: Side) -> List<Text> {
+  var counts = Map<Player, (Int, Int)>()
+  for each in play {
+    for shot in shots([each], side) {
+      (player, is_made) = match shot.who {
+        :ours(shooter) => (shooter, shot.outcome == :goal)
+        :theirs if shot.outcome is :missed | :blocked => continue
+        :theirs => (
+          if each.water.lineup.has(:bodnar) { Player.bodnar } else { :somogyi },
+          shot.outcome == :saved,
+        )
+      }
+
+      (made, out_of) = counts.get(player) else (0, 0)
+      counts[player] = (made + Int(is_made), out_of + 1)
+    }
+  }
+
+  counts.keys()
+    .sorted_by(player => (-counts[player].0, counts[player].1, player.cap))
+    .map(player => "{caps([player])} {counts[player].0}/{counts[player].1}")
+}
+
 pub fn percent(part: Int, whole: Int) -> Int? {
   if whole == 0 { return none }
   100 * part / whole + if 2 * (100 * part % whole) >= whole { 1 } else { 0 }
