@@ -48,7 +48,8 @@ site/src/invent/talent.stet.
 12. Under any marks, All play's time, goals, possessions and shots are the sums of those on the other
     tabs.
 13. With no marks, a match's goals on All play are its final score.
-14. Under any marks, All play's goal difference agrees with the goals that the rates count.
+14. Under any marks, the scorers and All play's goal difference agree with the goals that the rates
+    count.
 
 **A question for the owner.** All play was asked to work as any other tab does, but rules 3, 6 and 11
 forbid comparing across situations: a lineup that often had the extra player would look better than
@@ -118,6 +119,8 @@ The brief left these open, and they have been decided since.
   "Partnership", "Clash", "Could be luck" or "Neither".
 - "Only partnerships and clashes" hides units without changing their ranks, and the counts are of
   the rows that are left. Whole lineups ignore it, and it's as it was left on going back to units.
+- "Scorers" lists everyone who took one of our selected shots, scoring or not. The order is by most
+  goals, then fewest shots, then lower cap. All are in view without scrolling the list.
 - Tabs that don't fit on one line, as on a phone, go on to another.
 - "Luck" is an approximate 95% interval. It doesn't allow for teammates or opponents.
 - The invented matches have no penalty shots, timeouts or shoot-outs.

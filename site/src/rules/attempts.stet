@@ -44,7 +44,7 @@ pub fn in_drawing_order(attempts: [Attempt]) -> List<Attempt> {
 // How often one of our players scored from his shots, or saved those on his goal.
 pub data Credit { key player: Player, made: Int, out_of: Int }
 
-// The most goals come first, and then the fewest shots.
+// Everyone who took a shot. The most goals come first, then the fewest shots, then the lower cap.
 pub fn scorers(attempts: [Attempt]) -> List<Credit> {
   best_first(Player.all.map(player => {
     own = attempts.filter(each => each.shot.who == :ours(player))
@@ -60,5 +60,5 @@ pub fn savers(attempts: [Attempt]) -> List<Credit> {
 }
 
 fn best_first(credits: [Credit]) -> List<Credit> {
-  credits.filter(each => each.out_of > 0).sorted_by(each => (-each.made, each.out_of))
+  credits.filter(each => each.out_of > 0).sorted_by(each => (-each.made, each.out_of, each.player.cap))
 }

@@ -4,7 +4,8 @@
 
 p { margin: 0 }
 
-.credits { --cap-size: 1.75rem; display: flex; margin: 0.6rem 0 0; padding: 0; list-style: none }
-.credits li { display: flex; flex: 0 1 3.6rem; flex-direction: column; align-items: center; margin: 0; line-height: 1.25 }
+/* A line has room for at least six, so all the field players fit on two. */
+.credits { --cap-size: 1.75rem; display: flex; flex-wrap: wrap; row-gap: 0.3rem; margin: 0.6rem 0 0; padding: 0; list-style: none }
+.credits li { display: flex; flex: 0 0 min(3.6rem, 16.6%); flex-direction: column; align-items: center; margin: 0; line-height: 1.25 }
 .credits small { color: var(--muted-foreground); font-size: 0.68rem }
 .credits b { font-size: 0.8rem }

@@ -7,21 +7,19 @@ import ../rules/attempts { Attempt, savers, scorers }
 import ../rules/events { Outcome, Side }
 import ../words
 
-const most_credits = 7
-
 pub view Credits(shots: List<Attempt>, side: Side) {
   credits = if side == :us { scorers(shots) } else { savers(shots) }
 
   <p>
     if side == :us {
-      <b>"Top scorers"</b>" · goals / shots"
+      <b>"Scorers"</b>" · goals / shots"
     } else {
       <b>"In goal"</b>" · saves / shots on target"
     }
   </p>
   <p class="note">"Pick a shot to see who was in the water."</p>
   <ul class="credits">
-    for credit in credits[..min(credits.size, most_credits)] {
+    for credit in credits {
       <li>
         <Cap player={credit.player}/>
         <small>{credit.player.surname}</small>

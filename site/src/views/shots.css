@@ -4,7 +4,8 @@
 figure { margin: 0 }
 figcaption { margin: 0 0 0.35rem; color: var(--muted-foreground); font-size: 0.85rem }
 
-.detail { position: relative; flex: 1; min-height: 8rem; padding: 0.8rem; border-radius: 10px; background: var(--page) }
+/* There's always room for two lines of scorers, so that the page doesn't jump when a shot is shown. */
+.detail { position: relative; flex: 1; min-height: 12.6rem; padding: 0.8rem; border-radius: 10px; background: var(--page) }
 .detail :global(.lineup) { margin-top: 0.7rem }
 
 /* The buttons that step through the shots are to the right of the first line. */

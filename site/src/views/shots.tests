@@ -72,7 +72,7 @@ test "a shot that goes from under the pointer is no longer described" {
   tab.hover(css("#pool .mark"))
   tab.press_in("Zones", "enter")
   tab.hover(css("h1"))
-  expect tab.is_visible("Top scorers")
+  expect tab.is_visible("Scorers")
 }
 
 test "a picked shot doesn't turn into the one that another season has in the same second" {
@@ -80,7 +80,7 @@ test "a picked shot doesn't turn into the one that another season has in the sam
   tab.click("Next shot")
   expect tab.has_text(css(".detail"), "Q1 7:49")
   tab.click("Another season")
-  expect tab.is_visible("Top scorers")
+  expect tab.is_visible("Scorers")
 }
 
 test "whatever changed under the pointer, only the picked shot is described once it has left" {
@@ -115,7 +115,7 @@ test "the buttons step through the shots, and wrap around" {
   tab.click("Next shot")
   expect tab.has_text(css(".detail"), "Saved · Fodor Dénes")
   tab.click("Close this shot")
-  expect tab.is_visible("Top scorers")
+  expect tab.is_visible("Scorers")
 }
 
 test "zones count the selected shots" {
@@ -143,8 +143,9 @@ test "the zones are named on the charts, where no pointer is needed" {
 
 test "the scorers and the goalkeepers are credited with the selected shots" {
   tab = open_tab("/?in=4")
-  expect tab.texts(css(".credits .cap")).join(" ") == "6 4 2 10 11 7 3"
-  expect tab.texts(css(".credits b")).join(" ") == "19/29 19/42 16/36 15/31 13/22 13/26 11/31"
+  expect tab.texts(css(".credits .cap")).join(" ") == "6 4 2 10 11 7 3 9 12 8 5"
+  expect tab.texts(css(".credits b")).join(" ")
+    == "19/29 19/42 16/36 15/31 13/22 13/26 11/31 9/20 8/13 8/18 4/17"
   tab.click("Defense")
   expect tab.texts(css(".credits small")) == ["Bodnár", "Somogyi"]
   expect tab.texts(css(".credits b")).join(" ") == "88/137 23/48"
