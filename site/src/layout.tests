@@ -1,8 +1,15 @@
 // Nothing has to be scrolled to sideways. These run in Chromium.
+import random
 import test_tabs { BoundingBox, BrowserTab, css, open_blank_tab, open_tab }
+import ./choices { Choices }
+import ./reckoning { Book }
+import ./rules/sheet { Situation }
 import ./rules/squad { Player }
 
 with test_tabs
+
+// The narrowest width of each layout, where it has the least room, and some common screens.
+const widths = [360, 390, 601, 701, 769, 800, 820, 1000, 1024, 1100, 1201, 1250, 1280]
 
 const short_handed = "play=all&match=1&in=1.2.3.5.7.11&out=4.6.8.9.10.12.13"
 
@@ -41,4 +48,41 @@ test "on a phone, the tabs stay at the top after a tap on the best lineup" {
   tab.hover(css("#replay h2"))
   tabs = tab.bounding_box(css(".situations"))
   expect tabs.y == 0.0 and tabs.x >= 0.0 and tabs.x + tabs.width <= 390.0
+}
+
+fn check_fit(tab: BrowserTab) {
+  too_narrow = widths.filter(width => {
+    tab.resize(width, 800)
+    tab.overflows_horizontally(css("html, .panel, .badge"))
+  })
+
+  expect too_narrow == []
+}
+
+// Marks that are drawn at random would seldom select any play, so these fit a lineup that played.
+test "with any number of marks, on any tab, everything fits at every width" {
+  set_time_limit(180s)
+  count = each(0..=13)
+  var rng = random.new(count)
+  situation: Situation? = match count % 4 {
+    0 => Situation { ours: 7, theirs: 7 }
+    1 => none
+    2 => Situation { ours: 7, theirs: 6 }
+    else => Situation { ours: 6, theirs: 7 }
+  }
+
+  var chosen = Choices { season: u16(rng.below(65536)), round: 1 + rng.below(22), situation }
+  play = Book(chosen.season).in_situation(chosen)
+  lineup = play[rng.below(play.size)].water.lineup
+  for player in rng.sample(Player.all, count) {
+    chosen.marks[player] = if lineup.has(player) { :present } else { :absent }
+  }
+
+  check_fit(open_tab("/{chosen.address()}"))
+}
+
+test "everything fits with the longest warning, and with all thirteen marked alike" {
+  set_time_limit(180s)
+  all = "1.2.3.4.5.6.7.8.9.10.11.12.13"
+  check_fit(open_tab("/?{each("season=39&play=6.7&in=4", "in={all}", "play=all&out={all}")}"))
 }
