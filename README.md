@@ -50,6 +50,7 @@ site/src/invent/talent.stet.
 13. With no marks, a match's goals on All play are its final score.
 14. Under any marks, the scorers and All play's goal difference agree with the goals that the rates
     count.
+15. At any width from 360 pixels, under any marks, the page doesn't scroll sideways.
 
 **A question for the owner.** All play was asked to work as any other tab does, but rules 3, 6 and 11
 forbid comparing across situations: a lineup that often had the extra player would look better than

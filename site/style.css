@@ -40,6 +40,7 @@ html, body { background: var(--page) }
 }
 
 .panel > header hgroup { flex: 1 1 18rem }
+.panel > header .badge { max-width: 100%; height: auto; white-space: normal }
 .panel h2 { margin: 0; font-size: 1.2rem }
 .note { margin: 0; color: var(--muted-foreground); font-size: 0.85rem }
 

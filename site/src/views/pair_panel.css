@@ -1,4 +1,3 @@
-.badge { height: auto; white-space: normal }
 .halves { display: grid; grid-template-columns: minmax(0, 1fr); gap: 1.5rem }
 .comparison { display: flex; flex-direction: column; gap: 0.6rem }
 .pickers { display: flex; gap: 0.6rem; align-items: center }
