@@ -50,6 +50,21 @@ test "on a phone, the tabs stay at the top after a tap on the best lineup" {
   expect tabs.y == 0.0 and tabs.x >= 0.0 and tabs.x + tabs.width <= 390.0
 }
 
+test "the whole first row of lineups can be read on a tablet and a small laptop" {
+  set_time_limit(120s)
+  tab = open_tab("/")
+  row = "#lineups tbody tr:first-child"
+  for width in [820, 1024, 1100] {
+    tab.resize(width, 800)
+    expect tab.texts(css(row)) == [
+      "1 Bodnár 4 Halász 6 Medve 7 Fodor 8 Török 9 Lantos 10 Révész 1 36:00 33 20 in 61 3 2 in 61 +30",
+    ]
+    frame = tab.bounding_box(css("#lineups :has(> table)"))
+    expect tab.bounding_boxes(css("{row} :is(small, b, .time)")).all(part => is_within(part, frame))
+    expect not tab.overflows_horizontally(css("#lineups :has(> table)"))
+  }
+}
+
 fn check_fit(tab: BrowserTab) {
   too_narrow = widths.filter(width => {
     tab.resize(width, 800)
