@@ -66,9 +66,10 @@ test "the whole first row of lineups can be read on a tablet and a small laptop"
 }
 
 fn check_fit(tab: BrowserTab) {
+  boxes = css("html, .panel, .badge, #lineups :has(> table), #lineups .lineup > span")
   too_narrow = widths.filter(width => {
     tab.resize(width, 800)
-    tab.overflows_horizontally(css("html, .panel, .badge"))
+    tab.overflows_horizontally(boxes)
   })
 
   expect too_narrow == []
@@ -100,4 +101,17 @@ test "everything fits with the longest warning, and with all thirteen marked ali
   set_time_limit(180s)
   all = "1.2.3.4.5.6.7.8.9.10.11.12.13"
   check_fit(open_tab("/?{each("season=39&play=6.7&in=4", "in={all}", "play=all&out={all}")}"))
+}
+
+// A column is as wide as its widest row, and its heading grows when the table is sorted by it.
+test "with rows of any size, in any order, the table fits at every width" {
+  set_time_limit(180s)
+  size = each("all", "2", "3", "4", "5", "6")
+  tab = open_tab("/?size={size}")
+  tab.type("Rows per page", "25")
+  check_fit(tab)
+  tab.click("Difference")
+  check_fit(tab)
+  tab.click(css(".situation", showing: "All play"))
+  check_fit(tab)
 }
