@@ -115,3 +115,19 @@ test "with rows of any size, in any order, the table fits at every width" {
   tab.click(css(".situation", showing: "All play"))
   check_fit(tab)
 }
+
+// In a card, a figure's label is drawn in the padding before it.
+test "where rows are cards, a unit's figures leave as much room for their labels as a lineup's" {
+  set_time_limit(120s)
+  tab = open_tab("/?match=1")
+  for width in [360, 601, 701, 768] {
+    tab.resize(width, 800)
+    starts = ["Whole lineups", "Units of 3"].map(size => {
+      tab.click(size)
+      tab.bounding_boxes(css("#lineups tbody tr:first-child :is(.time, .difference)"))
+        .map(figure => figure.x)
+    })
+
+    expect starts[1] == starts[0]
+  }
+}
