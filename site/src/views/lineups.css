@@ -18,7 +18,7 @@ button.plain:is(:hover, [aria-pressed=true]) { outline: 1px solid var(--primary)
 .worse { color: var(--worse); font-weight: 700 }
 
 /* The verdict needs room, so the columns are closer, and a large unit may take two lines. */
-@media (min-width: 700px) {
+@media (width > 768px) {
   .units :global(:is(th, td)) { padding-inline: 0.25rem }
   .units :global(:is(th, td):last-child) { padding-inline-start: 1rem }
 }
