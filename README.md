@@ -50,7 +50,8 @@ site/src/invent/talent.stet.
 13. With no marks, a match's goals on All play are its final score.
 14. Under any marks, the scorers and All play's goal difference agree with the goals that the rates
     count.
-15. At any width from 360 pixels, under any marks, the page doesn't scroll sideways.
+15. At any width from 360 pixels, under any marks, neither the page nor the table of lineups scrolls
+    sideways.
 
 **A question for the owner.** All play was asked to work as any other tab does, but rules 3, 6 and 11
 forbid comparing across situations: a lineup that often had the extra player would look better than
@@ -122,7 +123,8 @@ The brief left these open, and they have been decided since.
   the rows that are left. Whole lineups ignore it, and it's as it was left on going back to units.
 - "Scorers" lists everyone who took one of our selected shots, scoring or not. The order is by most
   goals, then fewest shots, then lower cap. All are in view without scrolling the list.
-- Tabs that don't fit on one line, as on a phone, go on to another.
+- Tabs that don't fit on one line, as on a phone, go on to another. So do a row's players, where the
+  table's columns need the room.
 - "Luck" is an approximate 95% interval. It doesn't allow for teammates or opponents.
 - The invented matches have no penalty shots, timeouts or shoot-outs.
 - The page reads only invented sheets, and the rules trust them. A goal counts for whoever had the

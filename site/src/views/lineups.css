@@ -17,17 +17,17 @@ button.plain:is(:hover, [aria-pressed=true]) { outline: 1px solid var(--primary)
 .better { color: var(--better); font-weight: 700 }
 .worse { color: var(--worse); font-weight: 700 }
 
-/* The verdict needs room, so the columns are closer, and a large unit may take two lines. */
+/* The rows are cards up to this width. Beyond it the players get the room that the figures leave,
+   and take two even lines if they need to. */
 @media (width > 768px) {
-  .units :global(:is(th, td)) { padding-inline: 0.25rem }
+  .panel :global(:is(th, td)) { padding-inline: 0.25rem }
   .units :global(:is(th, td):last-child) { padding-inline-start: 1rem }
-}
-
-@media (600px < width < 1280px) {
-  .units :global(.lineup) { flex-wrap: wrap; row-gap: 0.4rem; width: max-content; max-width: calc(3 * var(--player-width)) }
+  .panel :global(.lineup) { display: block; white-space: normal; text-wrap: balance }
+  .panel :global(.lineup > span) { display: inline-flex; margin-block: 0.1rem; vertical-align: top }
 }
 
 @media (max-width: 600px) {
   :is(.scored, .conceded) small { display: inline; margin-left: 0.4rem }
-  button.plain { max-width: calc(100vw - 3rem) }
+  .panel { container-type: inline-size }
+  button.plain { max-width: 100cqw }
 }
