@@ -131,3 +131,12 @@ test "where rows are cards, a unit's figures leave as much room for their labels
     expect starts[1] == starts[0]
   }
 }
+
+test "everything fits with a shot picked, and with seven players out in the replay" {
+  set_time_limit(180s)
+  tab = open_tab("/?season=16369&match=1&play=all")
+  tab.click("Next shot")
+  tab.type("Moment of the match", "1919")
+  expect tab.count(css("#excluded .cap")) == 7
+  check_fit(tab)
+}
