@@ -20,6 +20,7 @@ button { min-width: 6rem }
 h3 { margin: 0 0 0.25rem; font-size: 0.8rem }
 #in-water { width: 21.7rem; max-width: 100% }
 #excluded { min-height: 4.2rem }
+#excluded :global(.lineup) { flex-wrap: wrap }
 
 .key { display: flex; flex-wrap: wrap; gap: 0.2rem 1.2rem; justify-content: center; margin-top: 0.6rem }
 .key span::before { content: ""; display: inline-block; width: 1rem; height: 0.7rem; margin-right: 0.35rem; background: var(--play); vertical-align: middle }
