@@ -2,7 +2,7 @@
 // from the score sheets, so they have to agree with each other too.
 import random { Rng }
 import test_tabs { BrowserTab, css, open_tab }
-import ./choices { Choices }
+import ./choices { Choices, ChosenMinimum }
 import ./reckoning {
   Book, caps, chances, difference, ends, figure, four_ways, goal_lead, goals, headline, in_goals,
   is_enough, judged_rate, luck, marked, minutes, percent, rate, record, score, seconds, shots,
@@ -35,7 +35,7 @@ fn check_tabs(tab: BrowserTab, play: [Possession]) {
   expect shown[1..].sorted() == times.map((label, time) => "{label} · {minutes(time)}").sorted()
 }
 
-fn check_rates(tab: BrowserTab, play: [Possession], chosen: Choices) {
+fn check_rates(tab: BrowserTab, play: [Possession], whole: [Possession], chosen: Choices) {
   expect tab.texts(css("#rates b")) == [
     minutes(seconds(play)),
     figure(rate(play, :us)),
@@ -46,7 +46,7 @@ fn check_rates(tab: BrowserTab, play: [Possession], chosen: Choices) {
   // No rate is shown from too few possessions without a warning.
   has_thin_rate = Side.all.any(side => 0 < chances(play, side) < chosen.minimum)
   expect (tab.count(css("#rates .badge")) == 0) == (is_enough(play, chosen) and not has_thin_rate)
-  if chosen.situation is none { expect not tab.has_text(css("#rates"), "than the team") }
+  check_against_team(tab, play, whole, chosen)
   if chosen.situation is none {
     expect tab.texts(css("#difference dd")) == [in_goals(goal_lead(play))]
   } else {
@@ -60,6 +60,30 @@ fn check_rates(tab: BrowserTab, play: [Possession], chosen: Choices) {
     earned = play.filter(each => each.side == side).sum(each => each.exclusions_earned)
     lines = tab.texts(css("#goals-{side.name} dd"))[1..3].join(" ")
     expect numbers_in(lines) == [goals(play, side), chances(play, side), earned]
+  }
+}
+
+// Which rates are compared follows from the warning that the page shows.
+fn check_against_team(tab: BrowserTab, play: [Possession], whole: [Possession], chosen: Choices) {
+  warning = tab.texts(css("#rates .badge")).join("")
+  for (id, own, team, sign, is_judged_by) in [
+    ("goals-us", rate(play, :us), rate(whole, :us), 1, ends(chosen) == [:us]),
+    ("goals-them", rate(play, :them), rate(whole, :them), -1, ends(chosen) == [:them]),
+    ("difference", difference(play), difference(whole), 1, ends(chosen).size == 2),
+  ] {
+    is_allowed = warning == "" or (warning.contains("short-handed") and is_judged_by)
+    var said = List<Text>()
+    if chosen.situation is not none
+        and not chosen.marks.is_empty()
+        and is_allowed
+        and own is some(ours)
+        and team is some(usual) {
+      gain = sign * (ours - usual)
+      way = if gain > 0 { "better" } else { "worse" }
+      said.push(if gain == 0 { "Level with the team" } else { "{gain.abs()} {way} than the team" })
+    }
+
+    expect tab.texts(css("#{id} dd")).filter(line => line.contains("the team")) == said
   }
 }
 
@@ -317,7 +341,7 @@ fn check_page(tab: BrowserTab, book: Book, chosen: Choices) {
   whole = book.in_situation(chosen)
   selected = marked(whole, chosen)
   check_tabs(tab, book.in_matches(chosen))
-  check_rates(tab, selected, chosen)
+  check_rates(tab, selected, whole, chosen)
   check_roster(tab, selected, chosen)
   for side in Side.all { check_charts(tab, selected, side) }
   check_four_ways(tab, whole, chosen)
@@ -377,6 +401,25 @@ test "the panels agree with the score sheets in matches that a draw would seldom
   check_page(open_tab("/{chosen.address()}"), Book(season), chosen)
 }
 
+// Each player is marked in, with the minimum at each end's possessions and just past them.
+test "the rates are compared with the team's just when their warning allows" {
+  set_time_limit(180s)
+  (ours, theirs) = each((7, 7), (7, 6), (6, 7))
+  var chosen = Choices { season: 39, round: 19, situation: Situation { ours, theirs } }
+  whole = Book(chosen.season).in_situation(chosen)
+  tab = open_tab("/{chosen.address()}")
+  for player in Player.all {
+    chosen.marks = Map.of([player], each => (each, Mark.present))
+    play = marked(whole, chosen)
+    counts = Side.all.map(side => chances(play, side))
+    for minimum in Set.of(counts.flat_map(count => [count, count + 1])) {
+      chosen.minimum = ChosenMinimum.of(minimum) else continue
+      tab.visit("/{chosen.address()}")
+      check_rates(tab, play, whole, chosen)
+    }
+  }
+}
+
 test "units of each size agree with the score sheets, under drawn choices" {
   set_time_limit(300s)
   size = each(2..7)
@@ -433,7 +476,7 @@ test "on All play, every panel follows a click on a lineup of any size" {
     tab.click(words.names(lineup))
     own = play.filter(each => each.water.lineup == lineup)
     chosen.marks = Map.of(lineup, player => (player, Mark.present))
-    check_rates(tab, own, chosen)
+    check_rates(tab, own, play, chosen)
     for side in Side.all { check_charts(tab, own, side) }
     check_replay(tab, book, own, 1)
     tab.click("Clear")

@@ -54,7 +54,7 @@ pub view Rates() {
           } else {
             <dd>"Give or take {Measure.net.margin(@total).to_fixed(0)} for luck"</dd>
           }
-          <AgainstTeam rate={@total.net_rate()} usual={dashboard.whole_tally.net_rate()}/>
+          <AgainstTeam figure={:net}/>
         }
       </div>
     </dl>
@@ -79,11 +79,7 @@ view GoalRate(side: Side) {
         "{@attack.exclusions_earned.with_noun("exclusion", "exclusions")} {if side == :us { "earned" } else { "given away" }}"
       </dd>
     }
-    <AgainstTeam
-      rate={@attack.goal_rate()}
-      usual={dashboard.whole_tally.attack(side).goal_rate()}
-      is_more_better={side == :us}
-    />
+    <AgainstTeam figure={if side == :us { :scoring } else { :conceding }}/>
   </div>
 }
 
@@ -98,17 +94,21 @@ view DifferenceInGoals(difference: Int?) {
   </dd>
 }
 
-view AgainstTeam(rate: Int?, usual: Int?, is_more_better: Bool = true) {
-  if not dashboard.is_all_play
-      and not dashboard.chosen.marks.is_empty()
-      and rate is some(own)
-      and usual is some(team) {
-    if own == team {
+view AgainstTeam(figure: Measure) {
+  live gain = dashboard.judged_by.against_team(
+    figure,
+    dashboard.selected_tally,
+    dashboard.whole_tally,
+    dashboard.chosen.minimum,
+  )
+
+  if not dashboard.chosen.marks.is_empty() and @gain is some(gain) {
+    if gain == 0 {
       <dd>"Level with the team"</dd>
+    } else if gain > 0 {
+      <dd class="better">"{gain} better than the team"</dd>
     } else {
-      <dd class={if (own > team) == is_more_better { "better" } else { "worse" }}>
-        "{(own - team).abs()} {if (own > team) == is_more_better { "better" } else { "worse" }} than the team"
-      </dd>
+      <dd class="worse">"{-gain} worse than the team"</dd>
     }
   }
 }
