@@ -52,6 +52,7 @@ site/src/invent/talent.stet.
     count.
 15. At any width from 360 pixels, under any marks, neither the page nor the table of lineups scrolls
     sideways.
+16. Play with too few possessions is never compared with the team's.
 
 **A question for the owner.** All play was asked to work as any other tab does, but rules 3, 6 and 11
 forbid comparing across situations: a lineup that often had the extra player would look better than
@@ -99,6 +100,8 @@ The brief left these open, and they have been decided since.
 - "Few" is under 15 possessions, which the coach can set from 5 to 60. Even play needs that many at
   each end. An unranked lineup, or a four-way row with too few, has its time and counts, and a dash
   for each rate.
+- Under the warning of too few possessions, no rate is compared with the team's. Under that of too
+  few short-handed attacks, only the rate that the situation is judged by is.
 - Marks hide whole lineups without changing their ranks. A pair's figures ignore marks on those two.
 - A pair's verdict gives two gaps, in the pair's order: Together against each Alone row. A gap is
   the difference between the figures shown, and has its own margin for luck, from those two rows.

@@ -162,8 +162,8 @@ pub fn Measure.against_team(
   // Any other figure is compared as a pair's is.
   claim if @evidence(own) >= minimum { result == figure.gain(own, team, minimum) }
 
-  if self == :unjudged { return none }
-  figure.gain(own, team, 1)
+  if @evidence(own) < minimum { return none }
+  figure.gain(own, team, minimum)
 }
 
 // How far luck alone could move a rate, nineteen times in twenty, in goals per 100 possessions.
