@@ -90,3 +90,21 @@ pub proof fn the_goals_are_the_final_score(sheet: Sheet, round: Int, total: Tall
   )
   goals_are_shared_out(play, sheet.shots, side)
 }
+
+// So a lost match never reads as a win, nor a draw as either.
+pub proof fn the_difference_is_the_final_scores(sheet: Sheet, round: Int, total: Tally) {
+  spec play = rebuild(sheet, round)
+
+  require total.is_total_of(selected(play, none, Map()).possessions)
+  require every each in play {
+    every shot in each.shots { shot.outcome != :goal or shot.who.side() == each.side }
+  }
+
+  claim if total.goal_difference() returns difference {
+    difference is some(lead)
+      and lead == sheet.score_at(:us, match_seconds - 1) - sheet.score_at(:them, match_seconds - 1)
+  }
+
+  the_goals_are_the_final_score(sheet, round, total, :us)
+  the_goals_are_the_final_score(sheet, round, total, :them)
+}

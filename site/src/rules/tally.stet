@@ -94,6 +94,9 @@ pub fn Tally.attack(self, side: Side) -> Attack {
 
 // The goals scored less the goals conceded. There's none only if there was no play.
 pub fn Tally.goal_difference(self) -> Int? {
+  claim (result is none) == (@ours.possessions == 0 and @theirs.possessions == 0)
+  claim if result is some(lead) { @theirs.goals + lead == @ours.goals }
+
   if @ours.possessions == 0 and @theirs.possessions == 0 { return none }
   @ours.goals - @theirs.goals
 }

@@ -96,10 +96,7 @@ view DifferenceInGoals(difference: Int?) {
 
 view AgainstTeam(figure: Measure) {
   live gain = dashboard.judged_by.against_team(
-    figure,
-    dashboard.selected_tally,
-    dashboard.whole_tally,
-    dashboard.chosen.minimum,
+    figure, dashboard.selected_tally, dashboard.whole_tally, dashboard.chosen.minimum,
   )
 
   if not dashboard.chosen.marks.is_empty() and @gain is some(gain) {
