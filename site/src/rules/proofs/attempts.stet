@@ -1,0 +1,22 @@
+// The lemmas behind the claims in attempts.stet.
+part of attempts
+
+proof fn each_goal_has_one_scorer(attempts: [Attempt]) {
+  claim Player.all.sum(player => attempts.count(each => is_goal_by(player, each)))
+    == our_goals(attempts)
+
+  if attempts.size > 0 { each_goal_has_one_scorer(attempts[..attempts.size - 1]) }
+}
+
+proof fn goals_in_possessions(own: [Possession]) {
+  require every each in own {
+    every shot in each.shots { shot.outcome != :goal or shot.who != :theirs }
+  }
+
+  claim own
+      .flat_map(each => each.shots)
+      .count(shot => shot.who != :theirs and shot.outcome == :goal)
+    == own.sum(each => each.shots.count(shot => shot.outcome == :goal))
+
+  if own.size > 0 { goals_in_possessions(own[..own.size - 1]) }
+}
