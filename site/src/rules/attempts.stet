@@ -81,11 +81,6 @@ pub fn scorers(attempts: [Attempt]) -> List<Credit> {
 
   credits = Player.all.map(player => shooting_of(player, attempts))
   proof each_goal_has_one_scorer(attempts)
-  proof sum_same(
-    Player.all,
-    player => credits[Int(player)].made,
-    player => attempts.count(each => is_goal_by(player, each)),
-  )
   prove credits.sum(credit => credit.made) == our_goals(attempts)
   prove every attempt in attempts {
     if attempt.shot.who is :ours(player) {

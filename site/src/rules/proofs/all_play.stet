@@ -62,6 +62,7 @@ proof fn shared_out(
   require every tab in tabs { figure(tab) == on_tab(all, tab, marks).sum(term) }
   claim on_tab(all, none, marks).sum(term) == tabs.sum(figure)
 
+  // Each possession counts on just one tab, so the sum can be taken tab by tab.
   prove every each in all {
     share(each, none, marks, term(each)) == tabs.sum(tab => share(each, tab, marks, term(each)))
   } by {
