@@ -24,7 +24,11 @@ experimental, and has been tried only in Chromium.
 - **Replay a match,** to see who was in the water at any second.
 
 The match, tab, marks, pair, size of units and that switch are in the address, so Back undoes them
-and a link shares them. All play is `play=all`, and whatever makes no sense there means even play.
+and a link shares them. All play is `play=all`.
+
+An address that was edited by hand is read loosely. If just two of the parts after `play=` are
+numbers, both from 1 to 7, they're taken as the head counts. So `play=7.x.6` opens Extra player, and
+`play=1.1` adds an empty tab. Other nonsense there means even play.
 
 Three pairs have a hidden effect on each other, in every season. Look for them before you read
 site/src/invent/talent.stet.
@@ -54,9 +58,8 @@ site/src/invent/talent.stet.
     sideways.
 16. Play with too few possessions is never compared with the team's.
 
-**A question for the owner.** All play was asked to work as any other tab does, but rules 3, 6 and 11
-forbid comparing across situations: a lineup that often had the extra player would look better than
-it is. The rules were kept. Should All play ever rank or judge, and if so, how?
+All play never ranks or judges, since a lineup that often had the extra player would look better
+than it is.
 
 - On All play, pairs, lineups and units have their time, goals and possessions, and a click on one
   filters the page. They have no rate, rank, gap, color or verdict, and the page says why.
@@ -128,7 +131,8 @@ The brief left these open, and they have been decided since.
   goals, then fewest shots, then lower cap. All are in view without scrolling the list.
 - Tabs that don't fit on one line, as on a phone, go on to another. So do a row's players, where the
   table's columns need the room.
-- "Luck" is an approximate 95% interval. It doesn't allow for teammates or opponents.
+- "Luck" is an approximate 95% interval. It doesn't allow for teammates or opponents. For pairs, the
+  warning about teammates is at the foot of the page.
 - The invented matches have no penalty shots, timeouts or shoot-outs.
 - The page reads only invented sheets, and the rules trust them. A goal counts for whoever had the
   ball, two with no restart between them make 200 per 100, and eight opponents can be out at once.

@@ -30,6 +30,11 @@ test "nonsense in an address is ignored" {
   expect read_address(each("?size=1", "?size=7", "?size=x", "?clear=x")) == Choices {}
 }
 
+test "any two head counts after play= are taken at their word" {
+  expect read_address("?play=7.x.6").situation == Situation { ours: 7, theirs: 6 }
+  expect read_address("?play=1.1").situation == Situation { ours: 1, theirs: 1 }
+}
+
 test "three clicks take a player in, out and back to unmarked" {
   var chosen = Choices {}
   chosen.click(:rigo)
