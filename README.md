@@ -173,13 +173,13 @@ Two things that many of them depend on are only tested:
   all those that were called on its defenders as it ended, and no others. A match's total is that of
   the defenders' exclusions on its sheet.
 
-**Figures and rankings** (rules 3 and 4)
+**Figures and rankings** (rules 3, 4, 14 and 16)
 
 - Each situation that came up is listed once. A selection has exactly the possessions of its
   situation that fit the marks, or on All play those of any situation.
 - A total has its possessions' time, and each side's own possessions, goals and exclusions earned. A
   rate is goals per 100 of those possessions, rounded to the nearest whole number. A goal difference
-  is the nearest whole number to the exact one.
+  per 100 is the nearest whole number to the exact one.
 - Each lineup that played in a situation has one row, made from its own possessions there, and there
   are no other rows.
 - Even play is judged by goal difference, an extra player by more goals scored, and a player down by
@@ -189,6 +189,8 @@ Two things that many of them depend on are only tested:
 - A rank is one more than the number of ranked lineups whose rounded figure is better. Scoring at
   least as often, while conceding no more often, is never judged to be worse.
 - Rounding can make two lineups tie, but never ranks one behind another that did no better.
+- A rate is compared with the team's just when it, the team's and the rate that the situation is
+  judged by all have enough possessions. That this agrees with the warning shown is only tested.
 - Each possession is in the right one of a pair's four rows, and their times add up to the whole.
   The marks for a row select just the play that it adds up.
 - The grid's figures for every pair, in both orders, are those of its Together row, under any marks.
@@ -196,6 +198,9 @@ Two things that many of them depend on are only tested:
   lineup. The zones have no gaps or overlaps inside the goal's frame, or in the pool short of 9.7 m
   out and 7.5 m to either side.
 - The order for drawing them has all of those shots, with the goals on top.
+- The scorers are those who took one of those shots and nobody else, each with his own goals and
+  shots, in the order above. Their goals add up to the goals that the rates count, if each was scored
+  by the side that had the ball.
 
 **A pair's verdict** (rules 6 to 8)
 
@@ -230,22 +235,24 @@ Two things that many of them depend on are only tested:
 - A unit is never called a partnership if the rest did as well without one of its players, or a
   clash if they did as badly, even before rounding.
 
-**All play** (rules 3, 12 and 13)
+**All play** (rules 3 and 12 to 14)
 
 - Under any marks, its time and each side's goals, possessions and shots are the sums of those in
   the situations that came up.
-- With no marks, a match's goals are its final score, if each was scored by the side that had the
-  ball. That invented matches are like that is only tested.
+- Its goal difference is the goals scored less the goals conceded, and there's none just when there
+  are no possessions.
+- With no marks, a match's goals and goal difference are those of its final score, if each goal was
+  scored by the side that had the ball. That invented matches are like that is only tested.
 - No lineup or unit has a rank, no unit has a gap and no pair has a verdict on All play, or from any
-  play that mixes head counts. That the grid has no colors there, and that the rates aren't compared
-  with the team's, is only tested.
+  play that mixes head counts. No rate on All play is compared with the team's. That the grid has no
+  colors there is only tested.
 - Each lineup that played has one row, made from all its possessions. The marks for that row select
   just the play with those very players, even if they were short-handed.
 
 **Where the proofs stop.** They say nothing of a calculation that stops with an error, as a sum too
 large for an Int would. They take the sheet at its word: a goal counts for the side that had the
 ball, whoever is said to have shot, and nothing stops more opponents being excluded than there are.
-Nothing is proved about inventing a season, or about who is credited with a goal or a save.
+Nothing is proved about inventing a season, or about who is credited with a save.
 
 ## What's checked as it runs
 
@@ -260,22 +267,24 @@ given a margin on All play.
 - The sizes of the margins for luck. Gaps and margins are compared with reckoning.tests for
   generated seasons and pairs, in all three kinds of play. So are the bands and the words on the
   page, for a drawn pair with each kind of verdict in each kind of play.
-- The zones' counts, the scorers and the saves.
+- The zones' counts and the saves, and that no scorer is listed twice.
 - That the address keeps the choices.
 - All that the page shows. site/src/panels.tests reads back the tabs, rates, squad, shot counts,
-  four ways, grid, lineups and replay, at ten drawn addresses, in four odd matches and after clicks.
-  It compares them with reckoning.tests, which works from the score sheets with none of the page's
-  rules. The draws are the same each time, and raising `draws` tries more.
+  scorers, saves, four ways, grid, lineups and replay, at ten drawn addresses, in four odd matches
+  and after clicks. It compares them with reckoning.tests, which works from the score sheets with
+  none of the page's rules. The draws are the same each time, and raising `draws` tries more.
 - All play, in the same way, under four drawn choices and after clicks on lineups of five, six and
   seven. Its figures are compared with the sums of the other tabs' at three addresses, and with the
-  22 scores of one season. That every tab is in view is tested at 360, 768, 1024 and 1280 pixels.
+  44 scores of two seasons. That every tab is in view is tested at 360, 768, 1024 and 1280 pixels.
 - The table of units, with its order, its switch and its words. Every row is compared with
-  reckoning.tests at each size, in a drawn season and under drawn choices. That it fits without
-  scrolling sideways is tested at 360, 768, 1024 and 1280 pixels.
+  reckoning.tests at each size, in a drawn season and under drawn choices.
+- That nothing scrolls sideways (rule 15). site/src/layout.tests tries 13 widths from 360 to 1280
+  pixels, with none to thirteen drawn marks and with each size of row. That all eleven scorers are
+  in view is tested at five widths.
 - That the arrow keys go through a player's partners, and that only a shot that's picked or pointed
   at is described. That the buttons which step through the shots cover no text.
-- Where shots are drawn, and the scorers, only at fixed addresses. Those tests' figures came from
-  the owner or from a program that isn't kept, and change if site/src/invent does.
+- Where shots are drawn, only at fixed addresses. Those tests' figures came from the owner or from
+  a program that isn't kept, and change if site/src/invent does.
 
 As a check on the claims themselves, rules/timekeeper.tests follows a match with a countdown for each
 exclusion. Its possessions are compared with the page's, for invented matches and for drawn sheets
