@@ -199,8 +199,8 @@ Two things that many of them depend on are only tested:
   out and 7.5 m to either side.
 - The order for drawing them has all of those shots, with the goals on top.
 - The scorers are those who took one of those shots and nobody else, each with his own goals and
-  shots, in the order above. Their goals add up to the goals that the rates count, if each was scored
-  by the side that had the ball.
+  shots. They're in order of most goals, then fewest shots, then lower cap. Their goals add up to
+  those that the rates count, if each was scored by the side that had the ball.
 
 **A pair's verdict** (rules 6 to 8)
 

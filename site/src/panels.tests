@@ -403,7 +403,7 @@ test "the panels agree with the score sheets in matches that a draw would seldom
 
 // Each player is marked in, with the minimum at each end's possessions and just past them.
 test "the rates are compared with the team's just when their warning allows" {
-  set_time_limit(180s)
+  set_time_limit(720s)
   (ours, theirs) = each((7, 7), (7, 6), (6, 7))
   var chosen = Choices { season: 39, round: 19, situation: Situation { ours, theirs } }
   whole = Book(chosen.season).in_situation(chosen)

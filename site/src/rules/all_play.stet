@@ -91,7 +91,8 @@ pub proof fn the_goals_are_the_final_score(sheet: Sheet, round: Int, total: Tall
   goals_are_shared_out(play, sheet.shots, side)
 }
 
-// So a lost match never reads as a win, nor a draw as either.
+// With no marks, a match's goal difference is that of its final score, so a loss never reads as a
+// win.
 pub proof fn the_difference_is_the_final_scores(sheet: Sheet, round: Int, total: Tally) {
   spec play = rebuild(sheet, round)
 
