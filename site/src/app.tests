@@ -86,6 +86,14 @@ test "another season has other figures, which a reload keeps" {
   expect tab.texts(css("#rates b")) == figures
 }
 
+test "the season after the last is season 0" {
+  set_time_limit(120s)
+  tab = open_tab("/?season=65535")
+  tab.click("Another season")
+  expect tab.address().contains("season=0&")
+  expect tab.is_visible("Tiszaparti Vidrák water polo · invented season 0")
+}
+
 test "the page fits a phone, a tablet and a small laptop" {
   set_time_limit(120s)
   tab = open_tab("/?in=4.6&out=9")

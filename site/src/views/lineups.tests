@@ -87,3 +87,40 @@ test "a click on any other lineup marks only its own players" {
   tab.click(css("#lineups tbody button"))
   expect tab.address().contains("in={caps}&out=&")
 }
+
+test "the minimum is each way only where both ends are shown" {
+  (play, ending) = each(("7.7", " each way"), ("all", " each way"), ("7.6", ""), ("6.7", ""))
+  expect open_tab("/?play={play}").texts(css("#lineups header label"))
+    == ["Judge by at least 15 possessions{ending}"]
+}
+
+test "the order is kept on going from lineups to units, and over a visit to All play" {
+  set_time_limit(120s)
+  tab = open_tab("/")
+  first_row = [".rank", ".time", ".difference"]
+  tab.click("Difference")
+  expect tab.texts(css("#lineups .cap"))[..7].join(" ") == "1 2 3 5 9 10 11"
+  expect first_row.map(cell => tab.texts(css(cell))[0]) == ["16", "18:59", "−16"]
+  tab.click("Units of 3")
+  expect tab.texts(css("#lineups .lineup small"))[..3] == ["Rigó", "Lantos", "Pintér"]
+  expect first_row.map(cell => tab.texts(css(cell))[0]) == ["150", "12:32", "−16"]
+  expect tab.texts(css(".conclusion"))[0] == "Could be luck"
+  tab.click(css(".situation", showing: "All play"))
+  tab.back()
+  expect tab.texts(css(".rank"))[0] == "150"
+}
+
+test "on All play, a single lineup is counted in the singular" {
+  tab = open_tab("/?play=all&in=1.4.6.7.8.9.10")
+  expect tab.texts(css(".counts")) == ["1 lineup"]
+  expect tab.texts(css("#lineups :is(.time, .scored, .conceded)"))
+    == ["39:04", "31 in 76", "2 in 61"]
+}
+
+test "an empty table says that no lineup fits, and not that none has enough possessions" {
+  (play, counts) = each(("7.7", "0 ranked, 0 unranked"), ("all", "0 lineups"))
+  tab = open_tab("/?play={play}&in=1.13")
+  expect tab.texts(css(".counts")) == [counts]
+  expect tab.is_visible("No lineup fits what you've chosen.")
+  expect not tab.has_text(css("#lineups"), "enough possessions")
+}

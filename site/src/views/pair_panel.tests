@@ -277,3 +277,48 @@ test "on All play, a pair can be picked, and a click on its row filters the page
   expect tab.texts(css("#rates h2")) == ["With Halász and Medve"]
   expect tab.texts(css("#time b")) == ["238:33"] and tab.is_visible("273 shots taken")
 }
+
+test "the note under the heading says what pairs are judged by" {
+  (choices, note) = each(
+    ("", "Goal difference per 100 possessions at 6 on 6. Higher is better."),
+    ("play=7.6", "Goals scored per 100 possessions at 6 on 5. Higher is better."),
+    ("play=6.7", "Goals conceded per 100 possessions at 5 on 6. Lower is better."),
+    ("play=all", "Time, goals and possessions in all play."),
+    (
+      "play=all&in=4",
+      "Time, goals and possessions in all play. Each pair is filtered by the other players that you've marked.",
+    ),
+  )
+  expect open_tab("/?{choices}").texts(css("#pairs header .note")) == [note]
+}
+
+test "a cell is spoken with its figure, and its tip has the counts at the ends that are shown" {
+  (play, spoken, tip, keepers) = each(
+    ("7.7", "+16", "scored 105 in 348, conceded 49 in 334", "too few possessions"),
+    ("6.7", "45", "conceded 34 in 75", "too few possessions"),
+    ("all", "238:33 together", "scored 158 in 434, conceded 83 in 410", "0:00 together"),
+  )
+  tab = open_tab("/?play={play}")
+  expect tab.attribute(css("#pair-4-6"), "aria-label") == "Halász and Medve: {spoken}"
+  expect tab.attribute(css("#pair-4-6"), "data-tip") == "Halász and Medve: {tip}"
+  expect tab.attribute(css("#pair-1-13"), "aria-label") == "Bodnár and Somogyi: {keepers}"
+}
+
+test "a dot in the grid is never together on All play, and too few possessions elsewhere" {
+  tab = open_tab("/?play=all&match=1")
+  expect tab.attribute(css("#pair-6-11"), "aria-label") == "Medve and Gulyás: 0:55 together"
+  expect tab.texts(css("#pair-6-11")) == ["0"] and tab.texts(css("#pair-3-8")) == ["·"]
+  expect tab.texts(css("#pairs .key span"))[1] == "A dot is never together"
+  tab.visit("/")
+  expect tab.texts(css("#pairs .key span"))[1] == "A dot is too few possessions"
+}
+
+test "on All play, no row has too few possessions, and the note doesn't mention bands" {
+  tab = open_tab("/?pair=7.10")
+  expect tab.texts(css("#way-neither .reason")) == ["Too few possessions"]
+  expect tab.has_text(css(".comparison .note"), "band")
+  tab.visit("/?play=all&pair=7.10")
+  expect tab.texts(css("#way-neither small")) == ["6:31 · scored 1 in 4, conceded 12 in 25"]
+  expect tab.texts(css(".comparison .note"))
+    == ["An excluded player counts as resting. Click a row to filter the page by it."]
+}

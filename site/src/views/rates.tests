@@ -57,3 +57,11 @@ test "with too few short-handed attacks, only the goals conceded are compared" {
   tab.visit("/?season=39&play=6.7&in=4&min=5")
   expect warnings(tab) == [] and compared(tab) == ["Level with the team", "4 worse", "4 worse"]
 }
+
+test "on All play, too few possessions at one end bring a warning, and change no figure" {
+  tab = open_tab("/?play=all&match=1&min=55")
+  expect warnings(tab) == []
+  tab.visit("/?play=all&match=1&min=56")
+  expect warnings(tab) == ["Too few possessions to judge by"]
+  expect tab.texts(css("#rates b")) == ["32:00", "20", "16", "+4"]
+}

@@ -42,3 +42,8 @@ test "the two goalkeepers were never in together" {
   expect tab.is_visible("This never happened at 6 on 6")
   expect tab.texts(css("#rates b")) == ["0:00", "–", "–", "–"]
 }
+
+test "a player who's both in and out in the address is in" {
+  tab = open_tab("/?in=4&out=4")
+  expect tab.texts(css("#rates h2")) == ["With Halász"] and tab.texts(css("#time b")) == ["303:08"]
+}
