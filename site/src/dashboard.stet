@@ -11,7 +11,7 @@ pub live chosen = choices.from_address(name => router.query(name) else "")
 // The slow work below reads these, so that it's only done again when its own choice changes.
 live season_number = @chosen.season
 live round = @chosen.round
-live situation = @chosen.situation
+pub live situation = @chosen.situation
 
 pub live matches = season.invent(@season_number)
 
@@ -20,6 +20,7 @@ pub live possessions = @matches
   .flat_map(played => played.possessions)
 
 pub live judged_by = measure.for_situation(@situation)
+pub live ends = measure.ends_shown(@situation)
 pub live is_all_play = @situation is none
 
 // The play of the chosen tab, and the part of it that fits the marks.

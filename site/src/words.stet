@@ -2,7 +2,7 @@
 import ./choices { Choices }
 import ./invent/season { Match }
 import ./rules/events { quarter_seconds }
-import ./rules/measure { Measure }
+import ./rules/measure { Ends, Measure }
 import ./rules/pairs { Gap }
 import ./rules/sheet { Situation }
 import ./rules/squad { Player }
@@ -32,14 +32,14 @@ pub fn rate(judged_by: Measure, total: Tally) -> Text {
   if judged_by == :net { signed(judged_by.rate(total)) } else { plain(judged_by.rate(total)) }
 }
 
-// The goals and possessions that a rate comes from.
-pub fn record(judged_by: Measure, total: Tally) -> Text {
+// The goals and possessions at those ends.
+pub fn record(ends: Ends, total: Tally) -> Text {
   scored = "scored {total.ours.goals} in {total.ours.possessions}"
   conceded = "conceded {total.theirs.goals} in {total.theirs.possessions}"
-  match judged_by {
-    :net | :unjudged => "{scored}, {conceded}"
-    :scoring => scored
-    :conceding => conceded
+  match ends {
+    :attack => scored
+    :defense => conceded
+    :both => "{scored}, {conceded}"
   }
 }
 

@@ -4,11 +4,14 @@
 import ./sheet { Situation }
 import ./tally { Attack, Tally, net_rate_keeps_order, rounding_keeps_order }
 
-pub table Measure | label: Str {
-  net             | "Goal difference"
-  scoring         | "Goals scored"
-  conceding       | "Goals conceded"
-  unjudged        | "Not judged"
+// The ends of the pool whose possessions count: where we attack, where we defend, or both.
+pub type Ends = attack | defense | both
+
+pub table Measure | label: Str | ends: Ends {
+  net             | "Goal difference" | :both
+  scoring         | "Goals scored" | :attack
+  conceding       | "Goals conceded" | :defense
+  unjudged        | "Not judged" | :both
 }
 
 // The fewest possessions that are enough to judge by.
@@ -22,6 +25,23 @@ pub fn for_situation(situation: Situation?) -> Measure {
   count = situation else return :unjudged
   if count.ours > count.theirs { return :scoring }
   if count.ours < count.theirs { :conceding } else { :net }
+}
+
+// A situation shows the ends that it's judged by, and all play shows both.
+pub fn ends_shown(situation: Situation?) -> Ends {
+  claim (result == :attack) == (situation is some(count) and count.ours > count.theirs)
+  claim (result == :defense) == (situation is some(count) and count.ours < count.theirs)
+
+  for_situation(situation).ends
+}
+
+// Play at both ends is only as sound as its thinner end.
+pub fn Ends.possessions(self, tally: Tally) -> Int {
+  match self {
+    :attack => tally.ours.possessions
+    :defense => tally.theirs.possessions
+    :both => min(tally.ours.possessions, tally.theirs.possessions)
+  }
 }
 
 // Goals per 100 possessions.
@@ -41,7 +61,7 @@ pub fn Measure.rate(self, tally: Tally) -> Int? {
   }
 }
 
-// How many possessions a rate rests on. A goal difference is only as sound as its thinner end.
+// How many possessions a rate rests on.
 pub fn Measure.evidence(self, tally: Tally) -> Int {
   // There are enough just when each end that's measured has enough.
   claim if self != :unjudged {
@@ -55,12 +75,7 @@ pub fn Measure.evidence(self, tally: Tally) -> Int {
   // No amount of mixed play is enough.
   claim if self == :unjudged { result == 0 }
 
-  match self {
-    :net => min(tally.ours.possessions, tally.theirs.possessions)
-    :scoring => tally.ours.possessions
-    :conceding => tally.theirs.possessions
-    :unjudged => 0
-  }
+  if self == :unjudged { 0 } else { @ends.possessions(tally) }
 }
 
 // The rate, turned so that higher is always better. It's none if there's too little to judge by.

@@ -77,7 +77,7 @@ view Way(pair: Pair, shown: Part, total: Tally, scale: Scale) {
     </span>
     <strong>{title(pair, shown)}</strong>
     <small class="record">
-      "{words.duration(total.seconds)} · {words.record(dashboard.judged_by, total)}"
+      "{words.duration(total.seconds)} · {words.record(dashboard.ends, total)}"
     </small>
     if estimate(total) is some(found) {
       (low, high) =

@@ -142,7 +142,7 @@ pub view Lineups() {
           "Judge by at least "
           <b>"{@minimum}"</b>
           " possessions"
-          if dashboard.judged_by is :net | :unjudged { " each way" }
+          if dashboard.ends == :both { " each way" }
         </span>
         <input
           type="range"

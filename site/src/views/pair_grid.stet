@@ -70,7 +70,7 @@ view Cell(pair: Pair, total: Tally) {
     style.--depth="{100 * min((@gap else 0).abs(), widest_gap) / widest_gap}%"
     aria-label="{@names}: {@spoken}"
     aria-pressed={pair == dashboard.chosen.pair}
-    data-tip="{@names}: {words.record(dashboard.judged_by, total)}"
+    data-tip="{@names}: {words.record(dashboard.ends, total)}"
     on.click={dashboard.choose(it => it.pair = pair)}
   >
     if dashboard.is_all_play and total.seconds > 0 {

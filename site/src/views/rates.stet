@@ -9,8 +9,7 @@ import ../words
 pub view Rates() {
   live total = dashboard.selected_tally
   live play = dashboard.chosen.situation.map(words.head_count)
-  live ends: Measure = if dashboard.is_all_play { :net } else { dashboard.judged_by }
-  live evidence = @ends.evidence(@total)
+  live evidence = dashboard.ends.possessions(@total)
 
   <section class="panel" id="rates">
     <header>
