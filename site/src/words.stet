@@ -4,6 +4,7 @@ import ./invent/season { Match }
 import ./rules/events { quarter_seconds }
 import ./rules/measure { Ends, Measure }
 import ./rules/pairs { Gap }
+import ./rules/rates { Warning }
 import ./rules/sheet { Situation }
 import ./rules/squad { Player }
 import ./rules/tally { Tally }
@@ -46,9 +47,18 @@ pub fn record(ends: Ends, total: Tally) -> Text {
 // Water polo leaves the goalkeepers out of the count.
 pub fn head_count(situation: Situation) -> Text { "{situation.ours - 1} on {situation.theirs - 1}" }
 
-// This follows a heading or a warning, as in "Lineups at 6 on 6".
+// This follows a heading, as in "Lineups at 6 on 6".
 pub fn during(situation: Situation?) -> Text {
   if situation is some(count) { "at {head_count(count)}" } else { "in all play" }
+}
+
+pub fn warning(found: Warning, situation: Situation?) -> Text {
+  match found {
+    :no_play if situation is some(count) => "This never happened at {head_count(count)}"
+    :no_play => "This never happened"
+    :too_few => "Too few possessions to judge by"
+    :too_few_short_handed => "Too few short-handed attacks to judge by"
+  }
 }
 
 pub fn situation_name(situation: Situation) -> Text {

@@ -157,30 +157,6 @@ pub fn Measure.gain(self, tally: Tally, other: Tally, minimum: Minimum) -> Int? 
   (try @merit(tally, minimum)) - (try @merit(other, minimum))
 }
 
-// How much better one `figure` of some play is than the team's, in a situation that's judged by
-// this measure. `own` is part of the team's play.
-pub fn Measure.against_team(
-  self,
-  figure: Measure,
-  own: Tally,
-  team: Tally,
-  minimum: Minimum,
-) -> Int? {
-  // Mixed play is never compared, nor is a figure with too few possessions behind it. Nor is any
-  // figure, if there are too few at an end that the situation is judged by.
-  claim if result is not none {
-    self != :unjudged
-      and (own.ours.possessions >= minimum or (self == :conceding and figure == :conceding))
-      and (own.theirs.possessions >= minimum or (self == :scoring and figure == :scoring))
-  }
-
-  // Any other figure is compared as a pair's is.
-  claim if @evidence(own) >= minimum { result == figure.gain(own, team, minimum) }
-
-  if @evidence(own) < minimum { return none }
-  figure.gain(own, team, minimum)
-}
-
 // How far luck alone could move a rate, nineteen times in twenty, in goals per 100 possessions.
 pub fn Measure.margin(self, tally: Tally) -> F64 {
   total = match self {

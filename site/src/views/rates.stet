@@ -1,66 +1,81 @@
-// The scoring rates of the selected play, beside the whole team's in the same situation. All play
-// mixes situations, so there they stand alone.
+// The scoring rates of the selected play, beside the whole team's in the same situation.
 import ../dashboard
 import ../rules/events { Side }
 import ../rules/measure { Measure }
-import ../rules/tally { per_hundred }
+import ../rules/rates
+import ../rules/sheet { Situation }
+import ../rules/tally { Tally, per_hundred }
 import ../words
 
 pub view Rates() {
   live total = dashboard.selected_tally
-  live play = dashboard.chosen.situation.map(words.head_count)
-  live evidence = dashboard.ends.possessions(@total)
+  live warning = rates.warning(dashboard.situation, @total, dashboard.chosen.minimum)
 
   <section class="panel" id="rates">
     <header>
       <h2 aria-live="polite">{words.selection(dashboard.chosen)}</h2>
-      if @total.seconds == 0 {
-        <span class="badge warning">
-          if @play is some(count) {
-            "This never happened at {count}"
-          } else {
-            "This never happened"
-          }
-        </span>
-      } else if @evidence < dashboard.chosen.minimum {
-        <span class="badge warning">"Too few possessions to judge by"</span>
-      } else if 0 < Measure.net.evidence(@total) < dashboard.chosen.minimum {
-        // Uneven play is judged at one end, but both are shown here.
-        <span class="badge warning">"Too few short-handed attacks to judge by"</span>
+      if @warning is some(warning) {
+        <span class="badge warning">{words.warning(warning, dashboard.situation)}</span>
       }
     </header>
     <dl>
-      <div id="time">
-        <dt>"Time played"</dt>
-        <dd><b>{words.duration(@total.seconds)}</b>" minutes"</dd>
-        if per_hundred(@total.seconds, dashboard.whole_tally.seconds) is some(share) {
-          <dd>"{share}% of all {@play else "play"}"</dd>
-        }
-        if dashboard.is_all_play and not dashboard.chosen.marks.is_empty() {
-          <dd>"Pick a situation to compare with the team"</dd>
-        }
-      </div>
-      <GoalRate side={:us}/>
-      <GoalRate side={:them}/>
-      <div id="difference">
-        <dt>"Goal difference"</dt>
-        if dashboard.is_all_play {
-          <DifferenceInGoals difference={@total.goal_difference()}/>
-        } else {
-          <dd><b>{words.signed(@total.net_rate())}</b>" per 100 each way"</dd>
-          if @total.net_rate() is none {
-            <dd>"Needs play at both ends"</dd>
-          } else {
-            <dd>"Give or take {Measure.net.margin(@total).to_fixed(0)} for luck"</dd>
-          }
-          <AgainstTeam figure={:net}/>
-        }
-      </div>
+      if dashboard.situation is some(situation) {
+        <InSituation situation={situation} total={@total}/>
+      } else {
+        <OnAllPlay total={@total}/>
+      }
     </dl>
   </section>
 }
 
-view GoalRate(side: Side) {
+view InSituation(situation: Situation, total: Tally) {
+  <TimePlayed seconds={total.seconds} play={words.head_count(situation)}/>
+  <GoalRate side={:us}><AgainstTeam figure={:scoring}/></GoalRate>
+  <GoalRate side={:them}><AgainstTeam figure={:conceding}/></GoalRate>
+  <Difference>
+    <dd><b>{words.signed(total.net_rate())}</b>" per 100 each way"</dd>
+    if total.net_rate() is none {
+      <dd>"Needs play at both ends"</dd>
+    } else {
+      <dd>"Give or take {Measure.net.margin(total).to_fixed(0)} for luck"</dd>
+    }
+    <AgainstTeam figure={:net}/>
+  </Difference>
+}
+
+// All play mixes situations, so nothing is compared with the team. Its difference is in plain
+// goals, since an exclusion splits an attack into two possessions, and so a net rate could point
+// the opposite way from the score.
+view OnAllPlay(total: Tally) {
+  <TimePlayed seconds={total.seconds} play="play">
+    if not dashboard.chosen.marks.is_empty() {
+      <dd>"Pick a situation to compare with the team"</dd>
+    }
+  </TimePlayed>
+  <GoalRate side={:us}/>
+  <GoalRate side={:them}/>
+  <Difference>
+    <dd>
+      <b>{words.signed(total.goal_difference())}</b>
+      if total.goal_difference() is some(goals) {
+        if goals.abs() == 1 { " goal" } else { " goals" }
+      }
+    </dd>
+  </Difference>
+}
+
+view TimePlayed(seconds: Int, play: Str, children: view()) {
+  <div id="time">
+    <dt>"Time played"</dt>
+    <dd><b>{words.duration(seconds)}</b>" minutes"</dd>
+    if per_hundred(seconds, dashboard.whole_tally.seconds) is some(share) {
+      <dd>"{share}% of all {play}"</dd>
+    }
+    children()
+  </div>
+}
+
+view GoalRate(side: Side, children: view()) {
   live attack = dashboard.selected_tally.attack(side)
 
   <div id="goals-{side.name}">
@@ -78,24 +93,18 @@ view GoalRate(side: Side) {
         "{@attack.exclusions_earned.with_noun("exclusion", "exclusions")} {if side == :us { "earned" } else { "given away" }}"
       </dd>
     }
-    <AgainstTeam figure={if side == :us { :scoring } else { :conceding }}/>
+    children()
   </div>
 }
 
-// An exclusion splits an attack into two possessions, so over all play a difference per 100 could
-// point the opposite way from the score.
-view DifferenceInGoals(difference: Int?) {
-  <dd>
-    <b>{words.signed(difference)}</b>
-    if difference is some(goals) {
-      if goals.abs() == 1 { " goal" } else { " goals" }
-    }
-  </dd>
+view Difference(children: view()) {
+  <div id="difference"><dt>"Goal difference"</dt>children()</div>
 }
 
 view AgainstTeam(figure: Measure) {
-  live gain = dashboard.judged_by.against_team(
-    figure, dashboard.selected_tally, dashboard.whole_tally, dashboard.chosen.minimum,
+  live gain = rates.against_team(
+    dashboard.situation, figure, dashboard.selected_tally, dashboard.whole_tally,
+    dashboard.chosen.minimum,
   )
 
   if not dashboard.chosen.marks.is_empty() and @gain is some(gain) {
