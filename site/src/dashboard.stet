@@ -12,6 +12,7 @@ pub live chosen = choices.from_address(name => router.query(name) else "")
 live season_number = @chosen.season
 live round = @chosen.round
 pub live situation = @chosen.situation
+pub live minimum = @chosen.minimum
 
 pub live matches = season.invent(@season_number)
 

@@ -23,7 +23,7 @@
 .record { grid-area: record }
 .reason { grid-area: plot; text-align: center }
 .way b { grid-area: rate; font-size: 1.5rem; text-align: end }
-.thin b { color: var(--muted-foreground); font-weight: 400 }
+.thin { color: var(--muted-foreground); font-weight: 400 }
 
 .plot { position: relative; grid-area: plot; height: 1.6rem }
 .plot::after { content: ""; position: absolute; inset: 0 auto 0 50%; border-left: 1.5px dashed var(--muted-foreground) }

@@ -1,11 +1,40 @@
 // A pair together, each alone and both resting, on one scale.
 import ./cap { Cap }
 import ../dashboard
+import ../rules/measure { Measure }
 import ../rules/pairs { Conclusion, Pair, Part, Verdict }
 import ../rules/sample { Sample }
 import ../rules/squad { Player }
 import ../rules/tally { Tally }
 import ../words
+
+// A rate as it's written, and where it and the ends of its band are, in percent of the scale.
+data Plot { rate: Text, low: F64, middle: F64, high: F64 }
+
+// What a row has beside its time and counts.
+type Rating = left_out | too_few | rated(Plot)
+
+// All that differs between a situation and all play. There's a rating for each Part.
+data Judgment { ratings: List<Rating>, verdict: Verdict?, without_verdict: Text, about_bands: Text }
+
+fn on_all_play() -> Judgment {
+  Judgment {
+    ratings: Part.all.map(_ => Rating.left_out),
+    verdict: none,
+    without_verdict: "All play mixes situations, so pairs aren't judged here. Pick a situation to compare them.",
+    about_bands: "",
+  }
+}
+
+fn in_situation(judged_by: Measure, totals: [Tally], verdict: Verdict?) -> Judgment {
+  scale = scale_for(judged_by, totals)
+  Judgment {
+    ratings: totals.map(total => rating(judged_by, total, scale)),
+    verdict,
+    without_verdict: "These two have too few possessions together, or too few apart, to be judged.",
+    about_bands: "Each band shows how far luck could move that figure, and the dashed line is the whole team. ",
+  }
+}
 
 data Estimate { rate: F64, margin: F64 }
 
@@ -14,18 +43,27 @@ data Scale { middle: F64, reach: F64 }
 
 fn Scale.percent(self, rate: F64) -> F64 { (50.0 + 50.0 * (rate - @middle) / @reach).round() }
 
-fn estimate(total: Tally) -> Estimate? {
-  judged_by = dashboard.judged_by
-  if judged_by.evidence(total) < dashboard.chosen.minimum { return none }
+fn estimate(judged_by: Measure, total: Tally) -> Estimate? {
+  if judged_by.evidence(total) < dashboard.minimum { return none }
   Estimate { rate: F64(try judged_by.rate(total)), margin: judged_by.margin(total) }
 }
 
-fn scale_for(totals: [Tally]) -> Scale {
-  middle = F64(dashboard.judged_by.rate(dashboard.whole_tally) else 0)
+fn scale_for(judged_by: Measure, totals: [Tally]) -> Scale {
+  middle = F64(judged_by.rate(dashboard.whole_tally) else 0)
   reaches = totals
-    .filter_map(total => estimate(total))
+    .filter_map(total => estimate(judged_by, total))
     .map(each => (each.rate - middle).abs() + each.margin)
   Scale { middle, reach: reaches.max() else 1.0 }
+}
+
+fn rating(judged_by: Measure, total: Tally, scale: Scale) -> Rating {
+  found = estimate(judged_by, total) else return :too_few
+  :rated(Plot {
+    rate: words.rate(judged_by, total),
+    low: scale.percent(found.rate - found.margin),
+    middle: scale.percent(found.rate),
+    high: scale.percent(found.rate + found.margin),
+  })
 }
 
 fn title(pair: Pair, shown: Part) -> Text {
@@ -39,23 +77,26 @@ fn title(pair: Pair, shown: Part) -> Text {
 
 pub view FourWays(pair: Pair, sample: Sample) {
   live totals = Part.all.map(each => pair.tally(sample, each))
-  live scale = scale_for(@totals)
+  live judgment = if dashboard.situation is some(situation) {
+    verdict = pair.verdict(sample, dashboard.minimum)
+    in_situation(measure.for_situation(situation), @totals, verdict)
+  } else {
+    on_all_play()
+  }
 
   <div class="ways">
     for index, each in Part.all key index {
-      <Way pair={pair} shown={each} total={@totals[index]} scale={@scale}/>
+      <Way pair={pair} shown={each} total={@totals[index]} rating={@judgment.ratings[index]}/>
     }
   </div>
-  <Summary pair={pair} verdict={pair.verdict(sample, dashboard.chosen.minimum)}/>
+  <Summary pair={pair} verdict={@judgment.verdict} without_verdict={@judgment.without_verdict}/>
   <p class="note">
-    if not dashboard.is_all_play {
-      "Each band shows how far luck could move that figure, and the dashed line is the whole team. "
-    }
+    {@judgment.about_bands}
     "An excluded player counts as resting. Click a row to filter the page by it."
   </p>
 }
 
-view Way(pair: Pair, shown: Part, total: Tally, scale: Scale) {
+view Way(pair: Pair, shown: Part, total: Tally, rating: Rating) {
   live is_marked = pair.marks_for(shown, dashboard.chosen.marks) == dashboard.chosen.marks
 
   fn toggle() {
@@ -66,7 +107,6 @@ view Way(pair: Pair, shown: Part, total: Tally, scale: Scale) {
 
   <button
     class="plain way"
-    class.thin={estimate(total) is none}
     id="way-{shown.name}"
     aria-pressed={@is_marked}
     on.click={toggle()}
@@ -79,27 +119,26 @@ view Way(pair: Pair, shown: Part, total: Tally, scale: Scale) {
     <small class="record">
       "{words.duration(total.seconds)} · {words.record(dashboard.ends, total)}"
     </small>
-    if estimate(total) is some(found) {
-      (low, high) =
-        (scale.percent(found.rate - found.margin), scale.percent(found.rate + found.margin))
-      <span class="plot">
-        <span class="band" style.left="{low}%" style.width="{high - low}%"></span>
-        <span class="ball" style.left="{scale.percent(found.rate)}%"></span>
-      </span>
-    } else if total.seconds == 0 {
+    if total.seconds == 0 {
       <small class="reason">"Never happened"</small>
-    } else if not dashboard.is_all_play {
+    } else if rating == :too_few {
       <small class="reason">"Too few possessions"</small>
     }
-    if not dashboard.is_all_play {
-      <b>
-        if estimate(total) is none { "–" } else { {words.rate(dashboard.judged_by, total)} }
-      </b>
+    match rating {
+      :left_out => {}
+      :too_few => <b class="thin">"–"</b>
+      :rated(plot) => {
+        <span class="plot">
+          <span class="band" style.left="{plot.low}%" style.width="{plot.high - plot.low}%"></span>
+          <span class="ball" style.left="{plot.middle}%"></span>
+        </span>
+        <b>{plot.rate}</b>
+      }
     }
   </button>
 }
 
-view Summary(pair: Pair, verdict: Verdict?) {
+view Summary(pair: Pair, verdict: Verdict?, without_verdict: Str) {
   conclusion = verdict?.conclusion()
 
   <p
@@ -114,10 +153,8 @@ view Summary(pair: Pair, verdict: Verdict?) {
       ", and "
       <Against player={pair.second} gain={found.second.gain} has_unit={found.first.gain == 0}/>
       ". {ending(found.conclusion())}"
-    } else if dashboard.is_all_play {
-      "All play mixes situations, so pairs aren't judged here. Pick a situation to compare them."
     } else {
-      "These two have too few possessions together, or too few apart, to be judged."
+      {without_verdict}
     }
   </p>
 }

@@ -82,14 +82,13 @@ fn columns_for(judged_by: Measure, has_units: Bool) -> List<data_table.Column> {
 pub view Lineups() {
   var query = data_table.Query { page_size: 10 }
 
-  live minimum = dashboard.chosen.minimum
-  live standings = ranking.standings(dashboard.whole, @minimum)
+  live standings = ranking.standings(dashboard.whole, dashboard.minimum)
   live unit_size = dashboard.chosen.unit_size
   live marks = dashboard.chosen.marks
   live has_verdicts = @unit_size is not none and not dashboard.is_all_play
   live only_clear = @has_verdicts and dashboard.chosen.only_clear_units
   live fitting_units =
-    @unit_size.map(size => units.shown(dashboard.whole, @marks, size, @minimum)) else []
+    @unit_size.map(size => units.shown(dashboard.whole, @marks, size, dashboard.minimum)) else []
   live rows = if @unit_size is none {
     @standings.filter(each => sample.fits(each.lineup, @marks)).map(each => Row(each))
   } else {
@@ -140,7 +139,7 @@ pub view Lineups() {
       <label>
         <span>
           "Judge by at least "
-          <b>"{@minimum}"</b>
+          <b>"{dashboard.minimum}"</b>
           " possessions"
           if dashboard.ends == :both { " each way" }
         </span>
@@ -149,7 +148,7 @@ pub view Lineups() {
           aria-label="Fewest possessions"
           min={lowest_minimum}
           max={highest_minimum}
-          value={@minimum}
+          value={dashboard.minimum}
           on.input={dashboard.choose(it => it.minimum = value, drag: "minimum")}
         />
       </label>

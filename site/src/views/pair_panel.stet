@@ -1,6 +1,7 @@
 import ./four_ways { FourWays }
 import ./pair_grid { PairGrid }
 import ../dashboard
+import ../rules/measure
 import ../rules/pairs { Pair }
 import ../rules/squad { Player }
 import ../words
@@ -15,9 +16,10 @@ pub view PairPanel() {
       <hgroup>
         <h2>"Who works well together?"</h2>
         <p class="note">
-          if dashboard.chosen.situation is some(situation) {
-            "{dashboard.judged_by.label} per 100 possessions at {words.head_count(situation)}. "
-            if dashboard.judged_by == :conceding { "Lower is better." } else { "Higher is better." }
+          if dashboard.situation is some(situation) {
+            judged_by = measure.for_situation(situation)
+            "{judged_by.label} per 100 possessions at {words.head_count(situation)}. "
+            if judged_by == :conceding { "Lower is better." } else { "Higher is better." }
           } else {
             "Time, goals and possessions in all play."
           }

@@ -9,7 +9,7 @@ import ../words
 
 pub view Rates() {
   live total = dashboard.selected_tally
-  live warning = rates.warning(dashboard.situation, @total, dashboard.chosen.minimum)
+  live warning = rates.warning(dashboard.situation, @total, dashboard.minimum)
 
   <section class="panel" id="rates">
     <header>
@@ -104,7 +104,7 @@ view Difference(children: view()) {
 view AgainstTeam(figure: Measure) {
   live gain = rates.against_team(
     dashboard.situation, figure, dashboard.selected_tally, dashboard.whole_tally,
-    dashboard.chosen.minimum,
+    dashboard.minimum,
   )
 
   if not dashboard.chosen.marks.is_empty() and @gain is some(gain) {
