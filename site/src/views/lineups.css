@@ -1,4 +1,3 @@
-header label { width: 18rem; gap: 0; font-size: 0.85rem; font-weight: 400 }
 .pages { margin-top: 0.6rem }
 .alert { margin-bottom: 0.8rem }
 small { color: var(--muted-foreground); font-weight: 400 }
@@ -10,7 +9,6 @@ button.plain:is(:hover, [aria-pressed=true]) { outline: 1px solid var(--primary)
 
 .controls, .gaps { margin-bottom: 0.8rem }
 .controls { justify-content: space-between }
-.controls label { font-size: 0.85rem; font-weight: 400 }
 .units { --player-width: 3.7rem }
 .gap { color: var(--muted-foreground); font-size: 0.72rem; font-weight: 400; line-height: 1.3; text-align: center; white-space: normal }
 .gap b { color: var(--foreground) }

@@ -4,7 +4,7 @@
 import fields
 import extra/data_table
 import ./cap { Lineup }
-import ../choices { highest_minimum, lowest_minimum }
+import ./lineup_controls { MinimumSlider, OnlyClearSwitch, Sizes }
 import ../dashboard
 import ../rules/measure { Measure }
 import ../rules/pairs { Conclusion, Gap }
@@ -136,36 +136,11 @@ pub view Lineups() {
           " Click a {@noun} to filter the page by it."
         </p>
       </hgroup>
-      <label>
-        <span>
-          "Judge by at least "
-          <b>"{dashboard.minimum}"</b>
-          " possessions"
-          if dashboard.ends == :both { " each way" }
-        </span>
-        <input
-          type="range"
-          aria-label="Fewest possessions"
-          min={lowest_minimum}
-          max={highest_minimum}
-          value={dashboard.minimum}
-          on.input={dashboard.choose(it => it.minimum = value, drag: "minimum")}
-        />
-      </label>
+      <MinimumSlider/>
     </header>
     <div class="row controls">
       <Sizes/>
-      if @has_verdicts {
-        <label>
-          <input
-            type="checkbox"
-            role="switch"
-            checked={@only_clear}
-            on.change={dashboard.choose(it => it.only_clear_units = checked)}
-          />
-          "Only partnerships and clashes"
-        </label>
-      }
+      if @has_verdicts { <OnlyClearSwitch/> }
     </div>
     if @has_verdicts {
       <p class="note gaps">
@@ -182,25 +157,6 @@ pub view Lineups() {
     </data_table.Table>
     <data_table.Footer table={@table} class="pages"/>
   </section>
-}
-
-view Sizes() {
-  live chosen = dashboard.chosen.unit_size
-
-  <div class="segmented" role="group" aria-label="What to rank">
-    <button aria-pressed={@chosen is none} on.click={dashboard.choose(it => it.unit_size = none)}>
-      "Whole lineups"
-    </button>
-    for size in units.smallest..=units.largest {
-      <button
-        aria-label="Units of {size}"
-        aria-pressed={@chosen == size}
-        on.click={dashboard.choose(it => it.unit_size = size)}
-      >
-        <span><span class="wide-only">"Units of "</span>"{size}"</span>
-      </button>
-    }
-  </div>
 }
 
 view Cell(row: Row, field: Str) {
