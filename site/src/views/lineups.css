@@ -1,31 +1,7 @@
-.pages { margin-top: 0.6rem }
-.alert { margin-bottom: 0.8rem }
-small { color: var(--muted-foreground); font-weight: 400 }
-:is(.scored, .conceded) small { display: block; font-size: 0.72rem; line-height: 1.1 }
-b.rank, .difference { font-size: 1.15rem }
-
-button.plain { max-width: 100%; padding: 0.1rem 0.2rem; border-radius: 8px; cursor: pointer }
-button.plain:is(:hover, [aria-pressed=true]) { outline: 1px solid var(--primary); background: var(--selected) }
-
-.controls, .gaps { margin-bottom: 0.8rem }
+.controls, .gaps, .alert { margin-bottom: 0.8rem }
 .controls { justify-content: space-between }
-.units { --player-width: 3.7rem }
-.gap { color: var(--muted-foreground); font-size: 0.72rem; font-weight: 400; line-height: 1.3; text-align: center; white-space: normal }
-.gap b { color: var(--foreground) }
-.better { color: var(--better); font-weight: 700 }
-.worse { color: var(--worse); font-weight: 700 }
 
-/* The rows are cards up to this width. Beyond it the players get the room that the figures leave,
-   and take two even lines if they need to. */
-@media (width > 768px) {
-  .panel :global(:is(th, td)) { padding-inline: 0.25rem }
-  .units :global(:is(th, td):last-child) { padding-inline-start: 1rem }
-  .panel :global(.lineup) { display: block; white-space: normal; text-wrap: balance }
-  .panel :global(.lineup > span) { display: inline-flex; margin-block: 0.1rem; vertical-align: top }
-}
-
+/* On a phone, lineup_table.css keeps a row's players within this panel's width. */
 @media (max-width: 600px) {
-  :is(.scored, .conceded) small { display: inline; margin-left: 0.4rem }
   .panel { container-type: inline-size }
-  button.plain { max-width: 100cqw }
 }
