@@ -17,10 +17,10 @@ html { scroll-padding-top: 5rem }
 html, body { background: var(--page) }
 
 /* Each kind of play has one color wherever it's drawn. */
-.play-net { --play: light-dark(#1c86c4, #4aaee8) }
-.play-scoring { --play: light-dark(#e0a100, #ffd23f) }
-.play-conceding { --play: light-dark(#8a4fc7, #b98cf0) }
-.play-unjudged { --play: light-dark(#7d8f9e, #a9b8c4) }
+.play-even { --play: light-dark(#1c86c4, #4aaee8) }
+.play-extra { --play: light-dark(#e0a100, #ffd23f) }
+.play-down { --play: light-dark(#8a4fc7, #b98cf0) }
+.play-all { --play: light-dark(#7d8f9e, #a9b8c4) }
 
 .panel {
   min-width: 0;

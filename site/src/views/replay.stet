@@ -1,11 +1,11 @@
 // One match second by second, which shows how the lineups were rebuilt.
 import icons { Icon }
 import ./cap { Lineup }
+import ./colors
 import ./rota_chart { RotaChart }
 import ../dashboard
 import ../invent/season { Match, Round }
 import ../rules/events { Second, match_seconds }
-import ../rules/measure
 import ../rules/squad { Player }
 import ../words
 
@@ -66,9 +66,9 @@ pub view Replay() {
     <Scoreboard shown={@played} now={@second}/>
     <RotaChart played={@played} second={@second} on.seek={@second = value}/>
     <p class="note key">
-      <span class="play-net">"Even play"</span>
-      <span class="play-scoring">"Extra player"</span>
-      <span class="play-conceding">"Player down"</span>
+      <span class="play-even">"Even play"</span>
+      <span class="play-extra">"Extra player"</span>
+      <span class="play-down">"Player down"</span>
       <span class="serving">"Serving an exclusion"</span>
     </p>
   </section>
@@ -83,7 +83,7 @@ view Scoreboard(shown: Match, now: Second) {
     Player.all.filter(player => sheet.is_excluded(player, now) or sheet.has_fouled_out(player, now))
 
   <div class="moment">
-    <div class="board play-{measure.for_situation(situation).name}">
+    <div class="board {colors.class_for(situation)}">
       <b>"{sheet.score_at(:us, now)}–{sheet.score_at(:them, now)}"</b>
       <span>{words.game_clock(now)}</span>
       <span>

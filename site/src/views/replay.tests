@@ -33,7 +33,7 @@ test "the chart has the match's goals and exclusions, and brings out the selecte
   expect tab.count(css(".exclusion[x='44'][y='74'][width='9']")) == 1
 
   // Medve's lane is at 72, and is empty while the other six defend.
-  expect tab.count(css(".play-conceding rect[x='44'][width='9']")) == 6
+  expect tab.count(css(".play-down rect[x='44'][width='9']")) == 6
   expect tab.count(css(".stretch rect[x='0'][y='72']")) == 1
   expect tab.count(css(".stretch rect[x='44'][y='72']")) == 0
   tab.click(css("#player-4"))

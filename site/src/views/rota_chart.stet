@@ -1,9 +1,9 @@
 // One match from left to right, with a lane for each player. Across, a unit is a second, and down
 // it's a tenth of a lane. The two lanes at the top have the goals.
+import ./colors
 import ../dashboard
 import ../invent/season { Match }
 import ../rules/events { Second, match_seconds, quarter_seconds }
-import ../rules/measure
 import ../rules/possessions { Possession }
 import ../rules/sample
 import ../rules/squad { Player }
@@ -56,11 +56,11 @@ pub view RotaChart(played: Match, second: Second, on.seek: Second) {
 }
 
 view Stretch(possession: Possession) {
-  live is_selected = sample.is_in(possession, dashboard.chosen.situation)
+  live is_selected = sample.is_in(possession, dashboard.situation)
     and sample.fits(possession.water.lineup, dashboard.chosen.marks)
 
   <g
-    class="stretch play-{measure.for_situation(possession.situation()).name}"
+    class="stretch {colors.class_for(possession.situation())}"
     class.selected={@is_selected}
   >
     for player in possession.water.lineup {

@@ -1,6 +1,6 @@
 import widgets/tabs
+import ./colors
 import ../dashboard
-import ../rules/measure
 import ../rules/sample { Sample }
 import ../rules/sheet { Situation }
 import ../rules/tally { Tally }
@@ -10,7 +10,7 @@ import ../words
 fn offered() -> List<Situation?> {
   var found: List<Situation?> = [none]
   for situation in sample.situations_in(dashboard.possessions) { found.push(situation) }
-  if found.has(dashboard.chosen.situation) { found } else { found + [dashboard.chosen.situation] }
+  if found.has(dashboard.situation) { found } else { found + [dashboard.situation] }
 }
 
 pub view SituationTabs(children: view()) {
@@ -19,12 +19,12 @@ pub view SituationTabs(children: view()) {
     class="situations"
     aria-label="Situation"
     items={offered()}
-    selected={dashboard.chosen.situation}
+    selected={dashboard.situation}
     on.select={dashboard.choose(it => it.situation = value)}
   >
     view label(situation) {
       seconds = Tally(Sample(dashboard.possessions, situation).possessions).seconds
-      <span class="situation play-{measure.for_situation(situation).name}">
+      <span class="situation {colors.class_for(situation)}">
         <strong>{situation.map(words.situation_name) else "All play"}</strong>
         " "
         <small>

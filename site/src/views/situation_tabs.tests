@@ -22,6 +22,13 @@ test "the page opens on even play, and Back returns there from All play" {
   expect chosen_tab(tab) == ["Even play 6 on 6 · 587:01"] and time(tab)[0] == "587:01 minutes"
 }
 
+test "each tab has the color of its kind of play" {
+  tab = open_tab("/")
+  expect ["all", "even", "extra", "down"].map(
+    kind => tab.texts(css(".play-{kind} strong")).join(", ")
+  ) == ["All play", "Even play", "Extra player, 2 extra", "Player down, 2 down"]
+}
+
 test "All play has the whole season, at both ends" {
   tab = open_tab("/?play=all")
   expect time(tab) == ["704:00 minutes", "100% of all play"]
