@@ -11,8 +11,10 @@ pub live chosen = choices.from_address(name => router.query(name) else "")
 // The slow work below reads these, so that it's only done again when its own choice changes.
 live season_number = @chosen.season
 live round = @chosen.round
-pub live situation = @chosen.situation
 pub live minimum = @chosen.minimum
+
+// It's none on all play, which is added up and never judged.
+pub live situation = @chosen.situation
 
 pub live matches = season.invent(@season_number)
 
@@ -20,9 +22,7 @@ pub live possessions = @matches
   .filter(played => @round is none or @round == played.round)
   .flat_map(played => played.possessions)
 
-pub live judged_by = measure.for_situation(@situation)
 pub live ends = measure.ends_shown(@situation)
-pub live is_all_play = @situation is none
 
 // The play of the chosen tab, and the part of it that fits the marks.
 pub live whole = Sample(@possessions, @situation)

@@ -21,15 +21,15 @@ pub data Row { subject: Subject, tally: Tally, ranked: Ranked? }
 pub Row is fields.Fields
 
 // A column that can be sorted names the field of a Row that it's sorted by.
-pub table Column | label: Str | sorts_by: Str? {
-  lineup   | "Lineup"     | none
-  unit     | "Unit"       | none
-  rank     | "Rank"       | "ranked.rank"
-  time     | "Time"       | "tally.seconds"
-  scored   | "Scored"     | "ranked.scored"
-  conceded | "Conceded"   | "ranked.conceded"
-  net_rate | "Difference" | "ranked.net_rate"
-  verdict  | "Verdict"    | none
+pub table Column | label: Str   | sorts_by: Str? {
+  lineup         | "Lineup"     | none
+  unit           | "Unit"       | none
+  rank           | "Rank"       | "ranked.rank"
+  time           | "Time"       | "tally.seconds"
+  scored         | "Scored"     | "ranked.scored"
+  conceded       | "Conceded"   | "ranked.conceded"
+  net_rate       | "Difference" | "ranked.net_rate"
+  verdict        | "Verdict"    | none
 }
 
 // The name that the data table knows a column by.

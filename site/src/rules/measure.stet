@@ -1,30 +1,27 @@
 // What a lineup or a pair is judged by. A side that's a player short gets him back as soon as it
 // wins the ball, unless it has run out of substitutes, so uneven play is measured at one end.
-// All play isn't judged, since whoever had the extra player most would look the best.
+// All play has no measure, since whoever had the extra player most would look the best.
 import ./sheet { Situation }
 import ./tally { Attack, Tally, net_rate_keeps_order, rounding_keeps_order }
 
 // The ends of the pool whose possessions count: where we attack, where we defend, or both.
 pub type Ends = attack | defense | both
 
-pub table Measure | label: Str | ends: Ends {
+pub table Measure | label: Str        | ends: Ends {
   net             | "Goal difference" | :both
-  scoring         | "Goals scored" | :attack
-  conceding       | "Goals conceded" | :defense
-  unjudged        | "Not judged" | :both
+  scoring         | "Goals scored"    | :attack
+  conceding       | "Goals conceded"  | :defense
 }
 
 // The fewest possessions that are enough to judge by.
 pub type Minimum = Int where it >= 1
 
-pub fn for_situation(situation: Situation?) -> Measure {
-  claim (result == :unjudged) == (situation is none)
-  claim if situation is some(count) { (result == :net) == (count.ours == count.theirs) }
-  claim if situation is some(count) { (result == :scoring) == (count.ours > count.theirs) }
+pub fn for_situation(situation: Situation) -> Measure {
+  claim (result == :net) == (situation.ours == situation.theirs)
+  claim (result == :scoring) == (situation.ours > situation.theirs)
 
-  count = situation else return :unjudged
-  if count.ours > count.theirs { return :scoring }
-  if count.ours < count.theirs { :conceding } else { :net }
+  if situation.ours > situation.theirs { return :scoring }
+  if situation.ours < situation.theirs { :conceding } else { :net }
 }
 
 // A situation shows the ends that it's judged by, and all play shows both.
@@ -32,7 +29,7 @@ pub fn ends_shown(situation: Situation?) -> Ends {
   claim (result == :attack) == (situation is some(count) and count.ours > count.theirs)
   claim (result == :defense) == (situation is some(count) and count.ours < count.theirs)
 
-  for_situation(situation).ends
+  if situation is some(count) { for_situation(count).ends } else { :both }
 }
 
 // Play at both ends is only as sound as its thinner end.
@@ -51,31 +48,24 @@ pub fn Measure.rate(self, tally: Tally) -> Int? {
   claim if self == :scoring { result == scored }
   claim if self == :conceding { result == conceded }
   claim if self == :net { result == tally.net_rate() }
-  claim if self == :unjudged { result is none }
 
   match self {
     :net => tally.net_rate()
     :scoring => tally.ours.goal_rate()
     :conceding => tally.theirs.goal_rate()
-    :unjudged => none
   }
 }
 
 // How many possessions a rate rests on.
 pub fn Measure.evidence(self, tally: Tally) -> Int {
   // There are enough just when each end that's measured has enough.
-  claim if self != :unjudged {
-    every minimum: Int {
-      (result >= minimum)
-        == ((self == :conceding or tally.ours.possessions >= minimum)
-          and (self == :scoring or tally.theirs.possessions >= minimum))
-    }
+  claim every minimum: Int {
+    (result >= minimum)
+      == ((self == :conceding or tally.ours.possessions >= minimum)
+        and (self == :scoring or tally.theirs.possessions >= minimum))
   }
 
-  // No amount of mixed play is enough.
-  claim if self == :unjudged { result == 0 }
-
-  if self == :unjudged { 0 } else { @ends.possessions(tally) }
+  @ends.possessions(tally)
 }
 
 // The rate, turned so that higher is always better. It's none if there's too little to judge by.
@@ -88,13 +78,25 @@ pub fn Measure.merit(self, tally: Tally, minimum: Minimum) -> Int? {
       :net => tally.net_rate() == merit
       :scoring => tally.ours.goal_rate() == merit
       :conceding => tally.theirs.goal_rate() is some(conceded) and merit == -conceded
-      :unjudged => false
     }
   }
 
   if @evidence(tally) < minimum { return none }
   rate = try @rate(tally)
   if self == :conceding { -rate } else { rate }
+}
+
+// The merit of some play by its situation's own measure.
+pub fn merit_in(situation: Situation?, tally: Tally, minimum: Minimum) -> Int? {
+  claim (result is none) == not can_judge(situation, tally, minimum)
+  claim if situation is some(count) { result == for_situation(count).merit(tally, minimum) }
+
+  for_situation(try situation).merit(tally, minimum)
+}
+
+// No amount of mixed play is enough to judge by.
+pub spec fn can_judge(situation: Situation?, tally: Tally, minimum: Minimum) -> Bool {
+  situation is some(count) and for_situation(count).evidence(tally) >= minimum
 }
 
 // Whether `tally` is at least as good as `other` before any rounding.
@@ -109,7 +111,6 @@ spec fn Measure.fraction(self, tally: Tally) -> (Int, Int) {
     :net => tally.exact_net()
     :scoring => (tally.ours.goals, tally.ours.possessions)
     :conceding => (-tally.theirs.goals, tally.theirs.possessions)
-    :unjudged => (0, 1)
   }
 }
 
@@ -163,7 +164,6 @@ pub fn Measure.margin(self, tally: Tally) -> F64 {
     :net => variance(tally.ours) + variance(tally.theirs)
     :scoring => variance(tally.ours)
     :conceding => variance(tally.theirs)
-    :unjudged => panic("only a rate has a margin")
   }
 
   1.96 * 100.0 * total.sqrt()

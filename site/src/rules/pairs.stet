@@ -1,7 +1,8 @@
 // Compares two players together, each without the other, and both resting.
-import ./measure { Measure, Minimum }
+import ./measure { Minimum, can_judge }
 import ./possessions { Possession }
 import ./sample { Mark, Marks, Sample, fits, is_one_situation }
+import ./sheet { Situation }
 import ./squad { Player }
 import ./tally { Tally }
 
@@ -106,31 +107,34 @@ pub proof fn marks_pick_out_part(pair: Pair, wanted: Part, sample: Sample, marks
 
 // It's none on all play, or if the two have played too little together, or either too little alone.
 pub fn Pair.verdict(self, sample: Sample, minimum: Minimum) -> Verdict? {
-  spec rule = measure.for_situation(sample.situation)
   spec both = @tally(sample, :together)
   claim (result is not none) == every each: Part {
-    each == :neither or rule.evidence(@tally(sample, each)) >= minimum
+    each == :neither or can_judge(sample.situation, @tally(sample, each), minimum)
   }
 
   claim if result is some(found) {
-    gap(rule, both, @tally(sample, :first_alone), minimum) == found.first
-      and gap(rule, both, @tally(sample, :second_alone), minimum) == found.second
+    gap(sample.situation, both, @tally(sample, :first_alone), minimum) == found.first
+      and gap(sample.situation, both, @tally(sample, :second_alone), minimum) == found.second
   }
 
   // No pair is judged on play that mixes situations.
   claim result is none or (sample.situation is not none and is_one_situation(sample.possessions))
 
-  judged_by = measure.for_situation(sample.situation)
   together = @tally(sample, :together)
   Verdict {
-    first: try gap(judged_by, together, @tally(sample, :first_alone), minimum),
-    second: try gap(judged_by, together, @tally(sample, :second_alone), minimum),
+    first: try gap(sample.situation, together, @tally(sample, :first_alone), minimum),
+    second: try gap(sample.situation, together, @tally(sample, :second_alone), minimum),
   }
 }
 
-pub fn gap(judged_by: Measure, together: Tally, alone: Tally, minimum: Minimum) -> Gap? {
-  claim result?.gain == judged_by.gain(together, alone, minimum)
+// It's none on all play, or if either has too few possessions.
+pub fn gap(situation: Situation?, together: Tally, alone: Tally, minimum: Minimum) -> Gap? {
+  claim match situation {
+    some(count) => result?.gain == measure.for_situation(count).gain(together, alone, minimum)
+    none => result is none
+  }
 
+  judged_by = measure.for_situation(try situation)
   gain = try judged_by.gain(together, alone, minimum)
   margin = judged_by.margin(together).hypot(judged_by.margin(alone))
   Gap { gain, margin: margin.round().to_int() else panic("more goals than possessions") }
@@ -182,12 +186,13 @@ pub proof fn swapping_swaps_the_gaps(pair: Pair, swapped: Pair, sample: Sample, 
 pub proof fn no_row_contradicts_a_clear_verdict(
   pair: Pair,
   sample: Sample,
+  situation: Situation,
   minimum: Minimum,
   alone: Part,
 ) {
-  require alone.has_first != alone.has_second
+  require sample.situation == situation and alone.has_first != alone.has_second
 
-  spec rule = measure.for_situation(sample.situation)
+  spec rule = measure.for_situation(situation)
   spec (both, one) = (pair.tally(sample, :together), pair.tally(sample, alone))
   claim if pair.verdict(sample, minimum) returns some(found) {
     match found.conclusion() {

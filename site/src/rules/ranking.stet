@@ -1,5 +1,5 @@
 // Ranks the lineups of one situation. Those of all play are added up, and left unranked.
-import ./measure { Measure, Minimum }
+import ./measure { Minimum, can_judge, merit_in }
 import ./rota { team_size }
 import ./sample { Mark, Marks, Sample, fits, is_one_situation }
 import ./sheet { Situation }
@@ -10,7 +10,7 @@ import ./tally { Tally }
 pub data Standing { lineup: List<Player>, tally: Tally, rank: Int? }
 
 pub fn standings(sample: Sample, minimum: Minimum) -> List<Standing> {
-  spec rule = measure.for_situation(sample.situation)
+  spec situation = sample.situation
 
   // Each lineup that played has one row, which adds up its possessions in this sample alone.
   claim every each in sample.possessions {
@@ -30,7 +30,10 @@ pub fn standings(sample: Sample, minimum: Minimum) -> List<Standing> {
   claim every row in result { row.rank is none or sample.situation is not none }
 
   // Within a situation, a lineup is unranked just when it has too few possessions.
-  claim every row in result { (row.rank is none) == (rule.evidence(row.tally) < minimum) }
+  claim every row in result {
+    (row.rank is none) == not can_judge(situation, row.tally, minimum)
+  }
+
   claim every row in result {
     row.rank is none or row.tally.ours.possessions + row.tally.theirs.possessions >= minimum
   }
@@ -40,8 +43,8 @@ pub fn standings(sample: Sample, minimum: Minimum) -> List<Standing> {
     every b in result {
       if a.rank is some(rank_a)
           and b.rank is some(rank_b)
-          and rule.merit(a.tally, minimum) is some(merit_a)
-          and rule.merit(b.tally, minimum) is some(merit_b) {
+          and merit_in(situation, a.tally, minimum) is some(merit_a)
+          and merit_in(situation, b.tally, minimum) is some(merit_b) {
         (rank_a < rank_b) == (merit_a > merit_b)
       }
     }
@@ -49,45 +52,48 @@ pub fn standings(sample: Sample, minimum: Minimum) -> List<Standing> {
 
   // The best is first, and only the ranked lineups that are better push one down.
   claim every row in result {
-    if row.rank is some(rank) and rule.merit(row.tally, minimum) is some(merit) {
-      rank == 1 + count_better(result, rule, minimum, merit)
+    if row.rank is some(rank) and merit_in(situation, row.tally, minimum) is some(merit) {
+      rank == 1 + count_better(result, situation, minimum, merit)
     }
   }
 
   lineups = lineups_in(sample)
   totals = lineups.map(lineup => tally_of(lineup, sample))
-  ranked(lineups, totals, measure.for_situation(sample.situation), minimum)
+  ranked(lineups, totals, sample.situation, minimum)
 }
 
 // Ranks each of the lineups, or parts of lineups, by the total that's in the same position.
 pub fn ranked(
   lineups: [List<Player>],
   totals: [Tally],
-  rule: Measure,
+  situation: Situation?,
   minimum: Minimum,
 ) -> List<Standing> {
   require lineups.size == totals.size
   claim result.size == lineups.size
   claim every index, row in result { row.lineup == lineups[index] and row.tally == totals[index] }
-  claim every row in result { (row.rank is none) == (rule.evidence(row.tally) < minimum) }
+  claim every row in result {
+    (row.rank is none) == not can_judge(situation, row.tally, minimum)
+  }
+
   claim every a in result {
     every b in result {
       if a.rank is some(rank_a)
           and b.rank is some(rank_b)
-          and rule.merit(a.tally, minimum) is some(merit_a)
-          and rule.merit(b.tally, minimum) is some(merit_b) {
+          and merit_in(situation, a.tally, minimum) is some(merit_a)
+          and merit_in(situation, b.tally, minimum) is some(merit_b) {
         (rank_a < rank_b) == (merit_a > merit_b)
       }
     }
   }
 
   claim every row in result {
-    if row.rank is some(rank) and rule.merit(row.tally, minimum) is some(merit) {
-      rank == 1 + count_better(result, rule, minimum, merit)
+    if row.rank is some(rank) and merit_in(situation, row.tally, minimum) is some(merit) {
+      rank == 1 + count_better(result, situation, minimum, merit)
     }
   }
 
-  merits = totals.map(total => rule.merit(total, minimum))
+  merits = totals.map(total => merit_in(situation, total, minimum))
   rows = List.filled_by(lineups.size, index => {
     Standing {
       lineup: lineups[index],
@@ -96,18 +102,21 @@ pub fn ranked(
     }
   })
 
-  prove every index in 0..rows.size { rule.merit(rows[index].tally, minimum) == merits[index] }
+  prove every index in 0..rows.size {
+    merit_in(situation, rows[index].tally, minimum) == merits[index]
+  }
+
   prove every row in rows {
-    merits.has(rule.merit(row.tally, minimum))
-      and row.rank == rank_among(merits, rule.merit(row.tally, minimum))
+    merits.has(merit_in(situation, row.tally, minimum))
+      and row.rank == rank_among(merits, merit_in(situation, row.tally, minimum))
   }
 
   prove every merit: Int {
-    count_better(rows, rule, minimum, merit) == merits.count(other => beats(other, merit))
+    count_better(rows, situation, minimum, merit) == merits.count(other => beats(other, merit))
   } by {
     counts_agree(
       rows,
-      row => (rule.merit(row.tally, minimum) else merit) > merit,
+      row => (merit_in(situation, row.tally, minimum) else merit) > merit,
       merits,
       other => beats(other, merit),
     )
@@ -122,12 +131,14 @@ pub fn ranked(
 // possession.
 pub proof fn no_lineup_is_behind_a_worse_one(
   sample: Sample,
+  situation: Situation,
   minimum: Minimum,
   row: Standing,
   rival: Standing,
 ) {
-  spec rule = measure.for_situation(sample.situation)
+  spec rule = measure.for_situation(situation)
 
+  require sample.situation == situation
   require standings(sample, minimum).has(row) and standings(sample, minimum).has(rival)
   require rule.is_no_worse(row.tally, rival.tally)
 
@@ -172,9 +183,14 @@ pub proof fn marks_pick_out_lineup(lineup: [Player], other: [Player]) {
   if lineup.all(player => other.has(player)) { pigeonhole(lineup, player => player, other) }
 }
 
-pub spec fn count_better(rows: [Standing], rule: Measure, minimum: Minimum, merit: Int) -> Int {
+pub spec fn count_better(
+  rows: [Standing],
+  situation: Situation?,
+  minimum: Minimum,
+  merit: Int,
+) -> Int {
   opaque
-  rows.count(row => (rule.merit(row.tally, minimum) else merit) > merit)
+  rows.count(row => (merit_in(situation, row.tally, minimum) else merit) > merit)
 }
 
 fn beats(rival: Int?, merit: Int) -> Bool { rival is some(other) and other > merit }

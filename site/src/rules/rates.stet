@@ -42,9 +42,7 @@ pub fn against_team(
   }
 
   // Any other figure is compared as a pair's is.
-  claim if situation is some(count) and measure.for_situation(count).evidence(own) >= minimum {
-    result == figure.gain(own, team, minimum)
-  }
+  claim if measure.can_judge(situation, own, minimum) { result == figure.gain(own, team, minimum) }
 
   // Beside a warning, the only comparison is of the figure that uneven play is judged by.
   claim if result is not none and warning(situation, own, minimum) is some(found) {

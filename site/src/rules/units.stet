@@ -1,10 +1,11 @@
 // Ranks units of a few field players, whoever else was in the water with them.
 import ./ledger { Ledger, has_all_but, play_with }
-import ./measure { Minimum }
+import ./measure { Minimum, can_judge, merit_in }
 import ./pairs { Conclusion, Gap, Pair, Part }
 import ./possessions { Possession }
 import ./ranking { Standing, count_better }
 import ./sample { Mark, Marks, Sample, fits, is_one_situation }
+import ./sheet { Situation }
 import ./squad { Player }
 import ./tally { Tally }
 
@@ -76,13 +77,13 @@ pub fn shown(whole: Sample, marks: Marks, size: UnitSize, minimum: Minimum) -> L
 // Whether a unit's total and each of its gaps are worked out from this play.
 spec fn Unit.comes_from(self, play: Sample, minimum: Minimum) -> Bool {
   opaque
-  (players, rule) = (@standing.lineup, measure.for_situation(play.situation))
+  players = @standing.lineup
   @standing.tally.is_total_of(play_with(play.possessions, players, none))
     and @gaps.size == players.size
     and every index, player in players {
       every without: Tally {
         if without.is_total_of(play_with(play.possessions, players, player)) {
-          @gaps[index] == pairs.gap(rule, @standing.tally, without, minimum)
+          @gaps[index] == pairs.gap(play.situation, @standing.tally, without, minimum)
         }
       }
     }
@@ -94,11 +95,10 @@ fn with_gaps(row: Standing, play: Ledger, minimum: Minimum) -> Unit {
     result.comes_from(play.sample, minimum)
   }
 
-  judged_by = measure.for_situation(play.sample.situation)
   without = row.lineup.map(player => play.total(row.lineup, missing: player))
   Unit {
     standing: row,
-    gaps: without.map(other => pairs.gap(judged_by, row.tally, other, minimum)),
+    gaps: without.map(other => pairs.gap(play.sample.situation, row.tally, other, minimum)),
   }
 }
 
@@ -122,7 +122,7 @@ fn is_shown(players: [Player], marks: Marks) -> Bool {
 }
 
 fn standings(play: Ledger, size: UnitSize, minimum: Minimum) -> List<Standing> {
-  spec rule = measure.for_situation(play.sample.situation)
+  spec situation = play.sample.situation
 
   // Each unit of this size that played has one row, and there are no others.
   claim every row in result {
@@ -141,16 +141,19 @@ fn standings(play: Ledger, size: UnitSize, minimum: Minimum) -> List<Standing> {
   }
 
   // A unit is unranked just when it has too few possessions, and only better ones push it down.
-  claim every row in result { (row.rank is none) == (rule.evidence(row.tally) < minimum) }
   claim every row in result {
-    if row.rank is some(rank) and rule.merit(row.tally, minimum) is some(merit) {
-      rank == 1 + count_better(result, rule, minimum, merit)
+    (row.rank is none) == not can_judge(situation, row.tally, minimum)
+  }
+
+  claim every row in result {
+    if row.rank is some(rank) and merit_in(situation, row.tally, minimum) is some(merit) {
+      rank == 1 + count_better(result, situation, minimum, merit)
     }
   }
 
   played = possible_units(size).filter(players => play.has_any_with(players))
   totals = played.map(players => play.total(players))
-  ranking.ranked(played, totals, measure.for_situation(play.sample.situation), minimum)
+  ranking.ranked(played, totals, play.sample.situation, minimum)
 }
 
 // Every way to choose that many field players, with lower caps first.
@@ -283,6 +286,7 @@ pub proof fn a_unit_of_two_agrees_with_its_pair(
 // players, or to part it when they did as badly. The rates are compared exactly, before rounding.
 pub proof fn a_clear_unit_has_no_passenger(
   whole: Sample,
+  situation: Situation,
   marks: Marks,
   size: UnitSize,
   minimum: Minimum,
@@ -290,8 +294,9 @@ pub proof fn a_clear_unit_has_no_passenger(
   index: Int,
   without: Tally,
 ) {
-  spec (players, rule) = (unit.standing.lineup, measure.for_situation(whole.situation))
+  spec (players, rule) = (unit.standing.lineup, measure.for_situation(situation))
 
+  require whole.situation == situation
   require shown(whole, marks, size, minimum).has(unit) and 0 <= index < players.size
   require without.is_total_of(
     play_with(whole.narrow(narrowing_marks(marks)).possessions, players, players[index])

@@ -105,12 +105,7 @@ view Way(pair: Pair, shown: Part, total: Tally, rating: Rating) {
     dashboard.choose(it => it.marks = copy marks)
   }
 
-  <button
-    class="plain way"
-    id="way-{shown.name}"
-    aria-pressed={@is_marked}
-    on.click={toggle()}
-  >
+  <button class="plain way" id="way-{shown.name}" aria-pressed={@is_marked} on.click={toggle()}>
     <span class="caps">
       <span class.resting={not shown.has_first}><Cap player={pair.first}/></span>
       <span class.resting={not shown.has_second}><Cap player={pair.second}/></span>

@@ -66,8 +66,18 @@ view Cell(row: Row, column: Column, has_rates: Bool) {
     :rank if row.ranked is some(ranked) => <b class="rank">"{ranked.rank}"</b>
     :rank => <small class="rank">"Unranked"</small>
     :time => <span class="time">{words.duration(row.tally.seconds)}</span>
-    :scored => <Goals class="scored" attack={row.tally.ours} rate={row.ranked?.scored} has_rate={has_rates}/>
-    :conceded => <Goals class="conceded" attack={row.tally.theirs} rate={row.ranked?.conceded} has_rate={has_rates}/>
+    :scored => <Goals
+      class="scored"
+      attack={row.tally.ours}
+      rate={row.ranked?.scored}
+      has_rate={has_rates}
+    />
+    :conceded => <Goals
+      class="conceded"
+      attack={row.tally.theirs}
+      rate={row.ranked?.conceded}
+      has_rate={has_rates}
+    />
     :net_rate => <b class="difference">{words.signed(row.ranked?.net_rate)}</b>
     :verdict => <Verdict conclusion={row.findings()?.conclusion}/>
   }

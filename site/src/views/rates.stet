@@ -103,8 +103,7 @@ view Difference(children: view()) {
 
 view AgainstTeam(figure: Measure) {
   live gain = rates.against_team(
-    dashboard.situation, figure, dashboard.selected_tally, dashboard.whole_tally,
-    dashboard.minimum,
+    dashboard.situation, figure, dashboard.selected_tally, dashboard.whole_tally, dashboard.minimum,
   )
 
   if not dashboard.chosen.marks.is_empty() and @gain is some(gain) {

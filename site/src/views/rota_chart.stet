@@ -59,10 +59,7 @@ view Stretch(possession: Possession) {
   live is_selected = sample.is_in(possession, dashboard.situation)
     and sample.fits(possession.water.lineup, dashboard.chosen.marks)
 
-  <g
-    class="stretch {colors.class_for(possession.situation())}"
-    class.selected={@is_selected}
-  >
+  <g class="stretch {colors.class_for(possession.situation())}" class.selected={@is_selected}>
     for player in possession.water.lineup {
       <rect x={possession.from} y={top_of(player)} width={possession.seconds()} height="6"/>
     }

@@ -17,8 +17,8 @@ pub view Shots() {
 
   // In uneven play, the side with fewer players only has the ball once it's out of substitutes.
   live usual_side: Side = if dashboard.ends == :defense { :them } else { :us }
-  live has_both_ends = dashboard.ends == :both
-    or dashboard.whole_tally.attack(@usual_side.other()).possessions > 0
+  live has_both_ends =
+    dashboard.ends == :both or dashboard.whole_tally.attack(@usual_side.other()).possessions > 0
   live side: Side = if @has_both_ends { @wanted_side else @usual_side } else { @usual_side }
 
   live shots = taken_by(@side, dashboard.selected)

@@ -70,8 +70,7 @@ proof fn one_gap(unit: Unit, play: Sample, minimum: Minimum, index: Int, without
     play_with(play.possessions, unit.standing.lineup, unit.standing.lineup[index])
   )
   claim unit.gaps.size == unit.standing.lineup.size
-  claim unit.gaps[index]
-    == pairs.gap(measure.for_situation(play.situation), unit.standing.tally, without, minimum)
+  claim unit.gaps[index] == pairs.gap(play.situation, unit.standing.tally, without, minimum)
 }
 
 proof fn same_part(pair: Pair, wanted: Part, players: [Player], missing: Player?, play: Sample) {
