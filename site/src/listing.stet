@@ -1,7 +1,7 @@
 // What the table of lineups lists, and what's said about it, on all play and in a situation.
 import fields
+import ./rules/gaps { Conclusion, Gap }
 import ./rules/measure { Ends }
-import ./rules/pairs { Conclusion, Gap }
 import ./rules/ranking { Standing }
 import ./rules/squad { Player }
 import ./rules/tally { Tally }

@@ -2,8 +2,8 @@
 import ./choices { Choices }
 import ./invent/season { Match }
 import ./rules/events { quarter_seconds }
+import ./rules/gaps { Gap }
 import ./rules/measure { Ends, Measure }
-import ./rules/pairs { Gap }
 import ./rules/rates { Warning }
 import ./rules/sheet { Situation }
 import ./rules/squad { Player }

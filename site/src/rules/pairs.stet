@@ -1,6 +1,8 @@
 // Compares two players together, each without the other, and both resting.
+import ./gaps { Conclusion, Gap, conclude, gap }
 import ./measure { Minimum, can_judge }
 import ./possessions { Possession }
+import ./proofs/lists
 import ./sample { Mark, Marks, Sample, fits, is_one_situation }
 import ./sheet { Situation }
 import ./squad { Player }
@@ -17,14 +19,8 @@ pub table Part | has_first: Bool | has_second: Bool {
   neither      | false           | false
 }
 
-// How much better the team does with both than with one of them alone, per 100 possessions, and how
-// wide a gap luck could make.
-pub data Gap { gain: Int, margin: Int }
-
 // The gaps to the first player alone, and to the second.
 pub data Verdict { first: Gap, second: Gap }
-
-pub type Conclusion = partnership | clash | maybe_luck | neither
 
 pub fn Pair.part_of(self, possession: Possession) -> Part {
   claim result.has_first == possession.water.lineup.has(@first)
@@ -127,19 +123,6 @@ pub fn Pair.verdict(self, sample: Sample, minimum: Minimum) -> Verdict? {
   }
 }
 
-// It's none on all play, or if either has too few possessions.
-pub fn gap(situation: Situation?, together: Tally, alone: Tally, minimum: Minimum) -> Gap? {
-  claim match situation {
-    some(count) => result?.gain == measure.for_situation(count).gain(together, alone, minimum)
-    none => result is none
-  }
-
-  judged_by = measure.for_situation(try situation)
-  gain = try judged_by.gain(together, alone, minimum)
-  margin = judged_by.margin(together).hypot(judged_by.margin(alone))
-  Gap { gain, margin: margin.round().to_int() else panic("more goals than possessions") }
-}
-
 pub fn Verdict.conclusion(self) -> Conclusion {
   spec gaps = [@first, @second]
   claim (result == :partnership) == every each in gaps { each.gain > max(each.margin, 0) }
@@ -148,23 +131,6 @@ pub fn Verdict.conclusion(self) -> Conclusion {
 
   conclude([@first, @second])
 }
-
-// What any number of gaps show, taken together.
-pub fn conclude(gaps: [Gap]) -> Conclusion {
-  require not gaps.is_empty()
-  claim (result == :partnership) == every each in gaps { each.gain > max(each.margin, 0) }
-  claim (result == :clash) == every each in gaps { -each.gain > max(each.margin, 0) }
-  claim (result == :neither)
-    == (gaps.any(each => each.gain <= 0) and gaps.any(each => each.gain >= 0))
-
-  are_better = gaps.all(each => each.gain > 0)
-  are_worse = gaps.all(each => each.gain < 0)
-  if not are_better and not are_worse { return :neither }
-  if not gaps.all(each => each.is_beyond_luck()) { return :maybe_luck }
-  if are_better { :partnership } else { :clash }
-}
-
-fn Gap.is_beyond_luck(self) -> Bool { @gain.abs() > @margin }
 
 // Swapping the two players swaps the gaps, and never changes the conclusion.
 pub proof fn swapping_swaps_the_gaps(pair: Pair, swapped: Pair, sample: Sample, minimum: Minimum) {

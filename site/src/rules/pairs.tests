@@ -37,18 +37,6 @@ test "a partnership in even play has no verdict on all play" {
   expect pair.verdict(Sample(play, none), 15) is none
 }
 
-test "the last of three gaps can change the conclusion" {
-  (last, wanted) = each(
-    (11, Conclusion.partnership),
-    (10, Conclusion.maybe_luck),
-    (0, Conclusion.neither),
-    (-11, Conclusion.neither),
-  )
-  expect conclude([30, 20, last].map(gain => Gap { gain, margin: 10 })) == wanted
-  expect conclude([30, 20, last].map(gain => Gap { gain: -gain, margin: 10 }))
-    == if wanted == :partnership { Conclusion.clash } else { wanted }
-}
-
 test "season 1's pairs have the gaps and margins that the owner worked out" {
   (ours, theirs, pair, first, second) = each(
     (7, 7, Pair { first: :halasz, second: :medve }, (13, 10), (24, 9)),

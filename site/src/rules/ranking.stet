@@ -1,5 +1,6 @@
 // Ranks the lineups of one situation. Those of all play are added up, and left unranked.
 import ./measure { Minimum, can_judge, merit_in }
+import ./proofs/lists
 import ./rota { team_size }
 import ./sample { Mark, Marks, Sample, fits, is_one_situation }
 import ./sheet { Situation }
@@ -114,7 +115,7 @@ pub fn ranked(
   prove every merit: Int {
     count_better(rows, situation, minimum, merit) == merits.count(other => beats(other, merit))
   } by {
-    counts_agree(
+    lists.counts_agree(
       rows,
       row => (merit_in(situation, row.tally, minimum) else merit) > merit,
       merits,
@@ -210,13 +211,6 @@ proof fn ranks_follow_merit(merits: [Int?]) {
       }
     }
   }
-}
-
-proof fn counts_agree<A: Exact, B: Exact>(xs: [A], f: fn(A) -> Bool, ys: [B], g: fn(B) -> Bool) {
-  require xs.size == ys.size and every index in 0..xs.size { f(xs[index]) == g(ys[index]) }
-  claim xs.count(f) == ys.count(g)
-
-  if xs.size > 0 { counts_agree(xs[..xs.size - 1], f, ys[..ys.size - 1], g) }
 }
 
 fn tally_of(lineup: [Player], sample: Sample) -> Tally {

@@ -1,6 +1,7 @@
 // Adds possessions up, and turns the totals into rates.
 import ./events { Side }
 import ./possessions { Possession }
+import ./proofs/lists
 
 part proofs/tally
 
@@ -78,7 +79,7 @@ pub proof fn totals_add_up(
   require first.is_total_of(all.filter(in_first)) and second.is_total_of(all.filter(in_second))
   claim if first.plus(second) returns sum { sum.is_total_of(all.filter(in_either)) }
 
-  sums_add_up(all, in_first, in_second, in_either, each => each.to - each.from)
+  lists.sums_add_up(all, in_first, in_second, in_either, each => each.to - each.from)
   attacks_add_up(all, in_first, in_second, in_either, :us)
   attacks_add_up(all, in_first, in_second, in_either, :them)
 }

@@ -1,8 +1,10 @@
 // Ranks units of a few field players, whoever else was in the water with them.
+import ./gaps { Conclusion, Gap }
 import ./ledger { Ledger, has_all_but, play_with }
 import ./measure { Minimum, can_judge, merit_in }
-import ./pairs { Conclusion, Gap, Pair, Part }
+import ./pairs { Pair, Part }
 import ./possessions { Possession }
+import ./proofs/lists
 import ./ranking { Standing, count_better }
 import ./sample { Mark, Marks, Sample, fits, is_one_situation }
 import ./sheet { Situation }
@@ -43,7 +45,7 @@ pub fn Unit.conclusion(self) -> Conclusion? {
   }
 
   if @gaps.any(gap => gap is none) { return none }
-  pairs.conclude(@gaps.filter_map(gap => gap))
+  gaps.conclude(@gaps.filter_map(gap => gap))
 }
 
 pub fn Unit.is_clear(self) -> Bool { @conclusion() is some(:partnership | :clash) }
@@ -83,7 +85,7 @@ spec fn Unit.comes_from(self, play: Sample, minimum: Minimum) -> Bool {
     and every index, player in players {
       every without: Tally {
         if without.is_total_of(play_with(play.possessions, players, player)) {
-          @gaps[index] == pairs.gap(play.situation, @standing.tally, without, minimum)
+          @gaps[index] == gaps.gap(play.situation, @standing.tally, without, minimum)
         }
       }
     }
@@ -98,7 +100,7 @@ fn with_gaps(row: Standing, play: Ledger, minimum: Minimum) -> Unit {
   without = row.lineup.map(player => play.total(row.lineup, missing: player))
   Unit {
     standing: row,
-    gaps: without.map(other => pairs.gap(play.sample.situation, row.tally, other, minimum)),
+    gaps: without.map(other => gaps.gap(play.sample.situation, row.tally, other, minimum)),
   }
 }
 
@@ -215,7 +217,7 @@ fn with_one_more(smaller: [Player]) -> List<List<Player>> {
 
   prove every player in joiners { larger.has(smaller + [player]) }
   prove joiners.all_distinct(player => player) by {
-    filter_keeps_distinct(Player.all, player => can_join(player, smaller))
+    lists.filter_keeps_distinct(Player.all, player => can_join(player, smaller))
   }
 
   prove every index, players in larger { players[smaller.size] == joiners[index] }

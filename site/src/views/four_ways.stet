@@ -1,8 +1,9 @@
 // A pair together, each alone and both resting, on one scale.
 import ./cap { Cap }
 import ../dashboard
+import ../rules/gaps { Conclusion }
 import ../rules/measure { Measure }
-import ../rules/pairs { Conclusion, Pair, Part, Verdict }
+import ../rules/pairs { Pair, Part, Verdict }
 import ../rules/sample { Sample }
 import ../rules/squad { Player }
 import ../rules/tally { Tally }

@@ -4,7 +4,7 @@ import extra/data_table
 import ./cap { Lineup }
 import ../dashboard
 import ../listing { Column, Findings, Listing, Row }
-import ../rules/pairs { Conclusion }
+import ../rules/gaps { Conclusion }
 import ../rules/ranking
 import ../rules/sample { Marks }
 import ../rules/squad { Player }

@@ -38,22 +38,12 @@ proof fn narrowed_play(pair: Pair, wanted: Part, marks: Marks, others: Marks, al
     pair.play_in(wanted, marks, all),
   )
 
-  filters_combine(
+  lists.filters_combine(
     all,
     each => fits(each.water.lineup, others),
     each => pair.is_in(wanted, each.water.lineup),
     each => pair.is_wanted(wanted, marks, each.water.lineup),
   )
-}
-
-pub proof fn filters_combine<T: Exact>(
-  xs: [T],
-  f: fn(T) -> Bool,
-  g: fn(T) -> Bool,
-  both: fn(T) -> Bool,
-) {
-  require every x in xs { both(x) == (f(x) and g(x)) }
-  claim identical(xs.filter(f).filter(g), xs.filter(both))
 }
 
 proof fn together_has_no_order(pair: Pair, swapped: Pair, marks: Marks, all: [Possession]) {

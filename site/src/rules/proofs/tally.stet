@@ -1,19 +1,6 @@
 // The lemmas behind the claim that totals add up, in tally.stet.
 part of tally
 
-proof fn sums_add_up<T: Exact>(
-  xs: [T],
-  f: fn(T) -> Bool,
-  g: fn(T) -> Bool,
-  either: fn(T) -> Bool,
-  term: fn(T) -> Int,
-) {
-  require every x in xs { Int(either(x)) == Int(f(x)) + Int(g(x)) }
-  claim xs.filter(either).sum(term) == xs.filter(f).sum(term) + xs.filter(g).sum(term)
-
-  if xs.size > 0 { sums_add_up(xs[..xs.size - 1], f, g, either, term) }
-}
-
 proof fn attacks_add_up(
   all: [Possession],
   f: fn(Possession) -> Bool,

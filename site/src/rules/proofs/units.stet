@@ -1,13 +1,6 @@
 // The lemmas behind the claims in units.stet.
 part of units
 
-proof fn filter_keeps_distinct<T: Exact>(xs: [T], f: fn(T) -> Bool) {
-  require xs.all_distinct(x => x)
-  claim xs.filter(f).all_distinct(x => x)
-
-  if xs.size > 0 { filter_keeps_distinct(xs[..xs.size - 1], f) }
-}
-
 proof fn marked_play(
   players: [Player],
   marks: Marks,
@@ -23,7 +16,7 @@ proof fn marked_play(
     all.filter(each => fits(each.water.lineup, marked)),
   )
 
-  pairs.filters_combine(
+  lists.filters_combine(
     all,
     each => fits(each.water.lineup, narrowing),
     each => has_all_but(each.water.lineup, players, none),
@@ -70,7 +63,7 @@ proof fn one_gap(unit: Unit, play: Sample, minimum: Minimum, index: Int, without
     play_with(play.possessions, unit.standing.lineup, unit.standing.lineup[index])
   )
   claim unit.gaps.size == unit.standing.lineup.size
-  claim unit.gaps[index] == pairs.gap(play.situation, unit.standing.tally, without, minimum)
+  claim unit.gaps[index] == gaps.gap(play.situation, unit.standing.tally, without, minimum)
 }
 
 proof fn same_part(pair: Pair, wanted: Part, players: [Player], missing: Player?, play: Sample) {
