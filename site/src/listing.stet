@@ -120,10 +120,10 @@ fn Found.column(self) -> Column {
   if self is :lineups(_) { :lineup } else { :unit }
 }
 
-fn lineup_row(standing: Standing) -> Row { Row(:lineup(standing.lineup), standing) }
+fn lineup_row(standing: Standing) -> Row { Row(:lineup(standing.players), standing) }
 
 fn unit_row(unit: Unit, take findings: Findings?) -> Row {
-  Row(:unit(unit.standing.lineup, findings), unit.standing)
+  Row(:unit(unit.standing.players, findings), unit.standing)
 }
 
 fn Row.new(take subject: Subject, standing: Standing) -> Row {

@@ -7,23 +7,23 @@ import ./sheet { Situation }
 import ./squad { Player }
 import ./tally { Tally }
 
-// Lineups that tie share a rank.
-pub data Standing { lineup: List<Player>, tally: Tally, rank: Int? }
+// How a lineup or a unit did. Those that tie share a rank.
+pub data Standing { players: List<Player>, tally: Tally, rank: Int? }
 
 pub fn standings(sample: Sample, minimum: Minimum) -> List<Standing> {
   spec situation = sample.situation
 
   // Each lineup that played has one row, which adds up its possessions in this sample alone.
   claim every each in sample.possessions {
-    result.count(row => row.lineup == each.water.lineup) == 1
+    result.count(row => row.players == each.water.lineup) == 1
   }
 
   claim every row in result {
-    sample.possessions.any(each => each.water.lineup == row.lineup)
+    sample.possessions.any(each => each.water.lineup == row.players)
   }
 
   claim every row in result {
-    row.tally == Tally(sample.possessions.filter(each => each.water.lineup == row.lineup))
+    row.tally == Tally(sample.possessions.filter(each => each.water.lineup == row.players))
   }
 
   // No lineup owes its rank to having had the extra player more often than another.
@@ -63,16 +63,16 @@ pub fn standings(sample: Sample, minimum: Minimum) -> List<Standing> {
   ranked(lineups, totals, sample.situation, minimum)
 }
 
-// Ranks each of the lineups, or parts of lineups, by the total that's in the same position.
+// Ranks each group of players, a lineup or a unit, by the total that's in the same position.
 pub fn ranked(
-  lineups: [List<Player>],
+  groups: [List<Player>],
   totals: [Tally],
   situation: Situation?,
   minimum: Minimum,
 ) -> List<Standing> {
-  require lineups.size == totals.size
-  claim result.size == lineups.size
-  claim every index, row in result { row.lineup == lineups[index] and row.tally == totals[index] }
+  require groups.size == totals.size
+  claim result.size == groups.size
+  claim every index, row in result { row.players == groups[index] and row.tally == totals[index] }
   claim every row in result {
     (row.rank is none) == not can_judge(situation, row.tally, minimum)
   }
@@ -95,9 +95,9 @@ pub fn ranked(
   }
 
   merits = totals.map(total => merit_in(situation, total, minimum))
-  rows = List.filled_by(lineups.size, index => {
+  rows = List.filled_by(groups.size, index => {
     Standing {
-      lineup: lineups[index],
+      players: groups[index],
       tally: totals[index],
       rank: rank_among(merits, merits[index]),
     }

@@ -58,7 +58,7 @@ test "on all play, a lineup's marks leave out the larger lineups that have its p
     + attacks([1, 2, 3, 4, 5, 6], :them, 1, 3)
     + attacks([1, 2, 3, 4, 5, 6, 7], :them, 1, 4)
   all = Sample(played, none)
-  expect standings(all, 1).map(row => all.narrow(marks_for(row.lineup, none)).possessions.size)
+  expect standings(all, 1).map(row => all.narrow(marks_for(row.players, none)).possessions.size)
     == [2, 3, 4]
 }
 

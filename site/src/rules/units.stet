@@ -56,11 +56,11 @@ pub fn shown(whole: Sample, marks: Marks, size: UnitSize, minimum: Minimum) -> L
 
   // The rows are hidden after they've been ranked, so that changes no figure or rank.
   claim result.map(unit => unit.standing)
-    == standings(Ledger(narrowed), size, minimum).filter(row => is_shown(row.lineup, marks))
+    == standings(Ledger(narrowed), size, minimum).filter(row => is_shown(row.players, marks))
   claim every unit in result {
-    is_unit(unit.standing.lineup, size)
-      and has_played(unit.standing.lineup, narrowed)
-      and is_shown(unit.standing.lineup, marks)
+    is_unit(unit.standing.players, size)
+      and has_played(unit.standing.players, narrowed)
+      and is_shown(unit.standing.players, marks)
       and unit.comes_from(narrowed, minimum)
   }
 
@@ -72,14 +72,14 @@ pub fn shown(whole: Sample, marks: Marks, size: UnitSize, minimum: Minimum) -> L
 
   play = Ledger(whole.narrow(narrowing_marks(marks)))
   standings(play, size, minimum)
-    .filter(row => is_shown(row.lineup, marks))
+    .filter(row => is_shown(row.players, marks))
     .map(row => with_gaps(row, play, minimum))
 }
 
 // Whether a unit's total and each of its gaps are worked out from this play.
 spec fn Unit.comes_from(self, play: Sample, minimum: Minimum) -> Bool {
   opaque
-  players = @standing.lineup
+  players = @standing.players
   @standing.tally.is_total_of(play_with(play.possessions, players, none))
     and @gaps.size == players.size
     and every index, player in players {
@@ -93,11 +93,11 @@ spec fn Unit.comes_from(self, play: Sample, minimum: Minimum) -> Bool {
 
 fn with_gaps(row: Standing, play: Ledger, minimum: Minimum) -> Unit {
   claim result.standing == row
-  claim if row.tally.is_total_of(play_with(play.sample.possessions, row.lineup, none)) {
+  claim if row.tally.is_total_of(play_with(play.sample.possessions, row.players, none)) {
     result.comes_from(play.sample, minimum)
   }
 
-  without = row.lineup.map(player => play.total(row.lineup, missing: player))
+  without = row.players.map(player => play.total(row.players, missing: player))
   Unit {
     standing: row,
     gaps: without.map(other => gaps.gap(play.sample.situation, row.tally, other, minimum)),
@@ -128,18 +128,18 @@ fn standings(play: Ledger, size: UnitSize, minimum: Minimum) -> List<Standing> {
 
   // Each unit of this size that played has one row, and there are no others.
   claim every row in result {
-    is_unit(row.lineup, size) and has_played(row.lineup, play.sample)
+    is_unit(row.players, size) and has_played(row.players, play.sample)
   }
 
-  claim result.all_distinct(row => row.lineup)
+  claim result.all_distinct(row => row.players)
   claim every players: List<Player> {
     if is_unit(players, size) and has_played(players, play.sample) {
-      any row in result { row.lineup == players }
+      any row in result { row.players == players }
     }
   }
 
   claim every row in result {
-    row.tally.is_total_of(play_with(play.sample.possessions, row.lineup, none))
+    row.tally.is_total_of(play_with(play.sample.possessions, row.players, none))
   }
 
   // A unit is unranked just when it has too few possessions, and only better ones push it down.
@@ -250,10 +250,10 @@ pub proof fn a_unit_has_its_players_rates(
 ) {
   require shown(whole, marks, size, minimum).has(unit)
   claim unit.standing.tally.is_total_of(
-    whole.narrow(marked_in(unit.standing.lineup, marks)).possessions
+    whole.narrow(marked_in(unit.standing.players, marks)).possessions
   )
 
-  players = unit.standing.lineup
+  players = unit.standing.players
   nobody_is_marked_out(players, whole, marks)
   marked_play(players, marks, narrowing_marks(marks), marked_in(players, marks), whole.possessions)
 }
@@ -267,7 +267,7 @@ pub proof fn a_unit_of_two_agrees_with_its_pair(
   pair: Pair,
 ) {
   require shown(whole, marks, 2, minimum).has(unit)
-  require unit.standing.lineup == [pair.first, pair.second]
+  require unit.standing.players == [pair.first, pair.second]
   claim if pair.verdict(whole.narrow(pair.other_marks(marks)), minimum) returns verdict
       and unit.conclusion() returns conclusion {
     match verdict {
@@ -278,7 +278,7 @@ pub proof fn a_unit_of_two_agrees_with_its_pair(
     }
   }
 
-  nobody_is_marked_out(unit.standing.lineup, whole, marks)
+  nobody_is_marked_out(unit.standing.players, whole, marks)
   same_narrowing(pair, marks, narrowing_marks(marks), pair.other_marks(marks), whole.possessions)
   prove identical(whole.narrow(narrowing_marks(marks)), whole.narrow(pair.other_marks(marks)))
   same_verdict(unit, pair, whole.narrow(pair.other_marks(marks)), minimum)
@@ -296,7 +296,7 @@ pub proof fn a_clear_unit_has_no_passenger(
   index: Int,
   without: Tally,
 ) {
-  spec (players, rule) = (unit.standing.lineup, measure.for_situation(situation))
+  spec (players, rule) = (unit.standing.players, measure.for_situation(situation))
 
   require whole.situation == situation
   require shown(whole, marks, size, minimum).has(unit) and 0 <= index < players.size

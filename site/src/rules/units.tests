@@ -14,7 +14,7 @@ fn extra_player() -> Sample {
 fn rows(marks: [(Player, Mark)], size: UnitSize, minimum: Minimum = 10) -> List<Text> {
   shown(extra_player(), Map.of(marks, each => each), size, minimum).map(unit => {
     row = unit.standing
-    caps = row.lineup.map(player => "{player.cap}").join(".")
+    caps = row.players.map(player => "{player.cap}").join(".")
     "{caps}: {row.tally.ours.goals} in {row.tally.ours.possessions}, {row.rank else 0}"
   })
 }
@@ -55,7 +55,7 @@ fn defenders(minimum: Minimum) -> Unit {
 
 test "a player's gap is to the play that lacked only him, and conceding less is a gain" {
   unit = defenders(40)
-  expect unit.standing.lineup == [:szalai, :kertesz, :halasz]
+  expect unit.standing.players == [:szalai, :kertesz, :halasz]
   expect unit.gaps
     == [Gap { gain: 40, margin: 14 }, Gap { gain: 40, margin: 16 }, Gap { gain: 30, margin: 14 }]
   expect unit.conclusion() == :partnership
@@ -74,7 +74,7 @@ test "on all play, a unit has its play from every situation, and no rank, gap or
     [1, 2, 3, 5, 6, 7],
   ].flat_map(caps => attacks(caps, :us, 3, 10) + attacks(caps, :them, 1, 10))
   unit = shown(Sample(played, none), Map(), 2, 1)[0]
-  expect unit.standing.lineup == [:szalai, :kertesz] and unit.standing.tally.ours.goals == 6
+  expect unit.standing.players == [:szalai, :kertesz] and unit.standing.tally.ours.goals == 6
   expect unit.standing.rank is none and unit.gaps == [none, none] and unit.conclusion() is none
 }
 

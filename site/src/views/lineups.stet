@@ -18,7 +18,7 @@ live standings = ranking.standings(dashboard.whole, dashboard.minimum)
 live found: Found = if @unit_size is some(size) {
   :units(units.shown(dashboard.whole, @marks, size, dashboard.minimum))
 } else {
-  :lineups(@standings.filter(each => sample.fits(each.lineup, @marks)))
+  :lineups(@standings.filter(each => sample.fits(each.players, @marks)))
 }
 
 pub view Lineups() {

@@ -58,11 +58,11 @@ proof fn nobody_is_marked_out(players: [Player], whole: Sample, marks: Marks) {
 }
 
 proof fn one_gap(unit: Unit, play: Sample, minimum: Minimum, index: Int, without: Tally) {
-  require unit.comes_from(play, minimum) and 0 <= index < unit.standing.lineup.size
+  require unit.comes_from(play, minimum) and 0 <= index < unit.standing.players.size
   require without.is_total_of(
-    play_with(play.possessions, unit.standing.lineup, unit.standing.lineup[index])
+    play_with(play.possessions, unit.standing.players, unit.standing.players[index])
   )
-  claim unit.gaps.size == unit.standing.lineup.size
+  claim unit.gaps.size == unit.standing.players.size
   claim unit.gaps[index] == gaps.gap(play.situation, unit.standing.tally, without, minimum)
 }
 
@@ -82,7 +82,7 @@ proof fn same_part(pair: Pair, wanted: Part, players: [Player], missing: Player?
 }
 
 proof fn same_verdict(unit: Unit, pair: Pair, play: Sample, minimum: Minimum) {
-  require unit.comes_from(play, minimum) and unit.standing.lineup == [pair.first, pair.second]
+  require unit.comes_from(play, minimum) and unit.standing.players == [pair.first, pair.second]
   claim if pair.verdict(play, minimum) returns verdict and unit.conclusion() returns conclusion {
     match verdict {
       none => conclusion is none
@@ -92,7 +92,7 @@ proof fn same_verdict(unit: Unit, pair: Pair, play: Sample, minimum: Minimum) {
     }
   }
 
-  players = unit.standing.lineup
+  players = unit.standing.players
   same_part(pair, :together, players, none, play)
 
   // The first player alone is the unit without the second, and the other way around.
