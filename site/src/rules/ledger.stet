@@ -1,5 +1,6 @@
-// A sample that's added up one lineup at a time. Units need thousands of totals, and a season has
-// far fewer lineups than possessions.
+// A sample that's added up one lineup at a time. Those totals are ranked as they are, and units'
+// are made from them, since units need thousands and a season has far fewer lineups than
+// possessions.
 import ./possessions { Possession }
 import ./sample { Sample }
 import ./squad { Player }
@@ -7,9 +8,9 @@ import ./tally { Tally }
 
 part proofs/ledger
 
-data Entry { lineup: List<Player>, tally: Tally }
+pub data Entry { lineup: List<Player>, tally: Tally }
 
-pub type Ledger { pub readonly sample: Sample, entries: List<Entry> }
+pub type Ledger { pub readonly sample: Sample, pub readonly entries: List<Entry> }
   claim @entries.all_distinct(entry => entry.lineup)
   claim every each in @sample.possessions { is_listed(each, @entries) }
   claim every entry in @entries {

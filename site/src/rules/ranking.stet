@@ -1,4 +1,5 @@
 // Ranks the lineups of one situation. Those of all play are added up, and left unranked.
+import ./ledger { Ledger }
 import ./measure { Minimum, can_judge, merit_in }
 import ./proofs/lists
 import ./rota { team_size }
@@ -58,9 +59,9 @@ pub fn standings(sample: Sample, minimum: Minimum) -> List<Standing> {
     }
   }
 
-  lineups = lineups_in(sample)
-  totals = lineups.map(lineup => tally_of(lineup, sample))
-  ranked(lineups, totals, sample.situation, minimum)
+  entries = Ledger(sample).entries
+  lineups = entries.map(entry => entry.lineup)
+  ranked(lineups, entries.map(entry => entry.tally), sample.situation, minimum)
 }
 
 // Ranks each group of players, a lineup or a unit, by the total that's in the same position.
@@ -211,21 +212,4 @@ proof fn ranks_follow_merit(merits: [Int?]) {
       }
     }
   }
-}
-
-fn tally_of(lineup: [Player], sample: Sample) -> Tally {
-  Tally(sample.possessions.filter(each => each.water.lineup == lineup))
-}
-
-fn lineups_in(sample: Sample) -> List<List<Player>> {
-  claim every each in sample.possessions { result.has(each.water.lineup) }
-  claim every lineup in result { sample.possessions.any(each => each.water.lineup == lineup) }
-  claim every lineup in result { result.count(other => other == lineup) == 1 }
-
-  var found = List<List<Player>>()
-  for possession in sample.possessions {
-    if not found.has(possession.water.lineup) { found.push(possession.water.lineup) }
-  }
-
-  found
 }
