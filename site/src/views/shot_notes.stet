@@ -3,7 +3,8 @@ import ./cap { Cap, Lineup }
 import ./replay
 import ./shot_mark { ShotMark }
 import ../dashboard
-import ../rules/attempts { Attempt, savers, scorers }
+import ../rules/attempts { Attempt }
+import ../rules/credits { savers, scorers }
 import ../rules/events { Outcome, Side }
 import ../words
 

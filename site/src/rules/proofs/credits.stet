@@ -1,5 +1,5 @@
-// The lemmas behind the claims in attempts.stet.
-part of attempts
+// The lemmas behind the claims in credits.stet.
+part of credits
 
 proof fn each_goal_has_one_scorer(attempts: [Attempt]) {
   claim Player.all.sum(player => attempts.count(each => is_goal_by(player, each)))
