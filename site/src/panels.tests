@@ -4,9 +4,9 @@ import random { Rng }
 import test_tabs { BrowserTab, css, open_tab }
 import ./choices { Choices, ChosenMinimum }
 import ./reckoning {
-  Book, caps, chances, difference, ends, figure, four_ways, goal_lead, goals, headline, in_goals,
-  is_enough, judged_rate, luck, marked, minutes, percent, rate, record, score, seconds, shots,
-  verdict, with_sign, worth,
+  Book, caps, chances, net_rate, ends, figure, four_ways, goal_difference, goals, headline,
+  in_goals, is_enough, judged_rate, luck, marked, minutes, percent, rate, record, score, seconds,
+  shots, verdict, with_sign, worth,
 }
 import ./rules/events { Outcome, Side }
 import ./rules/pairs { Pair, Part }
@@ -40,7 +40,7 @@ fn check_rates(tab: BrowserTab, play: [Possession], whole: [Possession], chosen:
     minutes(seconds(play)),
     figure(rate(play, :us)),
     figure(rate(play, :them)),
-    with_sign(if chosen.situation is none { goal_lead(play) } else { difference(play) }),
+    with_sign(if chosen.situation is none { goal_difference(play) } else { net_rate(play) }),
   ]
 
   // No rate is shown from too few possessions without a warning.
@@ -48,11 +48,11 @@ fn check_rates(tab: BrowserTab, play: [Possession], whole: [Possession], chosen:
   expect (tab.count(css("#rates .badge")) == 0) == (is_enough(play, chosen) and not has_thin_rate)
   check_against_team(tab, play, whole, chosen)
   if chosen.situation is none {
-    expect tab.texts(css("#difference dd")) == [in_goals(goal_lead(play))]
+    expect tab.texts(css("#difference dd")) == [in_goals(goal_difference(play))]
   } else {
     margin = "Give or take {luck([play], Side.all).round()} for luck"
     expect tab.texts(css("#difference dd"))[1]
-      == if difference(play) is none { "Needs play at both ends" } else { margin }
+      == if net_rate(play) is none { "Needs play at both ends" } else { margin }
   }
 
   for side in Side.all {
@@ -69,7 +69,7 @@ fn check_against_team(tab: BrowserTab, play: [Possession], whole: [Possession], 
   for (id, own, team, sign, is_judged_by) in [
     ("goals-us", rate(play, :us), rate(whole, :us), 1, ends(chosen) == [:us]),
     ("goals-them", rate(play, :them), rate(whole, :them), -1, ends(chosen) == [:them]),
-    ("difference", difference(play), difference(whole), 1, ends(chosen).size == 2),
+    ("difference", net_rate(play), net_rate(whole), 1, ends(chosen).size == 2),
   ] {
     is_allowed = warning == "" or (warning.contains("short-handed") and is_judged_by)
     var said = List<Text>()
@@ -308,7 +308,7 @@ fn lineup_figures(play: [Possession], rank: Int?, chosen: Choices) -> Text {
   }
 
   if ends(chosen).size == 2 {
-    row.add(" {with_sign(if rank is none { none } else { difference(play) })}")
+    row.add(" {with_sign(if rank is none { none } else { net_rate(play) })}")
   }
 
   row

@@ -86,7 +86,7 @@ pub fn rate(play: [Possession], side: Side) -> Int? {
   percent(goals(play, side), chances(play, side))
 }
 
-pub fn difference(play: [Possession]) -> Int? {
+pub fn net_rate(play: [Possession]) -> Int? {
   (ours, theirs) = (chances(play, :us), chances(play, :them))
   if ours == 0 or theirs == 0 { return none }
   lead = goals(play, :us) * theirs - goals(play, :them) * ours
@@ -94,7 +94,7 @@ pub fn difference(play: [Possession]) -> Int? {
 }
 
 // The goals scored less the goals conceded, if there was any play.
-pub fn goal_lead(play: [Possession]) -> Int? {
+pub fn goal_difference(play: [Possession]) -> Int? {
   if play.is_empty() { none } else { goals(play, :us) - goals(play, :them) }
 }
 
@@ -112,7 +112,7 @@ pub fn is_enough(play: [Possession], chosen: Choices) -> Bool {
 // Higher is better. It's none on all play, or if there are too few possessions to judge by.
 pub fn worth(play: [Possession], chosen: Choices) -> Int? {
   if chosen.situation is none or not is_enough(play, chosen) { return none }
-  [side] = ends(chosen) else return difference(play)
+  [side] = ends(chosen) else return net_rate(play)
   (try rate(play, side)) * if side == :us { 1 } else { -1 }
 }
 
@@ -233,12 +233,12 @@ pub fn UnitNotes.verdict(self) -> Text {
 
 // The rate that the chosen situation is judged by.
 pub fn judged_rate(play: [Possession], chosen: Choices) -> Int? {
-  if ends(chosen) is [side] { rate(play, side) } else { difference(play) }
+  if ends(chosen) is [side] { rate(play, side) } else { net_rate(play) }
 }
 
 // That rate, as it's written.
 pub fn headline(play: [Possession], chosen: Choices) -> Text {
-  if ends(chosen) is [side] { figure(rate(play, side)) } else { with_sign(difference(play)) }
+  if ends(chosen) is [side] { figure(rate(play, side)) } else { with_sign(net_rate(play)) }
 }
 
 pub fn record(play: [Possession], chosen: Choices) -> Text {

@@ -11,19 +11,19 @@ fn both_ends(last_cap: Int, ours: (Size, Size), theirs: (Size, Size)) -> List<Po
   attacks(caps, :us, ours.0, ours.1) + attacks(caps, :them, theirs.0, theirs.1)
 }
 
-test "even play is ranked by goal difference, and lineups that tie share a rank" {
+test "even play is ranked by net rate, and lineups that tie share a rank" {
   played =
     both_ends(7, (5, 10), (5, 10)) + both_ends(8, (3, 10), (1, 10)) + both_ends(9, (4, 20), (0, 10))
   expect ranks(played, even_play, 10) == [3, 1, 1]
 }
 
-test "rounding doesn't put the worse goal difference ahead" {
+test "rounding doesn't put the worse net rate ahead" {
   // The first is 13.46 - 19.64 = -6.18, and the second is 6.67 - 13.33 = -6.67.
   played = both_ends(7, (7, 52), (11, 56)) + both_ends(8, (1, 15), (2, 15))
   expect ranks(played, even_play, 15) == [1, 2]
 }
 
-test "rounding doesn't part two lineups that have exactly the same goal difference" {
+test "rounding doesn't part two lineups that have exactly the same net rate" {
   // The first is 12.5 - 0, and the second is 25 - 12.5.
   played = both_ends(7, (2, 16), (0, 15)) + both_ends(8, (4, 16), (2, 16))
   expect ranks(played, even_play, 15) == [1, 1]

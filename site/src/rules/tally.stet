@@ -93,7 +93,7 @@ pub fn Tally.attack(self, side: Side) -> Attack {
   if side == :us { @ours } else { @theirs }
 }
 
-// The goals scored less the goals conceded. There's none only if there was no play.
+// The goals scored less the goals conceded, in plain goals. There's none only if there was no play.
 pub fn Tally.goal_difference(self) -> Int? {
   claim (result is none) == (@ours.possessions == 0 and @theirs.possessions == 0)
   claim if result is some(lead) { @theirs.goals + lead == @ours.goals }
@@ -143,8 +143,9 @@ pub spec fn Tally.exact_net(self) -> (Int, Int) {
   )
 }
 
-// It's rounded once, and a half away from zero. Subtracting the two rounded rates could make the
-// worse of two goal differences look the better.
+// Our goals per 100 possessions less theirs, which the page calls a goal difference "per 100". It's
+// rounded once, and a half away from zero. Subtracting the two rounded rates could make the worse
+// of two net rates look the better.
 pub fn Tally.net_rate(self) -> Int? {
   claim (result is none) == (@ours.possessions <= 0 or @theirs.possessions <= 0)
   claim if result is some(rate) { is_nearest(rate, @exact_net()) }
@@ -155,7 +156,7 @@ pub fn Tally.net_rate(self) -> Int? {
   if lead < 0 { -size } else { size }
 }
 
-// Rounding can make two goal differences equal, but never swaps them.
+// Rounding can make two net rates equal, but never swaps them.
 pub proof fn net_rate_keeps_order(high: Tally, low: Tally) {
   require high.exact_net().0 * low.exact_net().1 >= low.exact_net().0 * high.exact_net().1
   claim if high.net_rate() returns some(high_rate) and low.net_rate() returns some(low_rate) {

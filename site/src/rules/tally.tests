@@ -8,7 +8,7 @@ test "each side's possessions are added up apart" {
   expect total.net_rate() == 25
 }
 
-test "a goal difference is rounded once, and alike for both sides" {
+test "a net rate is rounded once, and alike for both sides" {
   (scored, conceded, net) = each((2, 0, 13), (0, 2, -13), (2, 1, 6), (1, 2, -6), (3, 3, 0))
   caps = [1, 2, 3, 4, 5, 6, 7]
   expect Tally(attacks(caps, :us, scored, 16) + attacks(caps, :them, conceded, 16)).net_rate()

@@ -2,7 +2,7 @@ import test_tabs { css, open_tab }
 
 with test_tabs
 
-test "even lineups are ranked by goal difference" {
+test "even lineups are ranked by net rate" {
   tab = open_tab("/")
   expect tab.is_visible("16 ranked, 115 unranked")
   expect tab.texts(css(".rank")).join(" ") == "1 2 3 4 5 6 7 8 9 9"

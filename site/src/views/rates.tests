@@ -16,7 +16,7 @@ test "on All play, the goal difference is the goals scored less the goals conced
   expect open_tab("/?play=all&{choices}").texts(css("#difference dd")) == [difference]
 }
 
-test "All play keeps its two rates per 100, and even play its difference" {
+test "All play keeps its two rates per 100, and even play its net rate" {
   tab = open_tab("/?play=all&match=11")
   expect tab.texts(css("#rates b"))[1..3] == ["35", "31"]
   tab.visit("/?match=11")
