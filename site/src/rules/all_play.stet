@@ -61,15 +61,12 @@ pub proof fn the_tabs_add_up(
   )
 }
 
-// With no marks, a match's goals are its final score, so long as each was scored by the side that
-// had the ball.
+// With no marks, a match's goals are its final score, so long as only attackers score.
 pub proof fn the_goals_are_the_final_score(sheet: Sheet, round: Int, total: Tally, side: Side) {
   spec play = rebuild(sheet, round)
 
   require total.is_total_of(selected(play, none, Map()).possessions)
-  require every each in play {
-    every shot in each.shots { shot.outcome != :goal or shot.who.side() == each.side }
-  }
+  require every each in play { each.only_attackers_score() }
 
   claim total.attack(side).goals == sheet.score_at(side, match_seconds - 1)
 
@@ -97,9 +94,7 @@ pub proof fn the_difference_is_the_final_scores(sheet: Sheet, round: Int, total:
   spec play = rebuild(sheet, round)
 
   require total.is_total_of(selected(play, none, Map()).possessions)
-  require every each in play {
-    every shot in each.shots { shot.outcome != :goal or shot.who.side() == each.side }
-  }
+  require every each in play { each.only_attackers_score() }
 
   claim if total.goal_difference() returns difference {
     difference is some(lead)

@@ -63,13 +63,11 @@ fn shooting_of(player: Player, attempts: [Attempt]) -> Credit {
   Credit { player, made: own.count(each => each.shot.is_goal()), out_of: own.size }
 }
 
-// Under any marks, the scorers have all the goals that the rates count, so long as each was scored
-// by the side that had the ball.
+// Under any marks, the scorers have all the goals that the rates count, so long as only attackers
+// score.
 pub proof fn the_scorers_have_every_goal(play: Sample, total: Tally) {
   require total.is_total_of(play.possessions)
-  require every each in play.possessions {
-    every shot in each.shots { shot.outcome != :goal or shot.who.side() == each.side }
-  }
+  require every each in play.possessions { each.only_attackers_score() }
 
   claim if taken_by(:us, play) returns attempts and scorers(attempts) returns credits {
     credits.sum(credit => credit.made) == total.ours.goals

@@ -28,6 +28,12 @@ pub fn Possession.situation(self) -> Situation {
 pub fn Possession.has(self, player: Player) -> Bool { @water.lineup.has(player) }
 pub fn Possession.goals(self) -> Int { @shots.count(shot => shot.is_goal()) }
 
+// A goal counts for the side that had the ball, whoever the sheet says shot. So the claims that tie
+// the rates to the score or to the scorers suppose this. Invented matches are tested for it.
+pub spec fn Possession.only_attackers_score(self) -> Bool {
+  every shot in @shots { shot.outcome != :goal or shot.who.side() == @side }
+}
+
 pub fn rebuild(sheet: Sheet, round: Int) -> List<Possession> {
   // Every second is in exactly one possession, which has that second's lineup and situation.
   claim every second in 0..match_seconds { result.count(each => each.covers(second)) == 1 }

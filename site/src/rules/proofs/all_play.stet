@@ -96,7 +96,7 @@ spec fn is_goal_for(side: Side, shot: Shot) -> Bool {
 
 proof fn own_goals(play: Possession, shots: [Shot], side: Side) {
   require play.shots == shots.filter(shot => play.covers(shot.second))
-  require every shot in play.shots { shot.outcome != :goal or shot.who.side() == play.side }
+  require play.only_attackers_score()
   claim goals_for(side, play)
     == shots.count(shot => play.covers(shot.second) and is_goal_for(side, shot))
 }

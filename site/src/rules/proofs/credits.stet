@@ -9,9 +9,7 @@ proof fn each_goal_has_one_scorer(attempts: [Attempt]) {
 }
 
 proof fn goals_in_possessions(own: [Possession]) {
-  require every each in own {
-    every shot in each.shots { shot.outcome != :goal or shot.who != :theirs }
-  }
+  require every each in own { each.side == :us and each.only_attackers_score() }
 
   claim own
       .flat_map(each => each.shots)
