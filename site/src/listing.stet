@@ -40,6 +40,7 @@ pub data Listing {
   rows: List<Row>,
   columns: List<Column>,
   has_rates: Bool,
+  has_verdicts: Bool,
   default_sort: Text,
   counts: Text,
   note: Text,
@@ -58,6 +59,7 @@ pub fn on_all_play(found: Found) -> Listing {
     rows,
     columns: [found.column(), :time, :scored, :conceded],
     has_rates: false,
+    has_verdicts: false,
     default_sort: "-{Column.time.field()}",
     counts: rows.size.with_noun(found.noun(), "{found.noun()}s"),
     note: ", with their goals in possessions. All play mixes situations, so none is ranked.",
@@ -75,15 +77,17 @@ pub fn in_situation(found: Found, ends: Ends, only_clear: Bool) -> Listing {
       .map(unit => unit_row(unit, Findings { gaps: unit.gaps, conclusion: unit.conclusion() }))
   }
 
+  has_verdicts = found is :units(_)
   var columns: List<Column> = [found.column(), :rank, :time]
   columns.append(rate_columns(ends))
-  if found is :units(_) { columns.push(:verdict) }
+  if has_verdicts { columns.push(:verdict) }
 
   ranked = rows.count(row => row.ranked is not none)
   Listing {
     rows,
     columns,
     has_rates: true,
+    has_verdicts,
     default_sort: "{Column.rank.field()},-{Column.time.field()}",
     counts: "{ranked} ranked, {rows.size - ranked} unranked",
     note: ". Rates are per 100 possessions.",
@@ -99,8 +103,6 @@ pub fn in_situation(found: Found, ends: Ends, only_clear: Bool) -> Listing {
     },
   }
 }
-
-pub fn Listing.has_verdicts(self) -> Bool { @columns.has(:verdict) }
 
 fn rate_columns(ends: Ends) -> List<Column> {
   match ends {

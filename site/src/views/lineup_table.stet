@@ -34,7 +34,7 @@ pub view LineupTable(listed: Listing, title: Str) {
 
   <data_table.Table
     class="listing"
-    class.with-gaps={listed.has_verdicts()}
+    class.with-gaps={listed.has_verdicts}
     table={@table}
     label={title}
     empty={listed.when_empty}

@@ -43,9 +43,9 @@ pub view Lineups() {
     </header>
     <div class="row controls">
       <Sizes/>
-      if @listed.has_verdicts() { <OnlyClearSwitch/> }
+      if @listed.has_verdicts { <OnlyClearSwitch/> }
     </div>
-    if @listed.has_verdicts() {
+    if @listed.has_verdicts {
       <p class="note gaps">
         "Under each player is how many goals per 100 better the unit did than the rest of it did without him, "
         "± what luck could explain. Gaps don't allow for the other teammates in the water, and among "
