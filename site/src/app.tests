@@ -1,6 +1,7 @@
 // The fixed figures in the page tests were worked out from the score sheets, apart from this
 // program. After a change to how seasons are invented, panels.tests says if the new ones are right.
 import test_tabs { css, open_tab }
+import ./testing/reading { choose_tab, count_lines, warnings }
 
 with test_tabs
 
@@ -22,9 +23,9 @@ test "the rates are those of the chosen situation" {
     and tab.is_visible("Give or take 3 for luck")
   expect tab.is_visible("144 goals in 986 possessions")
   expect tab.is_visible("256 exclusions earned") and tab.is_visible("266 exclusions given away")
-  tab.click(css(".situation", showing: "Extra player"))
+  choose_tab(tab, "Extra player")
   expect tab.texts(css("#rates b")) == ["56:06", "44", "–", "–"]
-  tab.click(css(".situation", showing: "Player down"))
+  choose_tab(tab, "Player down")
   expect tab.texts(css("#rates b")) == ["60:01", "–", "37", "–"]
   expect tab.is_visible("We never had the ball")
   expect tab.is_visible("103 goals in 279 possessions")
@@ -37,10 +38,9 @@ test "an opponent's exclusion as another runs out is a second chance with the ex
   tab = open_tab("/?match=17&play=7.6")
   expect tab.texts(css("#rates b")) == ["4:17", "33", "–", "–"]
   expect tab.is_visible("6 goals in 18 possessions") and tab.is_visible("2 exclusions earned")
-  tab.click(css(".situation", showing: "Even play"))
+  choose_tab(tab, "Even play")
   expect tab.texts(css("#time b")) == ["24:52"]
-  expect tab.texts(css("#goals-us dd"))[1..]
-    == ["4 goals in 44 possessions", "16 exclusions earned"]
+  expect count_lines(tab, :us) == ["4 goals in 44 possessions", "16 exclusions earned"]
 }
 
 test "Török's exclusion as his last one runs out is a second possession to defend" {
@@ -54,26 +54,26 @@ test "one match can be chosen, even if the situation never came up in it" {
   expect tab.is_visible("Too few possessions to judge by")
   tab.type("Match", "3")
   expect tab.is_visible("This never happened at 6 on 4")
-  tab.click(css(".situation", showing: "Even play"))
+  choose_tab(tab, "Even play")
   expect tab.texts(css("#rates b")) == ["26:29", "26", "11", "+14"]
-  expect tab.count(css("#rates .badge")) == 0
+  expect warnings(tab) == []
   tab.type("Match", "0")
   expect tab.texts(css("#time b")) == ["587:01"]
 }
 
 test "the rates only come with a warning when there are fewer possessions than the minimum" {
   tab = open_tab("/?match=17&play=7.6&min=18")
-  expect tab.is_visible("6 goals in 18 possessions") and tab.count(css("#rates .badge")) == 0
+  expect tab.is_visible("6 goals in 18 possessions") and warnings(tab) == []
   tab.type("Fewest possessions", "19")
-  expect tab.texts(css("#rates .badge")) == ["Too few possessions to judge by"]
+  expect warnings(tab) == ["Too few possessions to judge by"]
 }
 
 test "rates from a handful of short-handed attacks come with a warning too" {
   tab = open_tab("/?season=39&play=6.7")
   expect tab.is_visible("2 goals in 5 possessions") and tab.texts(css("#difference b")) == ["+3"]
-  expect tab.texts(css("#rates .badge")) == ["Too few short-handed attacks to judge by"]
+  expect warnings(tab) == ["Too few short-handed attacks to judge by"]
   tab.type("Fewest possessions", "5")
-  expect tab.count(css("#rates .badge")) == 0
+  expect warnings(tab) == []
 }
 
 test "another season has other figures, which a reload keeps" {

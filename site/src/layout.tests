@@ -5,6 +5,7 @@ import ./choices { Choices }
 import ./reckoning { Book }
 import ./rules/sheet { Situation }
 import ./rules/squad { Player }
+import ./testing/reading { choose_tab }
 
 with test_tabs
 
@@ -112,7 +113,7 @@ test "with rows of any size, in any order, the table fits at every width" {
   check_fit(tab)
   tab.click("Difference")
   check_fit(tab)
-  tab.click(css(".situation", showing: "All play"))
+  choose_tab(tab, "All play")
   check_fit(tab)
 }
 

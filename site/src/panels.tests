@@ -14,7 +14,7 @@ import ./testing/checks {
   check_charts, check_four_ways, check_page, check_rates, check_replay, check_units,
 }
 import ./testing/drawing { draw_choices, draw_pair, draw_situation, every_pair }
-import ./testing/reading { numbers_in, read_totals }
+import ./testing/reading { choose_tab, counts, read_totals }
 import ./words
 
 with test_tabs
@@ -133,7 +133,7 @@ test "All play shows the sums of what the other tabs show" {
   all = read_totals(tab)
   var sums = List.filled(all.size, 0)
   for label in tab.texts(css(".situation small"))[1..] {
-    tab.click(css(".situation", showing: label))
+    choose_tab(tab, label)
     for index, total in read_totals(tab) { sums[index] += total }
   }
 
@@ -145,7 +145,7 @@ test "with no marks, each match's goals and difference on All play are those of 
   tab = open_tab("/?season={each(39, 1)}&play=all&match=1")
   for index, title in tab.texts(css("[aria-label=Match] option"))[1..] {
     tab.type("Match", "{index + 1}")
-    scored = Side.all.map(side => numbers_in(tab.texts(css("#goals-{side.name} dd"))[1])[0])
+    scored = Side.all.map(side => counts(tab, side).goals)
     expect title.ends_with(", {scored[0]}–{scored[1]}")
     expect tab.texts(css("#difference dd")) == [in_goals(scored[0] - scored[1])]
   }
@@ -197,7 +197,7 @@ fn use_control(tab: BrowserTab, control: Control, edit chosen: Choices, edit rng
     }
     :situation => {
       situation = draw_situation(edit rng)
-      tab.click(css(".situation", showing: "{situation.ours - 1} on {situation.theirs - 1}"))
+      choose_tab(tab, "{situation.ours - 1} on {situation.theirs - 1}")
       chosen.situation = situation
     }
     :round => {

@@ -1,6 +1,9 @@
 // Compares what each panel shows with what reckoning.tests works out from the score sheets.
 import test_tabs { BrowserTab, css }
-import ./reading { numbers_in, read_table, style_percent, zone_totals }
+import ./reading {
+  Counts, counts, credits, drawn, numbers_in, read_table, show_shots, style_percent, warnings,
+  zone_totals,
+}
 import ../choices { Choices }
 import ../reckoning {
   Book, caps, chances, ends, figure, four_ways, goal_difference, goals, headline, in_goals,
@@ -35,7 +38,7 @@ pub fn check_rates(tab: BrowserTab, play: [Possession], whole: [Possession], cho
 
   // No rate is shown from too few possessions without a warning.
   has_thin_rate = Side.all.any(side => 0 < chances(play, side) < chosen.minimum)
-  expect (tab.count(css("#rates .badge")) == 0) == (is_enough(play, chosen) and not has_thin_rate)
+  expect warnings(tab).is_empty() == (is_enough(play, chosen) and not has_thin_rate)
   check_against_team(tab, play, whole, chosen)
   if chosen.situation is none {
     expect tab.texts(css("#difference dd")) == [in_goals(goal_difference(play))]
@@ -46,16 +49,15 @@ pub fn check_rates(tab: BrowserTab, play: [Possession], whole: [Possession], cho
   }
 
   for side in Side.all {
-    if chances(play, side) == 0 { continue }
     earned = play.filter(each => each.side == side).sum(each => each.exclusions_earned)
-    lines = tab.texts(css("#goals-{side.name} dd"))[1..3].join(" ")
-    expect numbers_in(lines) == [goals(play, side), chances(play, side), earned]
+    expect counts(tab, side)
+      == Counts { goals: goals(play, side), possessions: chances(play, side), exclusions: earned }
   }
 }
 
 // Which rates are compared follows from the warning that the page shows.
 fn check_against_team(tab: BrowserTab, play: [Possession], whole: [Possession], chosen: Choices) {
-  warning = tab.texts(css("#rates .badge")).join("")
+  warning = warnings(tab).join("")
   for (id, own, team, sign, is_judged_by) in [
     ("goals-us", rate(play, :us), rate(whole, :us), 1, ends(chosen) == [:us]),
     ("goals-them", rate(play, :them), rate(whole, :them), -1, ends(chosen) == [:them]),
@@ -90,22 +92,18 @@ fn check_roster(tab: BrowserTab, play: [Possession], chosen: Choices) {
 
 // Every shot of a side that had the ball can be seen, both by itself and in a zone.
 pub fn check_charts(tab: BrowserTab, play: [Possession], side: Side) {
-  (button, verb) = if side == :us { ("Attack", "taken") } else { ("Defense", "faced") }
-  if tab.is_visible(button) { tab.click(button) }
-  if not tab.has_text(css("#shots h2"), verb) {
+  heading = show_shots(tab, side) else {
     expect chances(play, side) == 0
     return
   }
 
   taken = shots(play, side)
-  expect numbers_in(tab.texts(css("#shots h2"))[0]) == [taken.size]
-  for outcome in Outcome.all {
-    count = taken.count(shot => shot.outcome == outcome)
-    expect tab.texts(css("#shots .legend b"))[Int(outcome)] == "{count}"
-    expect tab.count(css("#pool .mark.{outcome.name}")) == count
-    expect tab.count(css("#goal-mouth .mark.{outcome.name}"))
-      == if outcome == :blocked { 0 } else { count }
-  }
+  outcomes = Outcome.all.map(outcome => taken.count(shot => shot.outcome == outcome))
+  expect heading == taken.size
+  expect tab.texts(css("#shots .legend b")) == outcomes.map(count => "{count}")
+  expect drawn(tab, "pool") == outcomes
+  expect drawn(tab, "goal-mouth")
+    == Outcome.all.map(outcome => if outcome == :blocked { 0 } else { outcomes[Int(outcome)] })
 
   check_credits(tab, play, side)
 
@@ -121,14 +119,14 @@ pub fn check_charts(tab: BrowserTab, play: [Possession], side: Side) {
 
 // The scorers have all the goals that the rates count, and the goalkeepers all the saves.
 fn check_credits(tab: BrowserTab, play: [Possession], side: Side) {
-  shown = tab.texts(css(".credits :is(.cap, small, b)")).chunks(3).map(credit => credit.join(" "))
+  shown = credits(tab)
   expect shown == reckoning.credits(play, side)
 
-  made = tab.texts(css(".credits b")).sum(figures => numbers_in(figures.replace("/", " "))[0])
+  made = shown.sum(credit => numbers_in(credit.replace("/", " "))[1])
   if side == :them {
     expect made == shots(play, side).count(shot => shot.outcome == :saved)
-  } else if chances(play, side) > 0 {
-    expect made == numbers_in(tab.texts(css("#goals-us dd"))[1])[0]
+  } else {
+    expect made == counts(tab, :us).goals
   }
 }
 

@@ -1,4 +1,5 @@
 import test_tabs { css, open_tab }
+import ../testing/reading { choose_tab }
 
 with test_tabs
 
@@ -58,7 +59,7 @@ test "on All play, lineups are in order of time, however they were sorted before
   tab = open_tab("/?match=1&min=5")
   tab.click("Scored")
   expect tab.count(css(".rank")) > 0 and tab.count(css(".difference")) > 0
-  tab.click(css(".situation", showing: "All play"))
+  choose_tab(tab, "All play")
   expect tab.is_visible("Lineups in all play")
   expect tab.texts(css("#lineups th")) == ["Lineup", "Time", "Scored", "Conceded"]
   expect tab.count(css("#lineups :is(.rank, .difference, .alert)")) == 0
@@ -105,7 +106,7 @@ test "the order is kept on going from lineups to units, and over a visit to All 
   expect tab.texts(css("#lineups .lineup small"))[..3] == ["Rigó", "Lantos", "Pintér"]
   expect first_row.map(cell => tab.texts(css(cell))[0]) == ["150", "12:32", "−16"]
   expect tab.texts(css(".conclusion"))[0] == "Could be luck"
-  tab.click(css(".situation", showing: "All play"))
+  choose_tab(tab, "All play")
   tab.back()
   expect tab.texts(css(".rank"))[0] == "150"
 }

@@ -1,4 +1,5 @@
 import test_tabs { BrowserTab, css, open_tab }
+import ../testing/reading { choose_tab }
 
 with test_tabs
 
@@ -258,7 +259,7 @@ test "on All play, a pair has its time and counts, and isn't judged" {
   tab = open_tab("/")
   judgments = css("#pairs :is(.way b, .plot, .better, .worse)")
   expect tab.count(judgments) > 0
-  tab.click(css(".situation", showing: "All play"))
+  choose_tab(tab, "All play")
   expect tab.count(judgments) == 0 and tab.count(css(".reason")) == 0
   expect tab.count(css(".cell[style*='--depth: 0%']")) == 156
   expect tab.texts(css(".verdict"))

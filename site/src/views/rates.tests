@@ -1,5 +1,6 @@
 // The figures here are the owner's, for season 1 unless the address gives another.
 import test_tabs { BrowserTab, css, open_tab }
+import ../testing/reading { warnings }
 
 with test_tabs
 
@@ -32,8 +33,6 @@ fn compared(tab: BrowserTab) -> List<Text> {
     tab.texts(css("#{figure} dd", showing: "the team")).join(" ").replace(" than the team", "")
   })
 }
-
-fn warnings(tab: BrowserTab) -> List<Text> { tab.texts(css("#rates .badge")) }
 
 test "one possession isn't compared with the team's play" {
   tab = open_tab("/?in=6.7.9.10.11.12.13")

@@ -1,4 +1,5 @@
 import test_tabs { css, open_tab }
+import ../testing/reading { choose_tab }
 
 with test_tabs
 
@@ -24,7 +25,7 @@ test "marks combine, outlast a change of situation, and can be cleared and broug
   tab = open_tab("/?play=7.6")
   tab.click(css("#player-4"))
   tab.double_click(css("#player-6"))
-  tab.click(css(".situation", showing: "Even play"))
+  choose_tab(tab, "Even play")
   expect tab.texts(css("#rates b")) == ["98:47", "18", "15", "+3"]
   tab.click("Clear")
   expect tab.texts(css("#time b")) == ["587:01"]

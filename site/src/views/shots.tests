@@ -1,12 +1,7 @@
 import test_tabs { BrowserTab, css, open_tab }
-import ../rules/events { Outcome }
+import ../testing/reading { choose_tab, credits, drawn }
 
 with test_tabs
-
-// The goals, saves, misses and blocks that a chart draws.
-fn drawn(tab: BrowserTab, chart: Str) -> List<Int> {
-  Outcome.all.map(outcome => tab.count(css("#{chart} .mark.{outcome.name}")))
-}
 
 // What's said about one shot, if any is being described.
 fn described(tab: BrowserTab) -> List<Text> { tab.texts(css(".detail:has(.lineup)")) }
@@ -21,9 +16,9 @@ test "the charts follow the marks, the side and the situation" {
   tab.click("Defense")
   expect tab.is_visible("278 shots faced") and drawn(tab, "pool") == [74, 111, 46, 47]
   tab.click("Clear")
-  tab.click(css(".situation", showing: "Extra player"))
+  choose_tab(tab, "Extra player")
   expect tab.is_visible("229 shots taken")
-  tab.click(css(".situation", showing: "Player down"))
+  choose_tab(tab, "Player down")
   expect tab.is_visible("220 shots faced") and drawn(tab, "pool") == [103, 74, 20, 23]
 }
 
@@ -143,33 +138,30 @@ test "the zones are named on the charts, where no pointer is needed" {
 
 test "the scorers and the goalkeepers are credited with the selected shots" {
   tab = open_tab("/?in=4")
-  expect tab.texts(css(".credits .cap")).join(" ") == "6 4 2 10 11 7 3 9 12 8 5"
-  expect tab.texts(css(".credits b")).join(" ")
-    == "19/29 19/42 16/36 15/31 13/22 13/26 11/31 9/20 8/13 8/18 4/17"
+  expect credits(tab) == [
+    "6 Medve 19/29", "4 Halász 19/42", "2 Szalai 16/36", "10 Révész 15/31", "11 Gulyás 13/22",
+    "7 Fodor 13/26", "3 Kertész 11/31", "9 Lantos 9/20", "12 Pintér 8/13", "8 Török 8/18",
+    "5 Rigó 4/17",
+  ]
   tab.click("Defense")
-  expect tab.texts(css(".credits small")) == ["Bodnár", "Somogyi"]
-  expect tab.texts(css(".credits b")).join(" ") == "88/137 23/48"
-}
-
-fn credited(tab: BrowserTab) -> List<Text> {
-  tab.texts(css(".credits :is(small, b)")).chunks(2).map(credit => credit.join(" "))
+  expect credits(tab) == ["1 Bodnár 88/137", "13 Somogyi 23/48"]
 }
 
 test "everyone who shot in a match is listed, by most goals, then fewest shots, then lower cap" {
   tab = open_tab("/?play=all&match=1")
-  expect credited(tab) == [
-    "Fodor 3/4", "Révész 2/3", "Halász 2/4", "Kertész 2/5", "Pintér 1/1", "Gulyás 1/2",
-    "Lantos 1/4", "Török 1/5", "Rigó 0/2", "Szalai 0/6",
+  expect credits(tab) == [
+    "7 Fodor 3/4", "10 Révész 2/3", "4 Halász 2/4", "3 Kertész 2/5", "12 Pintér 1/1",
+    "11 Gulyás 1/2", "9 Lantos 1/4", "8 Török 1/5", "5 Rigó 0/2", "2 Szalai 0/6",
   ]
   expect tab.is_visible("Scorers")
   tab.type("Match", "11")
-  last_four = credited(tab)[credited(tab).size - 4..]
-  expect last_four == ["Halász 1/2", "Rigó 1/2", "Pintér 1/2", "Lantos 1/4"]
+  last_four = credits(tab)[credits(tab).size - 4..]
+  expect last_four == ["4 Halász 1/2", "5 Rigó 1/2", "12 Pintér 1/2", "9 Lantos 1/4"]
 }
 
 test "all eleven field players shot in the season's even play" {
   tab = open_tab("/")
-  expect credited(tab)[7..] == ["Lantos 13/57", "Pintér 12/29", "Török 11/40", "Rigó 10/52"]
+  expect credits(tab)[7..] == ["9 Lantos 13/57", "12 Pintér 12/29", "8 Török 11/40", "5 Rigó 10/52"]
 }
 
 test "all eleven scorers can be read, and a picked shot in their place doesn't move the page" {

@@ -1,21 +1,17 @@
 // The figures here are the owner's, for season 1 unless the address gives another.
 import test_tabs { BrowserTab, css, open_tab }
+import ../testing/reading { choose_tab, count_lines, credits, warnings }
 
 with test_tabs
 
 fn chosen_tab(tab: BrowserTab) -> List<Text> { tab.texts(css("[aria-selected=true] .situation")) }
 fn time(tab: BrowserTab) -> List<Text> { tab.texts(css("#time dd"))[..2] }
-fn counts(tab: BrowserTab, side: Str) -> List<Text> { tab.texts(css("#goals-{side} dd"))[1..] }
 fn share(tab: BrowserTab, cap: Int) -> Text { tab.texts(css("#player-{cap} .state"))[0] }
-
-fn top_scorer(tab: BrowserTab) -> Text {
-  tab.texts(css(".credits li:first-child :is(small, b)")).join(" ")
-}
 
 test "the page opens on even play, and Back returns there from All play" {
   tab = open_tab(each("/?", "/?play=everything"))
   expect chosen_tab(tab) == ["Even play 6 on 6 · 587:01"] and time(tab)[0] == "587:01 minutes"
-  tab.click(css(".situation", showing: "All play"))
+  choose_tab(tab, "All play")
   expect tab.address().contains("play=all")
   expect chosen_tab(tab) == ["All play 704:00"] and time(tab)[0] == "704:00 minutes"
   tab.back()
@@ -32,9 +28,9 @@ test "each tab has the color of its kind of play" {
 test "All play has the whole season, at both ends" {
   tab = open_tab("/?play=all")
   expect time(tab) == ["704:00 minutes", "100% of all play"]
-  expect counts(tab, "us") == ["313 goals in 1,257 possessions", "269 exclusions earned"]
-  expect counts(tab, "them") == ["250 goals in 1,273 possessions", "281 exclusions given away"]
-  expect tab.count(css("#rates .badge")) == 0
+  expect count_lines(tab, :us) == ["313 goals in 1,257 possessions", "269 exclusions earned"]
+  expect count_lines(tab, :them) == ["250 goals in 1,273 possessions", "281 exclusions given away"]
+  expect warnings(tab) == []
   expect tab.is_visible("768 shots taken")
   expect tab.texts(css("#shots .legend li"))
     == ["Goal 313", "Saved 266", "Missed 77", "Blocked 112"]
@@ -45,9 +41,9 @@ test "All play has the whole season, at both ends" {
 test "All play has the whole of a match" {
   tab = open_tab("/?play=all&match=1")
   expect chosen_tab(tab) == ["All play 32:00"] and time(tab)[0] == "32:00 minutes"
-  expect counts(tab, "us")[0] == "13 goals in 65 possessions"
-  expect counts(tab, "them")[0] == "9 goals in 55 possessions"
-  expect tab.is_visible("36 shots taken") and top_scorer(tab) == "Fodor 3/4"
+  expect count_lines(tab, :us)[0] == "13 goals in 65 possessions"
+  expect count_lines(tab, :them)[0] == "9 goals in 55 possessions"
+  expect tab.is_visible("36 shots taken") and credits(tab)[0] == "7 Fodor 3/4"
   expect [1, 9, 12, 13].map(cap => share(tab, cap)) == ["100%", "69%", "26%", "0%"]
   expect tab.count(css("#rota .stretch")) == 120 and tab.count(css("#rota .selected")) == 120
 }
@@ -56,10 +52,10 @@ test "marks stay on going to All play, where they aren't compared with the team"
   tab = open_tab("/?in=4.6")
   expect time(tab)[0] == "204:21 minutes"
   expect tab.has_text(css("#rates"), "than the team")
-  tab.click(css(".situation", showing: "All play"))
+  choose_tab(tab, "All play")
   expect share(tab, 4) == "In" and share(tab, 6) == "In"
   expect time(tab) == ["238:33 minutes", "34% of all play"]
-  expect tab.is_visible("273 shots taken") and top_scorer(tab) == "Medve 25/39"
+  expect tab.is_visible("273 shots taken") and credits(tab)[0] == "6 Medve 25/39"
   expect not tab.has_text(css("#rates"), "than the team")
   expect tab.is_visible("Pick a situation to compare with the team")
 }
@@ -75,14 +71,14 @@ test "a player who's marked out narrows All play" {
 test "All play says when nothing fits the marks" {
   tab = open_tab("/?play=all&match=1&in=13")
   expect time(tab)[0] == "0:00 minutes" and tab.is_visible("0 shots taken")
-  expect tab.texts(css("#rates .badge")) == ["This never happened"]
+  expect warnings(tab) == ["This never happened"]
 }
 
 test "All play has the goals that we scored a player short" {
   tab = open_tab("/?season=39&match=19&play=all")
   expect time(tab)[0] == "32:00 minutes"
-  expect counts(tab, "us")[0] == "11 goals in 49 possessions"
-  expect counts(tab, "them")[0] == "18 goals in 63 possessions"
+  expect count_lines(tab, :us)[0] == "11 goals in 49 possessions"
+  expect count_lines(tab, :them)[0] == "18 goals in 63 possessions"
   expect tab.is_visible("32 shots taken") and tab.count(css("#pool .mark.goal")) == 11
 }
 

@@ -1,5 +1,6 @@
 // The figures here are the owner's, for season 1.
 import test_tabs { BrowserTab, css, open_tab }
+import ../testing/reading { choose_tab }
 
 with test_tabs
 
@@ -150,7 +151,7 @@ test "on All play, units have no rank, gap or verdict, and the switch waits for 
   judgments = css("#lineups :is(.rank, .difference, .gap, .gaps, .conclusion, [aria-description])")
   expect tab.is_visible("Units of 2 in all play") and tab.is_visible("55 units")
   expect tab.count(judgments) == 0 and not tab.is_visible(only_clear)
-  tab.click(css(".situation", showing: "Even play"))
+  choose_tab(tab, "Even play")
   expect tab.count(judgments) > 0 and tab.is_checked(only_clear)
   expect tab.is_visible("5 ranked, 0 unranked")
 }
