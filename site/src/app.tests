@@ -94,16 +94,6 @@ test "the season after the last is season 0" {
   expect tab.is_visible("Tiszaparti Vidrák water polo · invented season 0")
 }
 
-test "the page fits a phone, a tablet and a small laptop" {
-  set_time_limit(120s)
-  tab = open_tab("/?in=4.6&out=9")
-  for width in [360, 768, 1024] {
-    tab.resize(width, 800)
-    expect not tab.overflows_horizontally(css("html"))
-    expect not tab.overflows_horizontally(css("#lineups"))
-  }
-}
-
 test "nothing is left to the browser's own tooltips, which only a mouse can open" {
   tab = open_tab("/?match=3&in=4")
   tab.click(each("Next shot", "Zones"))

@@ -1,4 +1,4 @@
-// Nothing has to be scrolled to sideways. These run in Chromium.
+// Nothing is cut off, or has to be scrolled to sideways. These run in Chromium.
 import random
 import test_tabs { BoundingBox, BrowserTab, css, open_blank_tab, open_tab }
 import ./choices { Choices }
@@ -10,9 +10,30 @@ import ./testing/reading { choose_tab }
 with test_tabs
 
 // The narrowest width of each layout, where it has the least room, and some common screens.
-const widths = [360, 390, 601, 701, 769, 800, 820, 1000, 1024, 1100, 1201, 1250, 1280]
+const widths = [360, 390, 601, 701, 768, 769, 800, 820, 1000, 1024, 1100, 1201, 1250, 1280]
 
 const short_handed = "play=all&match=1&in=1.2.3.5.7.11&out=4.6.8.9.10.12.13"
+
+// What must never scroll sideways. The table has a box of its own, so its panel alone won't do.
+const boxes = [
+  "html", ".panel", ".badge", ".situations", ".situations [role=tab]", ".detail", ".credits",
+  ".credits li", "#lineups :has(> table)", "#lineups .lineup > span",
+]
+
+fn fits(tab: BrowserTab) -> Bool { not tab.overflows_horizontally(css(boxes.join(", "))) }
+
+// Expects the page to fit at every width, and runs the checks in `also` at each.
+fn check_fit(tab: BrowserTab, also: fn(Int) = no_more_checks) {
+  too_narrow = widths.filter(width => {
+    tab.resize(width, 800)
+    also(width)
+    not fits(tab)
+  })
+
+  expect too_narrow == []
+}
+
+fn no_more_checks(_width: Int) {}
 
 fn is_within(inner: BoundingBox, outer: BoundingBox) -> Bool {
   outer.x <= inner.x
@@ -23,15 +44,12 @@ fn is_within(inner: BoundingBox, outer: BoundingBox) -> Bool {
 
 test "the page fits with a lineup picked, and so does the whole label above the grid" {
   set_time_limit(120s)
-  choices = each("in=1.4.6.7.8.9.10", "in=4.6&out=3.8.9", short_handed)
+  choices = each("in=1.4.6.7.8.9.10", "in=4.6&out=9", "in=4.6&out=3.8.9", short_handed)
   tab = open_tab("/?{choices}")
   label = css("#pairs .badge")
-  for width in [360, 390, 1024] {
-    tab.resize(width, 800)
-    expect not tab.overflows_horizontally(css("html"))
-    expect not tab.overflows_horizontally(label)
+  check_fit(tab, also: _ => {
     expect is_within(tab.bounding_box(label), tab.bounding_box(css("#pairs > header")))
-  }
+  })
 
   if choices == short_handed {
     expect Player.all.all(player => tab.has_text(label, player.surname))
@@ -45,35 +63,47 @@ test "on a phone, the tabs stay at the top after a tap on the best lineup" {
   tab.resize(390, 800)
   tab.visit("/")
   tab.tap(css("#lineups tbody tr:first-child button"))
-  expect tab.count(css("#pairs .badge")) == 1 and not tab.overflows_horizontally(css("html"))
+  expect tab.count(css("#pairs .badge")) == 1 and fits(tab)
   tab.hover(css("#replay h2"))
   tabs = tab.bounding_box(css(".situations"))
   expect tabs.y == 0.0 and tabs.x >= 0.0 and tabs.x + tabs.width <= 390.0
 }
 
-test "the whole first row of lineups can be read on a tablet and a small laptop" {
+test "the whole first row of lineups can be read at every width" {
   set_time_limit(120s)
   tab = open_tab("/")
   row = "#lineups tbody tr:first-child"
-  for width in [820, 1024, 1100] {
-    tab.resize(width, 800)
-    expect tab.texts(css(row)) == [
-      "1 Bodnár 4 Halász 6 Medve 7 Fodor 8 Török 9 Lantos 10 Révész 1 36:00 33 20 in 61 3 2 in 61 +30",
-    ]
+  best =
+    "1 Bodnár 4 Halász 6 Medve 7 Fodor 8 Török 9 Lantos 10 Révész 1 36:00 33 20 in 61 3 2 in 61 +30"
+  check_fit(tab, also: _ => {
     frame = tab.bounding_box(css("#lineups :has(> table)"))
+    expect tab.texts(css(row)) == [best]
     expect tab.bounding_boxes(css("{row} :is(small, b, .time)")).all(part => is_within(part, frame))
-    expect not tab.overflows_horizontally(css("#lineups :has(> table)"))
-  }
+  })
 }
 
-fn check_fit(tab: BrowserTab) {
-  boxes = css("html, .panel, .badge, #lineups :has(> table), #lineups .lineup > span")
-  too_narrow = widths.filter(width => {
-    tab.resize(width, 800)
-    tab.overflows_horizontally(boxes)
+test "all six tabs can be read, on two lines of a phone and one of a tablet or a laptop" {
+  set_time_limit(120s)
+  tab = open_tab("/?play=all")
+  check_fit(tab, also: width => {
+    tops = tab.bounding_boxes(css(".situations [role=tab]")).map(box => "{box.y.round()}")
+    lines = Set.of(tops).size
+    expect tops.size == 6 and lines <= 2
+    if width == 360 { expect lines == 2 }
+    if width is 768 | 1024 | 1280 { expect lines == 1 }
   })
+}
 
-  expect too_narrow == []
+test "all eleven scorers can be read, and a picked shot in their place doesn't move the page" {
+  set_time_limit(180s)
+  tab = open_tab(each("/?", "/?play=all"))
+  check_fit(tab, also: _ => {
+    (frame, scorers) = (tab.bounding_box(css(".detail")), tab.bounding_boxes(css(".credits li")))
+    expect scorers.size == 11 and scorers.all(scorer => is_within(scorer, frame))
+    tab.click("Next shot")
+    expect tab.bounding_box(css(".detail")).height == frame.height
+    tab.click("Close this shot")
+  })
 }
 
 // Marks that are drawn at random would seldom select any play, so these fit a lineup that played.
@@ -117,11 +147,17 @@ test "with rows of any size, in any order, the table fits at every width" {
   check_fit(tab)
 }
 
+test "units fit at every width with a low minimum, with marks and on All play" {
+  set_time_limit(180s)
+  choices = each("size=3", "size=6&min=5", "size=6&min=5&in=2.4.6.7", "size=6&play=all")
+  check_fit(open_tab("/?{choices}"))
+}
+
 // In a card, a figure's label is drawn in the padding before it.
 test "where rows are cards, a unit's figures leave as much room for their labels as a lineup's" {
   set_time_limit(120s)
   tab = open_tab("/?match=1")
-  for width in [360, 601, 701, 768] {
+  for width in widths.filter(each => each <= 768) {
     tab.resize(width, 800)
     starts = ["Whole lineups", "Units of 3"].map(size => {
       tab.click(size)

@@ -164,21 +164,6 @@ test "all eleven field players shot in the season's even play" {
   expect credits(tab)[7..] == ["9 Lantos 13/57", "12 Pintér 12/29", "8 Török 11/40", "5 Rigó 10/52"]
 }
 
-test "all eleven scorers can be read, and a picked shot in their place doesn't move the page" {
-  set_time_limit(120s)
-  tab = open_tab(each("/?", "/?play=all"))
-  for width in [360, 800, 1000, 1024, 1280] {
-    tab.resize(width, 900)
-    expect not tab.overflows_horizontally(css(".detail, .credits, .credits li"))
-    (frame, credits) = (tab.bounding_box(css(".detail")), tab.bounding_boxes(css(".credits li")))
-    expect credits.size == 11
-    expect credits.all(credit => credit.y + credit.height <= frame.y + frame.height)
-    tab.click("Next shot")
-    expect tab.bounding_box(css(".detail")).height == frame.height
-    tab.click("Close this shot")
-  }
-}
-
 test "the step buttons don't cover the sentence that says there are no shots" {
   set_time_limit(120s)
   tab = open_tab("/?match=3&play=7.5")

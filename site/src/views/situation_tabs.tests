@@ -81,16 +81,3 @@ test "All play has the goals that we scored a player short" {
   expect count_lines(tab, :them)[0] == "18 goals in 63 possessions"
   expect tab.is_visible("32 shots taken") and tab.count(css("#pool .mark.goal")) == 11
 }
-
-test "every tab can be read without scrolling, on two lines of a phone and one of a laptop" {
-  set_time_limit(120s)
-  tab = open_tab("/?play=all")
-  for (width, lines) in [(360, 2), (768, 1), (1024, 1), (1280, 1)] {
-    tab.resize(width, 800)
-    expect not tab.overflows_horizontally(css("html"))
-    expect not tab.overflows_horizontally(css(".situations"))
-    expect not tab.overflows_horizontally(css(".situations [role=tab]"))
-    tops = tab.bounding_boxes(css(".situations [role=tab]")).map(box => "{box.y.round()}")
-    expect tops.size == 6 and Set.of(tops).size == lines
-  }
-}

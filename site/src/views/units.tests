@@ -163,14 +163,3 @@ test "on All play, a click on a unit selects the play that its row adds up" {
   expect tab.texts(css(".time")) == ["238:33"] and tab.texts(css("#time b")) == ["238:33"]
   expect tab.address().contains("in=4.6&out=&pair=4.6")
 }
-
-test "units fit a phone, a tablet and a laptop without scrolling sideways" {
-  set_time_limit(120s)
-  tab = open_tab("/?{each("size=3", "size=6&min=5", "size=6&min=5&in=2.4.6.7", "size=6&play=all")}")
-  for width in [360, 768, 1024, 1280] {
-    tab.resize(width, 800)
-    expect not tab.overflows_horizontally(css("html"))
-    expect not tab.overflows_horizontally(css("#lineups :has(> table)"))
-    expect not tab.overflows_horizontally(css("#lineups .lineup > span"))
-  }
-}
