@@ -1,5 +1,5 @@
-// The fixed figures in the page tests were worked out from the score sheets, apart from this
-// program. After a change to how seasons are invented, panels.tests says if the new ones are right.
+// The figures are season 1's unless the address gives another. reckoning.tests says how to check
+// one.
 import test_tabs { css, open_tab }
 import ./testing/reading { choose_tab, count_lines, warnings }
 

@@ -1,5 +1,14 @@
 // Works out what the page ought to show, from the score sheets and the timekeeper alone. It calls
 // none of the page's own sums, filters or words, so that a slip in one can't be in both.
+//
+// The fixed figures in the other tests change if invent/ does. To check one, ask for it here. This
+// prints the time and counts at `?play=all&match=1&out=9`, which start with 9:53:
+//
+//     stet eval site/src/reckoning.tests <<'END'
+//     var chosen = Choices { situation: none, round: 1 }; chosen.marks[:lantos] = :absent
+//       play = marked(Book(chosen.season).in_situation(chosen), chosen)
+//         (minutes(seconds(play)), record(play, chosen))
+//     END
 import ./choices { Choices }
 import ./invent/season
 import ./rules/events { Shot, Side }

@@ -37,7 +37,8 @@ test "a partnership in even play has no verdict on all play" {
   expect pair.verdict(Sample(play, none), 15) is none
 }
 
-test "season 1's pairs have the gaps and margins that the owner worked out" {
+// To check one, give `gap` in reckoning.tests the pair's play together and one player's alone.
+test "season 1's pairs have these gaps and margins" {
   (ours, theirs, pair, first, second) = each(
     (7, 7, Pair { first: :halasz, second: :medve }, (13, 10), (24, 9)),
     (7, 7, Pair { first: :rigo, second: :lantos }, (-14, 9), (-21, 8)),

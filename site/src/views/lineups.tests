@@ -1,3 +1,5 @@
+// The figures are season 1's unless the address gives another. reckoning.tests says how to check
+// one.
 import test_tabs { css, open_tab }
 import ../testing/reading { choose_tab }
 

@@ -1,4 +1,5 @@
-// The figures here are the owner's, for season 1 unless the address gives another.
+// The figures are season 1's unless the address gives another. reckoning.tests says how to check
+// one.
 import test_tabs { BrowserTab, css, open_tab }
 import ../testing/reading { choose_tab, count_lines, credits, warnings }
 
